@@ -1,0 +1,52 @@
+// One pile: its probes' readings in the current slot, and its streak of hot slots.
+import json { Json }
+import time
+import ./terms { Celsius, Slot }
+
+pub data Reading is Json { celsius: Celsius, at: Moment }
+pub data Probe is Json { name: Text, reading: Reading? = none }
+
+// An unbroken stretch of hot slots. `credit` leaves out those that weren't watched throughout.
+pub data Streak is Json { since: Moment, credit: time.Seconds }
+
+pub data Pile is Json { name: Text, probes: List<Probe>, streak: Streak? = none }
+
+pub fn Pile.new(name: Str, probe_names: [Text]) -> Pile {
+  Pile { name, probes: probe_names.map(probe_name => Probe { name: probe_name }) }
+}
+
+pub fn Pile.credit(self) -> Duration { @streak?.credit else 0s }
+
+pub fn Probe.is_hot(self, minimum: Celsius) -> Bool {
+  @reading is some(reading) and reading.celsius >= minimum
+}
+
+// Says whether the pile has probes, and every one of them has reported at least the minimum.
+pub spec fn is_all_hot(pile: Pile, minimum: Celsius) -> Bool {
+  pile.probes.size > 0 and every probe in pile.probes {
+    probe.reading is some(reading) and reading.celsius >= minimum
+  }
+}
+
+// Extends the streak or breaks it, by the readings of a slot that has finished.
+pub fn Pile.judge(edit self, slot: Slot, minimum: Celsius) {
+  claim @name == old @name and @probes == old @probes
+
+  // One cold or missing reading breaks the streak.
+  claim if not is_all_hot(old self, minimum) { @streak is none }
+
+  // A hot slot adds its length if the worker ran throughout, and otherwise changes nothing.
+  claim if is_all_hot(old self, minimum) and slot.is_watched {
+    @credit() == (old self).credit() + (slot.end - slot.start)
+      and @streak?.since == ((old @streak)?.since else slot.start)
+  }
+
+  claim if is_all_hot(old self, minimum) and not slot.is_watched { @streak == old @streak }
+
+  if @probes.is_empty() or not @probes.all(probe => probe.is_hot(minimum)) {
+    @streak = none
+  } else if slot.is_watched {
+    since = @streak?.since else slot.start
+    @streak = Streak { since, credit: @credit() + (slot.end - slot.start) }
+  }
+}

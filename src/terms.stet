@@ -1,0 +1,23 @@
+// What a pile has to do to be certified, and the slots in which that's measured.
+import json { Json }
+import time
+
+pub type Celsius = Decimal(3)
+
+// The record keeps times to the millisecond, so a slot has to start and end on one.
+pub type SlotLength = time.Seconds
+  where it > 0s and it.micros() % 1000 == 0, "must be a whole number of milliseconds, above 0"
+
+pub type Required = time.Seconds where it > 0s
+
+pub data Terms is Json { minimum: Celsius, required: Required, slot_length: SlotLength }
+
+// The interval in which every probe has to report once. It includes `start`, and not `end`.
+pub data Slot is Json {
+  start: Moment,
+  end: Moment,
+  is_watched: Bool,  // The worker has been running for all of it so far.
+}
+
+pub fn Slot.contains(self, moment: Moment) -> Bool { @start <= moment < @end }
+
