@@ -28,25 +28,27 @@ pub spec fn is_all_hot(pile: Pile, minimum: Celsius) -> Bool {
   }
 }
 
-// Extends the streak or breaks it, by the readings of a slot that has finished.
-pub fn Pile.judge(edit self, slot: Slot, minimum: Celsius) {
-  claim @name == old @name and @probes == old @probes
+// Returns the pile with its streak extended or broken by the readings of a finished slot.
+pub fn Pile.judged(self, slot: Slot, minimum: Celsius) -> Pile {
+  claim result.name == @name and result.probes == @probes
 
   // One cold or missing reading breaks the streak.
-  claim if not is_all_hot(old self, minimum) { @streak is none }
+  claim if not is_all_hot(self, minimum) { result.streak is none }
 
   // A hot slot adds its length if the worker ran throughout, and otherwise changes nothing.
-  claim if is_all_hot(old self, minimum) and slot.is_watched {
-    @credit() == (old self).credit() + (slot.end - slot.start)
-      and @streak?.since == ((old @streak)?.since else slot.start)
+  claim if is_all_hot(self, minimum) and slot.is_watched {
+    result.credit() == @credit() + (slot.end - slot.start)
+      and result.streak?.since == (@streak?.since else slot.start)
   }
+  claim if is_all_hot(self, minimum) and not slot.is_watched { result.streak == @streak }
 
-  claim if is_all_hot(old self, minimum) and not slot.is_watched { @streak == old @streak }
+  is_hot = not @probes.is_empty() and @probes.all(probe => probe.is_hot(minimum))
+  if not is_hot { return Pile { ..self, streak: none } }
+  if not slot.is_watched { return self }
+  since = @streak?.since else slot.start
+  Pile { ..self, streak: Streak { since, credit: @credit() + (slot.end - slot.start) } }
+}
 
-  if @probes.is_empty() or not @probes.all(probe => probe.is_hot(minimum)) {
-    @streak = none
-  } else if slot.is_watched {
-    since = @streak?.since else slot.start
-    @streak = Streak { since, credit: @credit() + (slot.end - slot.start) }
-  }
+pub fn Pile.without_readings(self) -> Pile {
+  Pile { ..self, probes: @probes.map(probe => Probe { name: probe.name }) }
 }

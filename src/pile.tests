@@ -8,9 +8,8 @@ fn streak_after(slot: Slot, readings: [Celsius?]) -> Streak? {
     reading: reported.map(celsius => Reading { celsius, at: slot.start }),
   })
 
-  var pile = Pile { name: "north", probes, streak: Streak { since: noon - 1h, credit: 1h } }
-  pile.judge(slot, 55)
-  pile.streak
+  pile = Pile { name: "north", probes, streak: Streak { since: noon - 1h, credit: 1h } }
+  pile.judged(slot, 55).streak
 }
 
 test "a slot in which every probe is at least at the minimum extends the streak" {

@@ -21,3 +21,6 @@ pub data Slot is Json {
 
 pub fn Slot.contains(self, moment: Moment) -> Bool { @start <= moment < @end }
 
+pub fn Terms.slot_at(self, start: Moment) -> Slot {
+  Slot { start, end: start + @slot_length, is_watched: true }
+}

@@ -1,0 +1,98 @@
+// All the piles, as they move from one slot to the next. Nothing here reads a clock or waits.
+import json { Json }
+import ./pile { Pile, Reading, is_all_hot }
+import ./terms { Slot, Terms }
+
+// The piles' streaks are as they stood when the current slot began.
+pub type Yard { pub readonly terms: Terms, pub readonly slot: Slot, pub readonly piles: List<Pile> }
+  claim @slot.start <= @slot.end
+
+  // No reading from before or after the slot is ever held for it.
+  claim every pile in @piles {
+    every probe in pile.probes {
+      if probe.reading is some(reading) { @slot.start <= reading.at < @slot.end }
+    }
+  }
+
+  // No pile ever has more credit than the time that has passed since its streak began.
+  claim every pile in @piles {
+    if pile.streak is some(streak) { 0s <= streak.credit <= @slot.start - streak.since }
+  }
+
+// A slot that's over, with its readings and the streaks that they led to.
+pub data Finished is Json { terms: Terms, slot: Slot, piles: List<Pile> }
+
+// Starts a slot at `now`, with these piles at zero.
+pub fn Yard.new(terms: Terms, piles: [Pile], now: Moment) -> Yard {
+  claim result.terms == terms and result.slot.start == now and result.piles.size == piles.size
+  claim every pile in result.piles { pile.streak is none }
+
+  at_zero = piles.map(pile => Pile { ..pile.without_readings(), streak: none })
+  Yard { terms, slot: terms.slot_at(now), piles: at_zero }
+}
+
+// Keeps a probe's answer if it's the first to arrive within the slot.
+pub fn Yard.accept(edit self, pile_index: Size, probe_index: Size, reading: Reading) {
+  require pile_index < @piles.size and probe_index < @piles[pile_index].probes.size
+
+  // A reading is never replaced, so a hot one can't hide a cold one. A late one fills no gap.
+  spec held = old @piles[pile_index].probes[probe_index].reading
+  claim @piles[pile_index].probes[probe_index].reading
+    == if held is none and @slot.start <= reading.at < @slot.end { reading } else { held }
+
+  edit probe = @piles[pile_index].probes[probe_index]
+  if probe.reading is none and @slot.contains(reading.at) { probe.reading = reading }
+}
+
+// If the slot is over at `now`, judges each pile, opens the next slot and returns the finished one.
+pub fn Yard.advance(edit self, now: Moment) -> Finished? {
+  claim (result is none) == (now < old @slot.end)
+  claim if result is none { identical(self, old self) }
+  claim @terms == old @terms and @piles.size == old @piles.size
+
+  // Each pile is judged by its own readings alone.
+  claim if result is some(finished) {
+    finished.terms == @terms and finished.slot == old @slot and finished.piles.size == @piles.size
+  }
+
+  claim if result is some(finished) {
+    every index, before in old @piles {
+      finished.piles[index].credit() == credit_after(before, old @slot, @terms)
+    }
+  }
+
+  // The next slot starts with no readings.
+  claim if result is not none {
+    every pile in @piles {
+      every probe in pile.probes { probe.reading is none }
+    }
+  }
+
+  // Streaks go on only in the very next slot. If that has passed too, its readings are missing.
+  claim if result is some(finished) and now < old @slot.end + @terms.slot_length {
+    @slot.start == old @slot.end
+      and every index, pile in @piles { pile.streak == finished.piles[index].streak }
+  }
+
+  claim if now >= old @slot.end + @terms.slot_length {
+    every pile in @piles { pile.streak is none }
+  }
+
+  if now < @slot.end { return none }
+  judged = @piles.map(pile => pile.judged(@slot, @terms.minimum))
+  finished = Finished { terms: @terms, slot: @slot, piles: judged }
+
+  next = @terms.slot_at(@slot.end)
+  self = if next.contains(now) {
+    Yard { terms: @terms, slot: next, piles: finished.piles.map(pile => pile.without_readings()) }
+  } else {
+    Yard.new(@terms, @piles, now)
+  }
+
+  finished
+}
+
+spec fn credit_after(pile: Pile, slot: Slot, terms: Terms) -> Duration {
+  if not is_all_hot(pile, terms.minimum) { return 0s }
+  if slot.is_watched { pile.credit() + (slot.end - slot.start) } else { pile.credit() }
+}
