@@ -52,3 +52,5 @@ pub fn Pile.judged(self, slot: Slot, minimum: Celsius) -> Pile {
 pub fn Pile.without_readings(self) -> Pile {
   Pile { ..self, probes: @probes.map(probe => Probe { name: probe.name }) }
 }
+
+pub fn Pile.probe_names(self) -> List<Text> { @probes.map(probe => probe.name) }

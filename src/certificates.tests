@@ -1,0 +1,67 @@
+import ./pile { Reading, Streak }
+import ./terms { Celsius }
+import ./yard { Yard }
+
+const noon = Moment.from_seconds(1_800_014_400)
+const usual = Terms { minimum: 55, required: 30m, slot_length: 10m }
+
+// Returns the slot that ends at noon, with one pile that has this much credit.
+fn ending_with(credit: Duration, terms: Terms = usual, probes: [Text] = ["core"]) -> Finished {
+  pile = Pile { ..Pile.new("north", probes), streak: Streak { since: noon - credit, credit } }
+  Finished { terms, slot: terms.slot_at(noon - 10m), piles: [pile] }
+}
+
+test "a certificate is due at exactly the hours required" {
+  expect due(ending_with(30m - 1ms), []).is_empty()
+  expect due(ending_with(30m), []).map(certificate => certificate.summary()) == [
+    "north is certified: at least 55 C for 0.5 h, from 2027-01-15T11:30:00.000Z to 2027-01-15T12:00:00.000Z",
+  ]
+}
+
+test "a pile is certified once, unless the terms or its probes change" {
+  held = due(ending_with(30m), [])
+  expect due(ending_with(40m), held).is_empty()
+  expect due(ending_with(40m, terms: Terms { ..usual, minimum: 60 }), held).size == 1
+  expect due(ending_with(40m, probes: ["core", "tail"]), held).size == 1
+}
+
+// What a probe does in one slot. Most are hot, so that streaks are often long enough.
+table Behavior  | celsius: Celsius | delay: Duration | counts: Bool {
+  hot           | 70               | 0s              | true
+  at_minimum    | 55               | 1s              | true
+  just_in_time  | 70               | 599_999ms       | true
+  just_too_late | 70               | 10m             | false
+  cold          | 54.999           | 0s              | false
+}
+
+type Minutes = Int where 1 <= it <= 45
+
+test "a pile is certified at the end of its first long enough stretch, and never otherwise" (
+  slots: List<[Behavior; 2]>,
+  minutes: Minutes,
+) {
+  terms = Terms { ..usual, required: 1m * minutes }
+  var yard = Yard.new(terms, [Pile.new("north", ["head", "tail"])], noon)
+  var held = List<Certificate>()
+  for index, behaviors in slots {
+    start = noon + 10m * index
+    for probe_index, behavior in behaviors {
+      yard.accept(0, probe_index, Reading { celsius: behavior.celsius, at: start + behavior.delay })
+    }
+
+    finished = yard.advance(start + 10m) else panic("the slot is over")
+    held.append(due(finished, held))
+  }
+
+  // The model looks at every window of the right length.
+  length = minutes.ceil_div(10)
+  var expected = List<(Moment, Moment)>()
+  for end in length..=slots.size {
+    if slots[end - length..end].all(behaviors => behaviors.all(behavior => behavior.counts)) {
+      expected.push((noon + 10m * (end - length), noon + 10m * end))
+      break
+    }
+  }
+
+  expect held.map(certificate => (certificate.from, certificate.to)) == expected
+}
