@@ -1,0 +1,45 @@
+import web { FakeHttp }
+
+test parse_celsius {
+  `{"celsius": 55}`                  => 55
+  `{"celsius": 55.1, "battery": 80}` => 55.1
+  `{"celsius": 54.99999}`            => 54.999
+  `{"celsius": -3.0625}`             => -3.063
+  `{"celsius": 1e300}`               => none
+  `{"celsius": 1e999}`               => none
+  `{"celsius": "NaN"}`               => none
+  `{"celsius": null}`                => none
+  `{"celsius": 20, "celsius": 60}`   => none
+  `{"fahrenheit": 131}`              => none
+  `{"celsius": 60`                   => none
+}
+
+fn poll_for_a_minute() -> Answer {
+  tasks.limit_waits(1m, () => poll("http://probe/", Pacing.new(1m, none)))
+}
+
+test "a probe is asked again until it gives a reading"
+    with Http = FakeHttp {
+      replies: [
+        :timed_out,
+        web.reply(500, `{"celsius": 99}`),
+        web.reply(200, "warming up"),
+        web.reply(200, `{"celsius": 61.5}`),
+      ],
+    } {
+  expect poll_for_a_minute() is :reading(reading) and reading.celsius == 61.5
+  expect Http.sent.size == 4
+}
+
+test "a cold reading isn't retried"
+    with Http = FakeHttp {
+      replies: [web.reply(200, `{"celsius": 12}`), web.reply(200, `{"celsius": 70}`)],
+    } {
+  expect poll_for_a_minute() is :reading(reading) and reading.celsius == 12
+  expect Http.sent.size == 1
+}
+
+test "the tries are paced, and end with the slot" with Http = FakeHttp {} {
+  expect poll_for_a_minute() == :no_reading("status 404")
+  expect Http.sent.size == 20
+}
