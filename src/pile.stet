@@ -40,6 +40,7 @@ pub fn Pile.judged(self, slot: Slot, minimum: Celsius) -> Pile {
     result.credit() == @credit() + (slot.end - slot.start)
       and result.streak?.since == (@streak?.since else slot.start)
   }
+
   claim if is_all_hot(self, minimum) and not slot.is_watched { result.streak == @streak }
 
   is_hot = not @probes.is_empty() and @probes.all(probe => probe.is_hot(minimum))

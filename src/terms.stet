@@ -5,12 +5,12 @@ import time
 pub type Celsius = Decimal(3)
 
 // The record keeps times to the millisecond, so a slot has to start and end on one.
-pub type SlotLength = time.Seconds
+pub type SlotLength = Duration
   where it > 0s and it.micros() % 1000 == 0, "must be a whole number of milliseconds, above 0"
 
-pub type Required = time.Seconds where it > 0s
+type PositiveSeconds = time.Seconds where it > 0s
 
-pub data Terms is Json { minimum: Celsius, required: Required, slot_length: SlotLength }
+pub data Terms is Json { minimum: Celsius, required: PositiveSeconds, slot_length: PositiveSeconds }
 
 // The interval in which every probe has to report once. It includes `start`, and not `end`.
 pub data Slot is Json {

@@ -1,0 +1,49 @@
+// Reads the operator's file, which names each pile's probes and gives their addresses.
+import settings
+import system
+import ./pile { Pile }
+
+// Where to reach `piles[pile_index].probes[probe_index]`.
+pub data Address { pile_index: Size, probe_index: Size, url: Url }
+
+pub data Layout { piles: List<Pile>, addresses: List<Address> }
+
+// From a pile's name to its probes, and from a probe's name to its URL.
+pub type Listing = Map<Text, Map<Text, system.Setting>>
+
+pub fn Layout.of(listing: Listing) -> Layout {
+  if listing.is_empty() { fail settings.invalid("--piles", "there are no piles") }
+  var layout = Layout { piles: [], addresses: [] }, seen = Set<Text>()
+  for pile_name, probes in listing {
+    if probes.is_empty() {
+      fail settings.invalid("--piles", "pile {pile_name} has no probes")
+    }
+
+    // Sorted, so that listing the same probes in another order doesn't count as a change.
+    probe_names = probes.keys().sorted()
+    for probe_index, name in probe_names {
+      url = http_url(probes[name]) else fail settings.invalid(
+        "--piles",
+        "probe {name} of pile {pile_name} needs an http:// URL",
+      )
+
+      // A line that was copied and not edited would have one thermometer vouch for two places.
+      if not seen.add(Str(url)) {
+        fail settings.invalid(
+          "--piles",
+          "probe {name} of pile {pile_name} has the same URL as another",
+        )
+      }
+
+      layout.addresses.push(Address { pile_index: layout.piles.size, probe_index, url })
+    }
+
+    layout.piles.push(Pile.new(pile_name, probe_names))
+  }
+
+  layout
+}
+
+fn http_url(setting: system.Setting) -> Url? {
+  if setting.starts_with("http://") { settings.parse_url(setting) } else { none }
+}
