@@ -6,20 +6,23 @@ import settings
 import sockets
 import tls
 import ./layout { Layout, Listing }
+import ./record
 import ./terms { Celsius, SlotLength, Terms }
 import ./thermometer { Pacing }
-import ./worker
+import ./worker { Job }
 
 // How long a stop may take before the program is ended without saving.
 const grace = 5s
 
 // Polls compost thermometers, and certifies the piles that stay hot for long enough.
 type Command =
-  | run(Run)  // poll the probes until stopped
+  | run(Run)              // poll the probes until stopped
+  | certified(Certified)  // list the certificates in a record
 
 Command is cli.Cli
 
 data Run {
+  record: cli.File,   // the folder to keep the record in
   piles: cli.File,    // a JSON file with each pile's probes and their URLs
   minimum: Celsius,   // the lowest reading that counts as hot
   hours: Hours,       // how long a pile has to stay hot
@@ -28,12 +31,19 @@ data Run {
 }
 
 Run is cli.Cli {
+  record as "--record FOLDER"
   piles as "--piles FILE"
   minimum as "--minimum CELSIUS"
   hours as "--hours HOURS"
   slot as "--slot DURATION"
   timeout as "--timeout DURATION"
 }
+
+data Certified {
+  record: cli.File,  // the folder that has the record
+}
+
+Certified is cli.Cli { record as "--record FOLDER" }
 
 type Hours = Decimal(4) where it > 0, "must be above 0"
 type Timeout = Duration where it > 0s, "must be above 0"
@@ -45,18 +55,32 @@ fn Run.terms(self) -> Terms {
 
 fn load_layout() -> Layout {
   Layout.of(settings.load(() => {
-    :run(options) = cli.given<Command>()
+    :run(options) = cli.given<Command>() else panic("only `run` has piles")
     settings.read_json<Listing>(options.piles.path())
   }))
 }
 
 fn run(options: Run) -> u8 {
   layout = load_layout() catch e { return io.report(2, "windrow: {e}") }
+  folder = options.record.path()
+  io.make_folders(folder)
+  _lock = io.lock("{folder}/", 0s) catch io.Error { reason: :busy, .. } {
+    return io.report(1, "windrow: another worker is using {options.record}")
+  }
+
+  history = record.read(folder) catch io.Error { reason: :missing, .. } { record.History {} }
   pacing = Pacing.new(options.slot, options.timeout)
+  job = Job { layout, terms: options.terms(), pacing, folder }
   with Tls = tls.Off {}, Http = client.new_pool(quiet: true) {
-    _ = sockets.until_signal([:int, :term, :hup], grace, () => {
-      worker.run(layout, options.terms(), pacing)
-    })
+    _ = sockets.until_signal([:int, :term, :hup], grace, () => worker.run(job, history))
+  }
+
+  0
+}
+
+fn list_certified(options: Certified) -> u8 {
+  for certificate in record.read(options.record.path()).certificates {
+    Console.print(certificate.summary())
   }
 
   0
@@ -66,5 +90,8 @@ fn main() -> u8 {
   command = cli.read<Command>("windrow") catch e { return cli.report(e) }
   match command {
     :run(options) => run(options)
+    :certified(options) => list_certified(options)
+  } catch e {
+    io.report(1, "windrow: can't use the record: {e}")
   }
 }

@@ -1,8 +1,8 @@
 // These tests run the real main on a simulated machine, and play the thermometers.
 import sim
 import server/scenarios {
-  CommandResult, FakeResponse, HostProcess, PeerRequest, Peers, peer_address, run_command, set_peer,
-  start_command, wait, write_file,
+  CommandResult, FakeResponse, HostProcess, PeerRequest, Peers, peer_address, power_loss, read_file,
+  run_command, set_disk_fault, set_peer, start_command, wait, write_file,
 }
 
 // Each probe is a peer, which reports 60 C at once unless a test has scripted its next answers.
@@ -29,7 +29,7 @@ fn reads(celsius: Str, after: Duration = 0s) -> FakeResponse {
 }
 
 // A pile needs three slots of a minute each. A try times out after 10 s, and the next is 3 s later.
-const usual = "run --piles piles.json --minimum 55 --hours 0.05 --slot 1m"
+const usual = "run --record yard --piles piles.json --minimum 55 --hours 0.05 --slot 1m"
 
 fn with_yard(scene: fn()) {
   piles = """
@@ -77,6 +77,7 @@ test "a cold reading sends its pile back to zero" with scenarios {
     wait(182s)
     expect certified_in(process.stdout()) == "south"
     expect_north_in(178s, process)
+    expect process.stderr() == "pile north: tail is cold, at 54.900 C\n"
   })
 }
 
@@ -117,6 +118,99 @@ test "a stuck or broken probe delays no other, and doesn't hold up a stop" with 
       expect times.map(((_, at)) => (at - began).seconds()) == [0, 60, 120, 180]
     }
   })
+}
+
+fn certified_on_record() -> Text {
+  result = run_command("certified --record yard")
+  expect result.exit_code == 0
+  certified_in(result.stdout)
+}
+
+fn saved_slot_count() -> Int {
+  (read_file("yard/record.jsonl") else "").count(`{"type":"slot"`)
+}
+
+test "a certificate outlasts a power cut and a cold pile, and isn't given again" with scenarios {
+  with_yard(() => {
+    expect_north_in(3m, start_command(usual))
+    power_loss()
+    Peers.script("tail", [reads("20")])
+    process = start_command(usual)
+    wait(5m)
+    expect process.stdout() == "" and certified_on_record() == "north south"
+  })
+}
+
+test "a disk that hangs for a while delays no probe" with scenarios {
+  with_yard(() => {
+    Peers.script("tail", [reads("60"), reads("60", after: 1h)])
+    process = start_command(usual)
+    wait(59s)
+    set_disk_fault(:stalled("yard"))
+    wait(21s)
+    expect Peers.asked.size == 3 * 2 + 1
+    set_disk_fault(:ok)
+    expect_north_in(100s, process)
+  })
+}
+
+test "a disk that hangs for good can't hold up a stop for more than five seconds" with scenarios {
+  with_yard(() => {
+    process = start_command(usual)
+    wait(59s)
+    set_disk_fault(:stalled("yard"))
+    wait(2s)
+    process.signal(:term)
+    expect process.wait_for_exit(6s) == 143
+  })
+}
+
+test "on a slow disk, a stop waits for the finished slots" with scenarios {
+  with_yard(() => {
+    process = start_command(usual)
+    wait(30s)
+    set_disk_fault(:slow(2s))
+    wait(150s + 500ms)
+    expect Peers.asked.size == 3 * 4 and process.stdout() == ""
+    process.signal(:term)
+    expect process.wait_for_exit(5s) == 0
+    power_loss()
+    expect saved_slot_count() == 3 and certified_on_record() == "north south"
+  })
+}
+
+test "a worker that can't save says so and exits, and announces nothing" with scenarios {
+  with_yard(() => {
+    process = start_command(usual)
+    wait(150s)
+    set_disk_fault(each(:full, :error, :stalled("yard")), checks_next_run: false)
+    expect process.wait_for_exit(2m) == 1
+    expect process.stdout() == "" and process.stderr().contains("can't use the record")
+  })
+}
+
+test "half a line in the record is reported, and loses nothing else" with scenarios {
+  with_yard(() => {
+    write_file("yard/record.jsonl", `{"type":"slot","fini`)
+    process = start_command(usual)
+    expect_north_in(3m, process)
+    expect process.stderr() == "line 1 of the record is damaged, and is skipped\n"
+    expect certified_on_record() == "north south"
+  })
+}
+
+test "of two workers that start on one record, only one runs" with scenarios {
+  with_yard(() => {
+    processes = [start_command(usual), start_command(usual)]
+    wait(182s)
+    refused = processes.filter(process => process.exit_code() == 1)
+    expect refused.size == 1 and refused[0].stderr().contains("another worker is using")
+    expect saved_slot_count() == 3 and certified_on_record() == "north south"
+  })
+}
+
+test "a record that isn't there is an error, and not an empty list" with scenarios {
+  with_yard(() => { expect run_command("certified --record yrad").exit_code == 1 })
 }
 
 fn refusal(arguments: Str) -> Text {
