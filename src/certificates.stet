@@ -2,7 +2,7 @@
 import json { Json }
 import time
 import ./pile { Pile }
-import ./terms { Terms }
+import ./terms { Terms, hours_text }
 import ./yard { Finished }
 
 // Says that a pile was hot from `from` to `to`, and that the worker watched `credit` of that time.
@@ -63,7 +63,7 @@ fn is_certified(pile: Pile, terms: Terms, held: [Certificate]) -> Bool {
 }
 
 pub fn Certificate.summary(self) -> Text {
-  hours = @terms.required.float_seconds() / 3600
+  hours = hours_text(@terms.required)
   minimum = @terms.minimum.text().without_trailing_zeros()
   "{@pile} is certified: at least {minimum} C for {hours} h, from {@from} to {@to}"
 }

@@ -7,12 +7,12 @@ import sockets
 import tls
 import ./layout { Layout, Listing }
 import ./record
-import ./terms { Celsius, SlotLength, Terms }
+import ./terms { Celsius, Hours, SlotLength, Terms, hours_unit }
 import ./thermometer { Pacing }
 import ./worker { Job }
 
 // How long a stop may take before the program is ended without saving.
-const grace = 5s
+const grace = 10s
 
 // Polls compost thermometers, and certifies the piles that stay hot for long enough.
 type Command =
@@ -22,12 +22,12 @@ type Command =
 Command is cli.Cli
 
 data Run {
-  record: cli.File,   // the folder to keep the record in
-  piles: cli.File,    // a JSON file with each pile's probes and their URLs
-  minimum: Celsius,   // the lowest reading that counts as hot
-  hours: Hours,       // how long a pile has to stay hot
-  slot: SlotLength,   // every probe has to report once in this time, such as 10m
-  timeout: Timeout?,  // the limit for one try (default: a fifth of the slot, at most 10s)
+  record: cli.File,      // the folder to keep the record in
+  piles: cli.File,       // a JSON file with each pile's probes and their URLs
+  minimum: Celsius,      // the lowest reading that counts as hot
+  hours: RequiredHours,  // how long a pile has to stay hot
+  slot: SlotLength,      // every probe has to report once in this time, such as 10m
+  timeout: Timeout?,     // the limit for one try (default: a fifth of the slot, at most 10s)
 }
 
 Run is cli.Cli {
@@ -45,11 +45,11 @@ data Certified {
 
 Certified is cli.Cli { record as "--record FOLDER" }
 
-type Hours = Decimal(4) where it > 0, "must be above 0"
+type RequiredHours = Hours where it > 0, "must be above 0"
 type Timeout = Duration where it > 0s, "must be above 0"
 
 fn Run.terms(self) -> Terms {
-  required = 1h / 10_000 * @hours.units
+  required = hours_unit * @hours.units
   Terms { minimum: @minimum, required, slot_length: @slot }
 }
 

@@ -1,8 +1,8 @@
 // These tests run the real main on a simulated machine, and play the thermometers.
 import sim
 import server/scenarios {
-  CommandResult, FakeResponse, HostProcess, PeerRequest, Peers, peer_address, power_loss, read_file,
-  run_command, set_disk_fault, set_peer, start_command, wait, write_file,
+  CommandResult, FakeResponse, HostProcess, PeerRequest, Peers, move_clock, peer_address,
+  power_loss, read_file, run_command, set_disk_fault, set_peer, start_command, wait, write_file,
 }
 
 // Each probe is a peer, which reports 60 C at once unless a test has scripted its next answers.
@@ -154,14 +154,14 @@ test "a disk that hangs for a while delays no probe" with scenarios {
   })
 }
 
-test "a disk that hangs for good can't hold up a stop for more than five seconds" with scenarios {
+test "a disk that hangs for good can't hold up a stop for more than ten seconds" with scenarios {
   with_yard(() => {
     process = start_command(usual)
     wait(59s)
     set_disk_fault(:stalled("yard"))
     wait(2s)
     process.signal(:term)
-    expect process.wait_for_exit(6s) == 143
+    expect process.wait_for_exit(11s) == 143
   })
 }
 
@@ -173,7 +173,7 @@ test "on a slow disk, a stop waits for the finished slots" with scenarios {
     wait(150s + 500ms)
     expect Peers.asked.size == 3 * 4 and process.stdout() == ""
     process.signal(:term)
-    expect process.wait_for_exit(5s) == 0
+    expect process.wait_for_exit(8s) == 0  // Two saves have two syncs each.
     power_loss()
     expect saved_slot_count() == 3 and certified_on_record() == "north south"
   })
@@ -211,6 +211,110 @@ test "of two workers that start on one record, only one runs" with scenarios {
 
 test "a record that isn't there is an error, and not an empty list" with scenarios {
   with_yard(() => { expect run_command("certified --record yrad").exit_code == 1 })
+}
+
+// Runs the worker for two slots and a half, stops it, and leaves it stopped for `downtime`.
+fn run_and_stop(downtime: Duration) {
+  process = start_command(usual)
+  wait(150s)
+  stop(process)
+  wait(downtime)
+}
+
+test "each signal to stop saves the finished slots, and not the open one" with scenarios {
+  with_yard(() => {
+    process = start_command(usual)
+    wait(179s)
+    process.signal(each(:term, :int, :hup))
+    expect process.wait_for_exit(500ms) == 0
+    power_loss()
+    expect saved_slot_count() == 2 and certified_on_record() == ""
+  })
+}
+
+test "a stop within a slot keeps the streak, and that slot earns nothing" with scenarios {
+  with_yard(() => {
+    run_and_stop(10s)
+    process = start_command(usual)
+    expect_north_in(80s, process)
+    expect process.stderr().contains("pile north: goes on with 0.0333 h of credit")
+  })
+}
+
+test "a stop across a slot's end keeps the streak, and neither slot earns anything" with scenarios {
+  with_yard(() => {
+    run_and_stop(85s)
+    expect_north_in(65s, start_command(usual))
+  })
+}
+
+test "a stop that misses a whole slot breaks the streak" with scenarios {
+  with_yard(() => {
+    run_and_stop(each(91s, 48h))
+    expect_north_in(3m, start_command(usual))
+  })
+}
+
+test "a restart doesn't hide a cold reading in the open slot" with scenarios {
+  with_yard(() => {
+    Peers.script("tail", [reads("60"), reads("60"), reads("20")])
+    run_and_stop(10s)
+    expect_north_in(20s + 3m, start_command(usual))
+  })
+}
+
+test "nor does a crash, even just after a restart" with scenarios {
+  with_yard(() => {
+    Peers.script("tail", [reads("60"), reads("60"), reads("60"), reads("20")])
+    run_and_stop(40s)
+    _ = start_command(usual)
+    wait(1s)
+    power_loss()
+    expect_north_in(3m, start_command(usual))
+  })
+}
+
+test "a probe that was silent at the stop can still report after the restart" with scenarios {
+  with_yard(() => {
+    silent = reads("60", after: 1h)
+    Peers.script("tail", [reads("60"), reads("60"), silent, silent, silent])
+    run_and_stop(10s)
+    expect_north_in(80s, start_command(usual))
+  })
+}
+
+test "a streak doesn't carry over to another minimum or slot length" with scenarios {
+  with_yard(() => {
+    run_and_stop(10s)
+    expect_north_in(3m, start_command(each(usual.replace("55", "58"), usual.replace("1m", "30s"))))
+  })
+}
+
+test "a streak carries over to other hours" with scenarios {
+  with_yard(() => {
+    run_and_stop(10s)
+    expect_north_in(140s, start_command(usual.replace("0.05", "0.06")))
+  })
+}
+
+test "a pile whose probes change starts again, and the others go on" with scenarios {
+  with_yard(() => {
+    run_and_stop(10s)
+    piles = read_file("piles.json") else panic("the scene made it")
+    write_file("piles.json", piles.replace(`"tail"`, `"middle"`))
+    process = start_command(usual)
+    wait(82s)
+    expect certified_in(process.stdout()) == "south"
+    expect_north_in(118s, process)
+  })
+}
+
+test "a clock that's set back during a stop breaks the streak" with scenarios {
+  with_yard(() => {
+    run_and_stop(10m)
+    move_clock(-10m - 5s)
+    expect_north_in(3m, start_command(usual))
+  })
 }
 
 fn refusal(arguments: Str) -> Text {

@@ -54,4 +54,6 @@ pub fn Pile.without_readings(self) -> Pile {
   Pile { ..self, probes: @probes.map(probe => Probe { name: probe.name }) }
 }
 
+pub fn Pile.at_zero(self) -> Pile { Pile { ..@without_readings(), streak: none } }
+
 pub fn Pile.probe_names(self) -> List<Text> { @probes.map(probe => probe.name) }

@@ -4,6 +4,9 @@ import time
 
 pub type Celsius = Decimal(3)
 
+pub type Hours = Decimal(4)
+pub const hours_unit = 360ms  // This is 0.0001 h.
+
 // The record keeps times to the millisecond, so a slot has to start and end on one.
 pub type SlotLength = Duration
   where it > 0s and it.micros() % 1000 == 0, "must be a whole number of milliseconds, above 0"
@@ -23,4 +26,9 @@ pub fn Slot.contains(self, moment: Moment) -> Bool { @start <= moment < @end }
 
 pub fn Terms.slot_at(self, start: Moment) -> Slot {
   Slot { start, end: start + @slot_length, is_watched: true }
+}
+
+// Rounds down to the four places that --hours can have.
+pub fn hours_text(length: Duration) -> Text {
+  Hours.units(length / hours_unit).text().without_trailing_zeros()
 }

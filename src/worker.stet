@@ -5,15 +5,21 @@ import system
 import tasks
 import ./certificates
 import ./layout { Address, Layout }
-import ./record { Entry, History, SlotEntry }
-import ./terms { Terms }
+import ./pile { Probe }
+import ./record { Entry, History, SlotEntry, Start }
+import ./terms { Terms, hours_text }
 import ./thermometer { Answer, Pacing }
-import ./yard { Yard }
+import ./yard { Stop, Yard }
 
 pub data Job { layout: Layout, terms: Terms, pacing: Pacing, folder: Path }
 
 // Saving has a task of its own, so that a slow disk takes no time from the probes.
 pub fn run(job: Job, history: History) {
+  // The start is saved first. Otherwise a crash would leave the last stop as the last line, and
+  // the next run would resume from it without the readings that this one has seen.
+  claim before watch(_, _, _) { record.append returned _ }
+
+  record.append(job.folder, [:start(Start { at: Clock.now() })])
   queue.Queue<Entry>.new(system.no_limit).with_handle(unsaved => {
     _ = tasks.all(
       () => {
@@ -35,26 +41,48 @@ pub fn run(job: Job, history: History) {
 }
 
 fn watch(job: Job, history: History, save: fn(Entry)) {
-  var yard = Yard.new(job.terms, job.layout.piles, Clock.now().round_down(1ms))
+  var now = Clock.now().round_down(1ms)
+  var yard = history.stop?.resumed(job.terms, job.layout.piles, now)
+    else Yard.new(job.terms, job.layout.piles, now)
   var held = copy history.certificates
-  while not tasks.is_canceled() {
+  var finished = if yard.slot.is_watched { none } else { yard.advance_after_absence(now) }
+  if history.has_entries { log_streaks(yard) }
+
+  loop {
+    if finished is some(slot) {
+      earned = certificates.due(slot, held)
+      held.extend(earned)
+      save(:slot(SlotEntry { finished: slot, certificates: earned }))
+    }
+
+    if tasks.is_canceled() { break }
+    unheard = job.layout.addresses.filter(address => probe_at(yard, address).reading is none)
     (_, answers) = tasks.race(
       () => clock.sleep_until(yard.slot.end),
-      () => poll_until_canceled(job.layout.addresses, job.pacing),
+      () => poll_until_canceled(unheard, job.pacing),
     )
 
     now = Clock.now().round_down(1ms)
-    for index, address in job.layout.addresses {
+    for index, address in unheard {
       match answers[index] {
         :reading(reading) => yard.accept(address.pile_index, address.probe_index, reading)
         :no_reading(why) => if now >= yard.slot.end { log_missing(yard, address, why) }
       }
     }
 
-    finished = yard.advance(now) else continue
-    earned = certificates.due(finished, held)
-    held.extend(earned)
-    save(:slot(SlotEntry { finished, certificates: earned }))
+    finished = yard.advance(now)
+  }
+
+  save(:stop(Stop { at: now, yard }))
+}
+
+fn probe_at(yard: Yard, address: Address) -> read Probe {
+  yard.piles[address.pile_index].probes[address.probe_index]
+}
+
+fn log_streaks(yard: Yard) {
+  for pile in yard.piles {
+    Log.line("pile {pile.name}: goes on with {hours_text(pile.credit())} h of credit")
   }
 }
 
@@ -64,8 +92,7 @@ fn save_and_announce(folder: Path, entries: [Entry]) {
 
   record.append(folder, entries)
   for entry in entries {
-    :slot(slot) = entry
-    announce(slot)
+    if entry is :slot(slot) { announce(slot) }
   }
 }
 
@@ -91,6 +118,6 @@ fn poll_until_canceled(addresses: [Address], pacing: Pacing) -> List<Answer> {
 
 fn log_missing(yard: Yard, address: Address, why: Str) {
   pile = yard.piles[address.pile_index]
-  probe = pile.probes[address.probe_index]
+  probe = probe_at(yard, address)
   Log.line("pile {pile.name}: no reading from {probe.name}: {system.unquoted_line(why)}")
 }

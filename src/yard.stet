@@ -19,16 +19,55 @@ pub type Yard { pub readonly terms: Terms, pub readonly slot: Slot, pub readonly
     if pile.streak is some(streak) { 0s <= streak.credit <= @slot.start - streak.since }
   }
 
+pub Yard is Json
+
 // A slot that's over, with its readings and the streaks that they led to.
 pub data Finished is Json { terms: Terms, slot: Slot, piles: List<Pile> }
+
+// The yard as it stood when the worker was told to stop.
+pub data Stop is Json { at: Moment, yard: Yard }
 
 // Starts a slot at `now`, with these piles at zero.
 pub fn Yard.new(terms: Terms, piles: [Pile], now: Moment) -> Yard {
   claim result.terms == terms and result.slot.start == now and result.piles.size == piles.size
   claim every pile in result.piles { pile.streak is none }
 
-  at_zero = piles.map(pile => Pile { ..pile.without_readings(), streak: none })
-  Yard { terms, slot: terms.slot_at(now), piles: at_zero }
+  Yard { terms, slot: terms.slot_at(now), piles: piles.map(pile => pile.at_zero()) }
+}
+
+// Takes up the slot that was open when the last run stopped, with the readings that it had, so a
+// restart can't hide a cold one. Returns none if the streaks can't be trusted under these terms.
+pub fn Stop.resumed(self, terms: Terms, piles: [Pile], now: Moment) -> Yard? {
+  claim (result is not none)
+    == (now >= @at
+      and terms.minimum == @yard.terms.minimum
+      and terms.slot_length == @yard.terms.slot_length)
+
+  // The interrupted slot earns nothing, and a pile only gets back what it had with the same probes.
+  claim if result is some(yard) {
+    yard.terms == terms
+      and yard.slot == Slot { ..@yard.slot, is_watched: false }
+      and yard.piles.size == piles.size
+      and every index, pile in yard.piles {
+        pile.name == piles[index].name
+          and (pile.streak is none
+            or (@yard.piles.has(pile) and pile.probe_names() == piles[index].probe_names()))
+      }
+  }
+
+  // If the clock has been set back, there's no telling how long the stop was.
+  if now < @at { return none }
+  if terms.minimum != @yard.terms.minimum or terms.slot_length != @yard.terms.slot_length {
+    return none
+  }
+
+  carried = piles.map(pile => @yard.saved_state_of(pile))
+  Yard { terms, slot: Slot { ..@yard.slot, is_watched: false }, piles: carried }
+}
+
+fn Yard.saved_state_of(self, pile: Pile) -> Pile {
+  @piles.first_where(saved => saved.name == pile.name and saved.probe_names() == pile.probe_names())
+    else pile.at_zero()
 }
 
 // Keeps a probe's answer if it's the first to arrive within the slot.
@@ -42,6 +81,24 @@ pub fn Yard.accept(edit self, pile_index: Size, probe_index: Size, reading: Read
 
   edit probe = @piles[pile_index].probes[probe_index]
   if probe.reading is none and @slot.contains(reading.at) { probe.reading = reading }
+}
+
+// Like `advance`, when the worker hasn't been running until `now`.
+pub fn Yard.advance_after_absence(edit self, now: Moment) -> Finished? {
+  claim (result is none) == (now < old @slot.end)
+
+  // No pile gains anything, and nor can it from a slot that began while the worker was away.
+  claim if result is some(finished) {
+    every index, before in old @piles { finished.piles[index].credit() <= before.credit() }
+  }
+
+  claim every index, before in old @piles { @piles[index].credit() <= before.credit() }
+  claim if @slot.is_watched { @slot.start == now }
+
+  @slot.is_watched = false
+  finished = @advance(now)
+  if @slot.start < now { @slot.is_watched = false }
+  finished
 }
 
 // If the slot is over at `now`, judges each pile, opens the next slot and returns the finished one.
