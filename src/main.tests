@@ -317,6 +317,61 @@ test "a clock that's set back during a stop breaks the streak" with scenarios {
   })
 }
 
+// Starts the worker, and returns once it has run for two slots and a half.
+fn well_under_way() -> HostProcess {
+  process = start_command(usual)
+  wait(150s)
+  process
+}
+
+fn pause(process: HostProcess, length: Duration) {
+  process.signal(:stop)
+  wait(length)
+  process.signal(:cont)
+}
+
+test "a short pause keeps the streak, and its slot earns nothing" with scenarios {
+  with_yard(() => {
+    process = well_under_way()
+    pause(process, 10s)
+    expect_north_in(80s, process)
+  })
+}
+
+test "a pause that misses a whole slot breaks the streak" with scenarios {
+  with_yard(() => {
+    process = well_under_way()
+    pause(process, 5m)
+    expect_north_in(3m, process)
+  })
+}
+
+test "an answer that's only read after a pause past its slot is late" with scenarios {
+  with_yard(() => {
+    Peers.script("tail", [reads("60"), reads("60"), reads("60", after: 35s)])
+    process = start_command("{usual} --timeout 5m")
+    wait(150s)
+    pause(process, 40s)
+    expect_north_in(50s + 3m, process)
+  })
+}
+
+test "a clock that jumps a little forward earns nothing" with scenarios {
+  with_yard(() => {
+    process = well_under_way()
+    move_clock(20s)
+    expect_north_in(70s, process)
+  })
+}
+
+test "a clock that's set back or far forward breaks the streak" with scenarios {
+  with_yard(() => {
+    process = well_under_way()
+    move_clock(each(-20s, -24h, 24h * 365 * 100))
+    expect_north_in(3m, process)
+  })
+}
+
 fn refusal(arguments: Str) -> Text {
   result = run_command(arguments)
   expect result.exit_code == 2 and result.stdout == ""

@@ -1,5 +1,4 @@
 // Polls every probe in each slot and records the results, until it's canceled.
-import clock
 import queue
 import system
 import tasks
@@ -9,7 +8,8 @@ import ./pile { Probe }
 import ./record { Entry, History, SlotEntry, Start }
 import ./terms { Terms, hours_text }
 import ./thermometer { Answer, Pacing }
-import ./yard { Stop, Yard }
+import ./vigil { Lapse, Vigil }
+import ./yard { Finished, Stop, Yard }
 
 pub data Job { layout: Layout, terms: Terms, pacing: Pacing, folder: Path }
 
@@ -41,13 +41,19 @@ pub fn run(job: Job, history: History) {
 }
 
 fn watch(job: Job, history: History, save: fn(Entry)) {
-  var now = Clock.now().round_down(1ms)
-  var yard = history.stop?.resumed(job.terms, job.layout.piles, now)
-    else Yard.new(job.terms, job.layout.piles, now)
-  var held = copy history.certificates
-  var finished = if yard.slot.is_watched { none } else { yard.advance_after_absence(now) }
+  var vigil = Vigil.new(), held = copy history.certificates
+  var now = vigil.look().0
+  resumed = history.stop?.resumed(job.terms, job.layout.piles, now)
+  var finished: Finished? = none
+  var yard = Yard.new(job.terms, job.layout.piles, now)
+  if resumed is some(saved) {
+    yard = saved
+    finished = yard.advance_after_absence(now)
+  }
+
   if history.has_entries { log_streaks(yard) }
 
+  // A round lasts until the slot's end, a lapse or a stop, which cancels the tries under way.
   loop {
     if finished is some(slot) {
       earned = certificates.due(slot, held)
@@ -58,11 +64,12 @@ fn watch(job: Job, history: History, save: fn(Entry)) {
     if tasks.is_canceled() { break }
     unheard = job.layout.addresses.filter(address => probe_at(yard, address).reading is none)
     (_, answers) = tasks.race(
-      () => clock.sleep_until(yard.slot.end),
+      () => vigil.wait_until(yard.slot.end),
       () => poll_until_canceled(unheard, job.pacing),
     )
 
-    now = Clock.now().round_down(1ms)
+    (round_end, lapse) = vigil.look()
+    now = round_end
     for index, address in unheard {
       match answers[index] {
         :reading(reading) => yard.accept(address.pile_index, address.probe_index, reading)
@@ -70,10 +77,26 @@ fn watch(job: Job, history: History, save: fn(Entry)) {
       }
     }
 
-    finished = yard.advance(now)
+    finished = move_on(edit yard, now, lapse)
+    if lapse is not none { log_streaks(yard) }
   }
 
   save(:stop(Stop { at: now, yard }))
+}
+
+fn move_on(edit yard: Yard, now: Moment, lapse: Lapse?) -> Finished? {
+  match lapse {
+    none => yard.advance(now)
+    some(:absence) => {
+      Log.line("the worker was paused or the clock was set forward, and that earns no credit")
+      yard.advance_after_absence(now)
+    }
+    some(:clock_set_back) => {
+      Log.line("the clock was set back, so every pile starts again")
+      yard = Yard.new(yard.terms, yard.piles, now)
+      none
+    }
+  }
 }
 
 fn probe_at(yard: Yard, address: Address) -> read Probe {

@@ -1,0 +1,57 @@
+// Keeps the time, and notices when the worker was paused or the clock was changed.
+//
+// Slots follow the wall clock, since only that goes on across a restart or while the machine is
+// asleep. Checking it often against the monotonic clock keeps a jump from earning credit.
+import tasks
+
+const check_interval = 1s
+
+// How late a check may be, and how far the two clocks may part between checks.
+const tolerance = 2s
+
+// A pause, a sleeping machine and a clock that's set forward all count as an absence.
+pub type Lapse = absence | clock_set_back
+
+pub type Vigil { wall: Moment, monotonic: MonotonicTime, lapse: Lapse? = none }
+
+pub fn Vigil.new() -> Vigil { Vigil { wall: Clock.now(), monotonic: Clock.monotonic() } }
+
+// Returns at `end`, at a lapse, or when the task is canceled.
+pub fn Vigil.wait_until(edit self, end: Moment) {
+  @check()
+  while @lapse is none and @wall < end and tasks.sleep(min(check_interval, end - @wall)) is :woke {
+    @check()
+  }
+}
+
+// Returns the time, to the millisecond, and any lapse since the last call.
+pub fn Vigil.look(edit self) -> (Moment, Lapse?) {
+  @check()
+  (@wall.round_down(1ms), @lapse.take())
+}
+
+fn Vigil.check(edit self) {
+  wall = Clock.now()
+  monotonic = Clock.monotonic()
+  if @lapse is not some(:clock_set_back) {
+    @lapse = lapse_in(wall - @wall, monotonic - @monotonic) else @lapse
+  }
+
+  (@wall, @monotonic) = (wall, monotonic)
+}
+
+fn lapse_in(by_wall: Duration, by_monotonic: Duration) -> Lapse? {
+  if by_wall < by_monotonic - tolerance { return :clock_set_back }
+  if by_wall > check_interval + tolerance { return :absence }
+  none
+}
+
+test lapse_in {
+  1s, 1s   => none
+  3s, 3s   => none
+  4s, 4s   => :absence
+  1h, 1s   => :absence
+  -1s, 1s  => none
+  -2s, 1s  => :clock_set_back
+  10m, 70m => :clock_set_back
+}
