@@ -22,6 +22,8 @@ fn Thermometers.script(edit self, probe: Str, answers: [FakeResponse]) {
   for answer in answers { @scripts.get_or_insert(probe, Deque()).push_back(answer) }
 }
 
+fn Thermometers.forget_scripts(edit self) { @scripts.clear() }
+
 with Peers = Thermometers {}
 
 fn reads(celsius: Str, after: Duration = 0s) -> FakeResponse {
@@ -369,6 +371,82 @@ test "a clock that's set back or far forward breaks the streak" with scenarios {
     process = well_under_way()
     move_clock(each(-20s, -24h, 24h * 365 * 100))
     expect_north_in(3m, process)
+  })
+}
+
+// A pile needs two slots of four seconds each, which keeps the searches below quick.
+const brief = "run --record yard --piles piles.json --minimum 55 --hours 0.002 --slot 4s"
+
+test "whatever fails, a cold pile isn't certified, and no announcement is lost" with scenarios {
+  set_time_limit(120s)
+  with_yard(() => {
+    // No two of this probe's answers in a row are hot.
+    for _ in 0..20 {
+      Peers.script("tail", [reads("60"), reads("20"), reads("20"), reads("20")])
+    }
+
+    var announced = ""
+    simulate(
+      () => for length in [5s, 12s] {
+        process = start_command(brief)
+        wait(length)
+        process.signal(:term)
+        _ = process.wait_for_exit(1m)
+        announced += process.stdout()
+      }
+    )
+
+    power_loss()
+    on_record = run_command("certified --record yard").stdout
+    expect announced.lines().all(line => on_record.contains(line))
+
+    // Once the faults are over, the hot pile is certified, and just once.
+    process = start_command(brief)
+    wait(20s)
+    stop(process)
+    expect certified_on_record() == "south"
+  })
+}
+
+// What the probe `tail` does in one slot.
+table Turn      | is_hot: Bool {
+  hot           | true
+  slow          | true
+  retried       | true
+  garbled_first | true
+  cold          | false
+  silent        | false
+}
+
+type Turns = List<Turn> where it.size <= 7
+
+fn Turn.answers(self) -> List<FakeResponse> {
+  match self {
+    :hot => [reads("55")]
+    :slow => [reads("70", after: 500ms)]
+    :retried => [reads("20", after: 1500ms), reads("70")]
+    :garbled_first => [reads("7O"), reads("70")]
+    :cold => [reads("54.9999"), reads("70")]
+    :silent => List.filled(9, reads("70", after: 4s))
+  }
+}
+
+test "the worker agrees with a plain reading of the spec" (turns: Turns) with scenarios {
+  set_time_limit(120s)
+  sim.set_max_delay(0ms)
+  with_yard(() => {
+    process = start_command(brief)
+    for turn in turns {
+      Peers.forget_scripts()
+      Peers.script("tail", turn.answers())
+      wait(if Peers.asked.is_empty() { 3900ms } else { 4s })
+    }
+
+    wait(200ms)
+    stop(process)
+    has_stretch = turns.map(turn => if turn.is_hot { "H" } else { "-" }).join("").contains("HH")
+    expect certified_in(process.stdout()).contains("north") == has_stretch
+    expect saved_slot_count() == turns.size
   })
 }
 
