@@ -1,0 +1,118 @@
+#!/usr/bin/env python3
+"""Runs the built program, $PROGRAM, against real sockets, signals and a real disk."""
+import asyncio
+import json
+import os
+import resource
+import signal
+import subprocess
+import time
+
+PROGRAM = os.environ["PROGRAM"]
+asked = {}
+
+
+async def thermometer(reader, writer):
+    """Plays every probe. The first part of the path says how this one behaves."""
+    try:
+        path = (await reader.readuntil(b"\r\n\r\n")).split()[1].decode()
+        asked[path] = asked.get(path, 0) + 1
+        kind = path.split("/")[1]
+        if kind == "stuck" or (kind == "flaky" and asked[path] % 2 == 1):
+            await reader.read()
+        else:
+            celsius = 31 if kind == "cold" else 62.5
+            writer.write(b'HTTP/1.0 200 OK\r\n\r\n{"celsius": %a}' % celsius)
+    except (asyncio.IncompleteReadError, ConnectionError):
+        pass  # The worker gave up on this try.
+    finally:
+        writer.close()
+
+
+async def run_until(name, piles, port, options, is_done):
+    """Runs the worker until its record satisfies is_done, stops it, and returns the record."""
+    with open(f"{name}.json", "w") as file:
+        json.dump(
+            {
+                pile: {
+                    f"p{i}": f"http://127.0.0.1:{port}/{kind}/{pile}/{i}"
+                    for i, kind in enumerate(kinds)
+                }
+                for pile, kinds in piles.items()
+            },
+            file,
+        )
+    command = [PROGRAM, "run", "--record", name, "--piles", f"{name}.json", "--minimum", "55"]
+    with open(f"{name}.log", "w") as log:
+        worker = subprocess.Popen(command + options, stdout=log, stderr=log, preexec_fn=usual_limit)
+    try:
+        deadline = time.monotonic() + 45
+        while not is_done(entries(name)):
+            assert worker.poll() is None, open(f"{name}.log").read()
+            assert time.monotonic() < deadline, open(f"{name}.log").read()[-2000:]
+            await asyncio.sleep(0.2)
+        worker.send_signal(signal.SIGTERM)
+        assert worker.wait(timeout=5) == 0
+    finally:
+        worker.kill()
+    return entries(name)
+
+
+def usual_limit():
+    """Starts the worker with the 1,024 open files that most systems allow by default."""
+    hard = resource.getrlimit(resource.RLIMIT_NOFILE)[1]
+    resource.setrlimit(resource.RLIMIT_NOFILE, (min(1024, hard), hard))
+
+
+def entries(name):
+    try:
+        with open(f"{name}/record.jsonl") as file:
+            return [json.loads(line) for line in file if line.endswith("\n")]
+    except FileNotFoundError:
+        return []
+
+
+def certified(name):
+    output = subprocess.check_output([PROGRAM, "certified", "--record", name], text=True)
+    return sorted(line.split()[0] for line in output.splitlines())
+
+
+def slots(record):
+    return [entry for entry in record if entry["type"] == "slot"]
+
+
+def has_certificate(record):
+    return any(slot["certificates"] for slot in slots(record))
+
+
+async def a_small_yard_with_a_restart(port):
+    piles = {"good": ["hot", "flaky"], "chilly": ["hot", "cold"], "jammed": ["stuck", "hot"]}
+    options = ["--hours", "0.004", "--slot", "5s"]
+    record = await run_until("small", piles, port, options, slots)
+    assert record[-1]["type"] == "stop" and certified("small") == []
+
+    # The three slots that count are the one before the stop, and two after the one that it cut.
+    record = await run_until("small", piles, port, options, has_certificate)
+    watched = [slot["finished"]["slot"]["is_watched"] for slot in slots(record)]
+    assert watched == [True, False, True, True], watched
+    assert certified("small") == ["good"]
+
+
+async def many_stuck_probes_delay_no_others(port):
+    piles = {f"jammed{n}": ["stuck"] * 10 for n in range(150)}
+    piles.update({f"good{n}": ["hot"] * 10 for n in range(50)})
+    options = ["--hours", "0.001", "--slot", "8s", "--timeout", "1m"]
+    await run_until("large", piles, port, options, slots)
+    assert certified("large") == sorted(f"good{n}" for n in range(50))
+
+
+async def main():
+    hard = resource.getrlimit(resource.RLIMIT_NOFILE)[1]
+    resource.setrlimit(resource.RLIMIT_NOFILE, (min(hard, 16384), hard))
+    server = await asyncio.start_server(thermometer, "127.0.0.1", 0, backlog=4096)
+    port = server.sockets[0].getsockname()[1]
+    await a_small_yard_with_a_restart(port)
+    await many_stuck_probes_delay_no_others(port)
+
+
+asyncio.run(main())

@@ -1,4 +1,0 @@
-#!/bin/sh
-# Tries the built program, $PROGRAM. It runs in an empty folder.
-set -e
-"$PROGRAM" --help | grep -q usage
