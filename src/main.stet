@@ -72,7 +72,10 @@ fn run(options: Run) -> u8 {
   pacing = Pacing.new(options.slot, options.timeout)
   job = Job { layout, terms: options.terms(), pacing, folder }
   with Tls = tls.Off {}, Http = client.new_pool(quiet: true) {
-    _ = sockets.until_signal([:int, :term, :hup], grace, () => worker.run(job, history))
+    (_, received) = sockets.until_signal([:int, :term, :hup], grace, () => worker.run(job, history))
+
+    // A closed output stops the work too, but nobody asked for that, so it isn't a success.
+    if received is some(:pipe) { Signals.exit_with_signal(:pipe) }
   }
 
   0

@@ -211,6 +211,14 @@ test "of two workers that start on one record, only one runs" with scenarios {
   })
 }
 
+test "a closed output ends the worker with 141, and loses no certificate" with scenarios {
+  with_yard(() => {
+    process = start_command(usual)
+    process.close_output()
+    expect process.wait_for_exit(4m) == 141 and certified_on_record() == "north south"
+  })
+}
+
 test "a record that isn't there is an error, and not an empty list" with scenarios {
   with_yard(() => { expect run_command("certified --record yrad").exit_code == 1 })
 }

@@ -23,8 +23,8 @@ async def thermometer(reader, writer):
         else:
             celsius = 31 if kind == "cold" else 62.5
             writer.write(b'HTTP/1.0 200 OK\r\n\r\n{"celsius": %a}' % celsius)
-    except (asyncio.IncompleteReadError, ConnectionError):
-        pass  # The worker gave up on this try.
+    except (asyncio.IncompleteReadError, asyncio.CancelledError, ConnectionError):
+        pass  # The worker gave up on this try, or the test is over.
     finally:
         writer.close()
 
