@@ -79,6 +79,16 @@ pub fn Yard.accept(edit self, pile_index: Size, probe_index: Size, reading: Read
   claim @piles[pile_index].probes[probe_index].reading
     == if held is none and @slot.start <= reading.at < @slot.end { reading } else { held }
 
+  // An answer changes no streak, and never stands in for another probe's.
+  claim @terms == old @terms and @slot == old @slot and @piles.size == old @piles.size
+  claim every index, before in old @piles {
+    @piles[index].streak == before.streak
+      and @piles[index].probes.size == before.probes.size
+      and every position, probe in before.probes {
+        (index == pile_index and position == probe_index) or @piles[index].probes[position] == probe
+      }
+  }
+
   edit probe = @piles[pile_index].probes[probe_index]
   if probe.reading is none and @slot.contains(reading.at) { probe.reading = reading }
 }
@@ -114,7 +124,8 @@ pub fn Yard.advance(edit self, now: Moment) -> Finished? {
 
   claim if result is some(finished) {
     every index, before in old @piles {
-      finished.piles[index].credit() == credit_after(before, old @slot, @terms)
+      finished.piles[index].name == before.name
+        and finished.piles[index].credit() == credit_after(before, old @slot, @terms)
     }
   }
 
@@ -128,6 +139,7 @@ pub fn Yard.advance(edit self, now: Moment) -> Finished? {
   // Streaks go on only in the very next slot. If that has passed too, its readings are missing.
   claim if result is some(finished) and now < old @slot.end + @terms.slot_length {
     @slot.start == old @slot.end
+      and @slot.end == @slot.start + @terms.slot_length
       and every index, pile in @piles { pile.streak == finished.piles[index].streak }
   }
 
