@@ -18,3 +18,24 @@
 4. One stuck probe never delays another.
 5. Time during which the worker was stopped earns no credit.
 6. When told to stop, the worker exits promptly, and no finished slot or certificate is lost.
+
+## Other rules
+- A reading equal to the minimum is hot. Readings are rounded down to a thousandth of a degree.
+- A probe's first reading in a slot is final. An error or a garbled answer is retried like a timeout,
+  and so is an answer of over 64 KB. An answer to a try that has timed out is never read.
+- Slots run back to back from the worker's start, and keep their places across a quick restart. Each
+  includes its start and not its end.
+- Credit comes in whole slots, at each one's end, so the hours required are rounded up to whole slots.
+- After a crash, a power cut or a failed save, every streak starts again, since a cold reading may
+  have been lost. Certificates stay.
+- A streak goes on after a stop only with the same minimum and slot length, and the same names for
+  the pile and its probes. The hours and the URLs may change.
+- A pile is certified once. With other terms or other probes it can earn a further certificate.
+- If the worker is held up, or the clock jumps forward, by more than 2 to 3 s, that counts as a stop.
+  If the clock is set back by more than 2 s, or to before the last stop, every streak starts again.
+- The length of a stop is read from the wall clock, so that has to be right when the worker starts.
+- The worker's output has to be read. A full pipe holds it up, which counts as a stop.
+- A stop that can't save within 10 s ends the worker as a crash does.
+- A damaged line in the record is reported and skipped, along with any certificate in it.
+- Only one worker can use a record at a time.
+- An empty yard, a pile with no probes, a repeated name and a URL that's listed twice are refused.
