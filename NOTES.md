@@ -8,6 +8,9 @@
   reports 850 °C counts as hot.
 - **Can a pile lose its certificate?** Here it can't, since a pile is meant to cool afterward. So a
   new batch needs a new name, even if it lies in the same place.
+- **What if there are more probes than open files?** They can't all be asked at once, and taking
+  turns would let stuck probes delay the rest. So the worker refuses to start, even if every probe
+  happens to be healthy, and says what limit it needs.
 
 ## Rules that must always hold
 1. A pile is certified only after an unbroken stretch of hot slots that covers the hours required,

@@ -6,6 +6,7 @@ import settings
 import sockets
 import tls
 import ./layout { Layout, Listing }
+import ./open_files
 import ./record
 import ./terms { Celsius, Hours, SlotLength, Terms, hours_unit }
 import ./thermometer { Pacing }
@@ -54,10 +55,13 @@ fn Run.terms(self) -> Terms {
 }
 
 fn load_layout() -> Layout {
-  Layout.of(settings.load(() => {
+  layout = Layout.of(settings.load(() => {
     :run(options) = cli.given<Command>() else panic("only `run` has piles")
     settings.read_json<Listing>(options.piles.path())
   }))
+
+  open_files.check_limit(layout.addresses)
+  layout
 }
 
 fn run(options: Run) -> u8 {

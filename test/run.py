@@ -29,8 +29,8 @@ async def thermometer(reader, writer):
         writer.close()
 
 
-async def run_until(name, piles, port, options, is_done):
-    """Runs the worker until its record satisfies is_done, stops it, and returns the record."""
+def start(name, piles, port, options, max_files):
+    """Starts the worker with a hard limit of max_files, and the usual soft limit of 1,024."""
     with open(f"{name}.json", "w") as file:
         json.dump(
             {
@@ -44,7 +44,17 @@ async def run_until(name, piles, port, options, is_done):
         )
     command = [PROGRAM, "run", "--record", name, "--piles", f"{name}.json", "--minimum", "55"]
     with open(f"{name}.log", "w") as log:
-        worker = subprocess.Popen(command + options, stdout=log, stderr=log, preexec_fn=usual_limit)
+        return subprocess.Popen(
+            command + options,
+            stdout=log,
+            stderr=log,
+            preexec_fn=lambda: resource.setrlimit(resource.RLIMIT_NOFILE, (1024, max_files)),
+        )
+
+
+async def run_until(name, piles, port, options, is_done, max_files=4096):
+    """Runs the worker until its record satisfies is_done, stops it, and returns the record."""
+    worker = start(name, piles, port, options, max_files)
     try:
         deadline = time.monotonic() + 45
         while not is_done(entries(name)):
@@ -56,12 +66,6 @@ async def run_until(name, piles, port, options, is_done):
     finally:
         worker.kill()
     return entries(name)
-
-
-def usual_limit():
-    """Starts the worker with the 1,024 open files that most systems allow by default."""
-    hard = resource.getrlimit(resource.RLIMIT_NOFILE)[1]
-    resource.setrlimit(resource.RLIMIT_NOFILE, (min(1024, hard), hard))
 
 
 def entries(name):
@@ -106,6 +110,30 @@ async def many_stuck_probes_delay_no_others(port):
     assert certified("large") == sorted(f"good{n}" for n in range(50))
 
 
+def jammed_yard(stuck_count):
+    """The healthy probe is listed last, so that it's the one that would have to wait."""
+    return {"jammed": ["stuck"] * stuck_count, "good": ["hot"]}
+
+
+def too_few_open_files_are_refused(port):
+    options = ["--hours", "0.002", "--slot", "4s", "--timeout", "1m"]
+    worker = start("refused", jammed_yard(1500), port, options, max_files=1024)
+    try:
+        assert worker.wait(timeout=10) == 2
+    finally:
+        worker.kill()
+    assert "need 1565 open files, and the limit is 1024" in open("refused.log").read()
+    assert not os.path.exists("refused")
+
+
+async def just_enough_open_files_delay_no_probe(port):
+    # The first slot is saved while the second one's tries hold all the connections.
+    options = ["--hours", "0.002", "--slot", "4s", "--timeout", "1m"]
+    record = await run_until("full", jammed_yard(959), port, options, has_certificate, 1024)
+    assert certified("full") == ["good"] and slots(record)[1]["certificates"]
+    assert "open files" not in open("full.log").read()
+
+
 async def main():
     hard = resource.getrlimit(resource.RLIMIT_NOFILE)[1]
     resource.setrlimit(resource.RLIMIT_NOFILE, (min(hard, 16384), hard))
@@ -113,6 +141,8 @@ async def main():
     port = server.sockets[0].getsockname()[1]
     await a_small_yard_with_a_restart(port)
     await many_stuck_probes_delay_no_others(port)
+    too_few_open_files_are_refused(port)
+    await just_enough_open_files_delay_no_probe(port)
 
 
 asyncio.run(main())
