@@ -1,7 +1,7 @@
 // Decides which piles have earned a certificate.
 import json { Json }
 import time
-import ./pile { Pile }
+import ./pile { Pile, has_probes }
 import ./terms { Terms, hours_text }
 import ./yard { Finished }
 
@@ -15,24 +15,33 @@ pub data Certificate is Json {
   credit: time.Seconds,
 }
 
+// Says whether the certificate is for this pile, with just these probes, under these terms.
+pub spec fn is_for(certificate: Certificate, pile: Pile, terms: Terms) -> Bool {
+  certificate.pile == pile.name
+    and has_probes(pile, certificate.probes)
+    and certificate.terms == terms
+}
+
 // Returns the certificates that are due at the end of a slot, given the ones that are `held`.
 pub fn due(finished: Finished, held: [Certificate]) -> List<Certificate> {
-  // Each is for a pile whose streak has all the hours required, and that didn't have one.
+  // Each states the streak of a pile that has all the hours required, and that didn't have one.
   claim every certificate in result {
-    certificate.terms == finished.terms
-      and certificate.to == finished.slot.end
+    certificate.to == finished.slot.end
       and certificate.credit >= finished.terms.required
       and any pile in finished.piles {
-        pile.name == certificate.pile
-          and pile.credit() == certificate.credit
-          and not is_certified(pile, finished.terms, held)
+        is_for(certificate, pile, finished.terms)
+          and pile.streak is some(streak)
+          and certificate.from == streak.since
+          and certificate.credit == streak.credit
+          and every earlier in held { not is_for(earlier, pile, finished.terms) }
       }
   }
 
   // No pile that has the hours is kept waiting.
   claim every pile in finished.piles {
-    if pile.credit() >= finished.terms.required and not is_certified(pile, finished.terms, held) {
-      any certificate in result { certificate.pile == pile.name }
+    if pile.credit() >= finished.terms.required {
+      (any earlier in held { is_for(earlier, pile, finished.terms) })
+        or any certificate in result { is_for(certificate, pile, finished.terms) }
     }
   }
 
@@ -55,6 +64,8 @@ fn earned_by(pile: Pile, finished: Finished, held: [Certificate]) -> Certificate
 
 // A certificate says nothing of other terms or other probes, so under those a pile earns a new one.
 fn is_certified(pile: Pile, terms: Terms, held: [Certificate]) -> Bool {
+  claim result == any certificate in held { is_for(certificate, pile, terms) }
+
   held.any(certificate => {
     certificate.pile == pile.name
       and certificate.terms == terms

@@ -28,6 +28,12 @@ pub spec fn is_all_hot(pile: Pile, minimum: Celsius) -> Bool {
   }
 }
 
+// Says whether the pile's probes have just these names, in this order.
+pub spec fn has_probes(pile: Pile, names: [Text]) -> Bool {
+  names.size == pile.probes.size
+    and every index, probe in pile.probes { probe.name == names[index] }
+}
+
 // Returns the pile with its streak extended or broken by the readings of a finished slot.
 pub fn Pile.judged(self, slot: Slot, minimum: Celsius) -> Pile {
   claim result.name == @name and result.probes == @probes
@@ -56,4 +62,8 @@ pub fn Pile.without_readings(self) -> Pile {
 
 pub fn Pile.at_zero(self) -> Pile { Pile { ..@without_readings(), streak: none } }
 
-pub fn Pile.probe_names(self) -> List<Text> { @probes.map(probe => probe.name) }
+pub fn Pile.probe_names(self) -> List<Text> {
+  claim has_probes(self, result)
+
+  @probes.map(probe => probe.name)
+}
