@@ -34,20 +34,33 @@ pub spec fn has_probes(pile: Pile, names: [Text]) -> Bool {
     and every index, probe in pile.probes { probe.name == names[index] }
 }
 
-// Returns the pile with its streak extended or broken by the readings of a finished slot.
-pub fn Pile.judged(self, slot: Slot, minimum: Celsius) -> Pile {
-  claim result.name == @name and result.probes == @probes
+// Says whether `after` is what a finished slot makes of the pile `before`.
+pub spec fn is_judged(after: Pile, before: Pile, slot: Slot, minimum: Celsius) -> Bool {
+  // It keeps the readings that it was judged by.
+  if after.name != before.name or after.probes != before.probes { return false }
 
   // One cold or missing reading breaks the streak.
-  claim if not is_all_hot(self, minimum) { result.streak is none }
+  if not is_all_hot(before, minimum) { return after.streak is none }
 
   // A hot slot adds its length if the worker ran throughout, and otherwise changes nothing.
-  claim if is_all_hot(self, minimum) and slot.is_watched {
-    result.credit() == @credit() + (slot.end - slot.start)
-      and result.streak?.since == (@streak?.since else slot.start)
-  }
+  if not slot.is_watched { return after.streak == before.streak }
+  after.streak is some(streak)
+    and streak.since == (before.streak?.since else slot.start)
+    and streak.credit == (before.streak?.credit else 0s) + (slot.end - slot.start)
+}
 
-  claim if is_all_hot(self, minimum) and not slot.is_watched { result.streak == @streak }
+// Says whether `blank` has the same name and probes as `pile`, and no readings.
+pub spec fn is_blank_copy(blank: Pile, pile: Pile) -> Bool {
+  blank.name == pile.name
+    and blank.probes.size == pile.probes.size
+    and every index, probe in blank.probes {
+      probe.name == pile.probes[index].name and probe.reading is none
+    }
+}
+
+// Returns the pile with its streak extended or broken by the readings of a finished slot.
+pub fn Pile.judged(self, slot: Slot, minimum: Celsius) -> Pile {
+  claim is_judged(result, self, slot, minimum)
 
   is_hot = not @probes.is_empty() and @probes.all(probe => probe.is_hot(minimum))
   if not is_hot { return Pile { ..self, streak: none } }

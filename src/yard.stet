@@ -1,6 +1,6 @@
 // All the piles, as they move from one slot to the next. Nothing here reads a clock or waits.
 import json { Json }
-import ./pile { Pile, Reading, is_all_hot }
+import ./pile { Pile, Reading, is_blank_copy, is_judged }
 import ./terms { Slot, Terms }
 
 // The piles' streaks are as they stood when the current slot began.
@@ -29,8 +29,11 @@ pub data Stop is Json { at: Moment, yard: Yard }
 
 // Starts a slot at `now`, with these piles at zero.
 pub fn Yard.new(terms: Terms, piles: [Pile], now: Moment) -> Yard {
-  claim result.terms == terms and result.slot.start == now and result.piles.size == piles.size
-  claim every pile in result.piles { pile.streak is none }
+  claim result.terms == terms and result.piles.size == piles.size
+  claim result.slot == Slot { start: now, end: now + terms.slot_length, is_watched: true }
+  claim every index, pile in result.piles {
+    is_blank_copy(pile, piles[index]) and pile.streak is none
+  }
 
   Yard { terms, slot: terms.slot_at(now), piles: piles.map(pile => pile.at_zero()) }
 }
@@ -82,10 +85,13 @@ pub fn Yard.accept(edit self, pile_index: Size, probe_index: Size, reading: Read
   // An answer changes no streak, and never stands in for another probe's.
   claim @terms == old @terms and @slot == old @slot and @piles.size == old @piles.size
   claim every index, before in old @piles {
-    @piles[index].streak == before.streak
+    @piles[index].name == before.name
+      and @piles[index].streak == before.streak
       and @piles[index].probes.size == before.probes.size
       and every position, probe in before.probes {
-        (index == pile_index and position == probe_index) or @piles[index].probes[position] == probe
+        @piles[index].probes[position].name == probe.name
+          and ((index == pile_index and position == probe_index)
+            or @piles[index].probes[position] == probe)
       }
   }
 
@@ -96,6 +102,17 @@ pub fn Yard.accept(edit self, pile_index: Size, probe_index: Size, reading: Read
 // Like `advance`, when the worker hasn't been running until `now`.
 pub fn Yard.advance_after_absence(edit self, now: Moment) -> Finished? {
   claim (result is none) == (now < old @slot.end)
+  claim if result is none {
+    @terms == old @terms
+      and @piles == old @piles
+      and @slot == Slot { ..old @slot, is_watched: false }
+  }
+
+  claim if result is some(finished) {
+    is_judgment(finished, old self)
+      and finished.slot == Slot { ..old @slot, is_watched: false }
+      and opens_after(self, finished, now)
+  }
 
   // No pile gains anything, and nor can it from a slot that began while the worker was away.
   claim if result is some(finished) {
@@ -115,36 +132,11 @@ pub fn Yard.advance_after_absence(edit self, now: Moment) -> Finished? {
 pub fn Yard.advance(edit self, now: Moment) -> Finished? {
   claim (result is none) == (now < old @slot.end)
   claim if result is none { identical(self, old self) }
-  claim @terms == old @terms and @piles.size == old @piles.size
-
-  // Each pile is judged by its own readings alone.
   claim if result is some(finished) {
-    finished.terms == @terms and finished.slot == old @slot and finished.piles.size == @piles.size
-  }
-
-  claim if result is some(finished) {
-    every index, before in old @piles {
-      finished.piles[index].name == before.name
-        and finished.piles[index].credit() == credit_after(before, old @slot, @terms)
-    }
-  }
-
-  // The next slot starts with no readings.
-  claim if result is not none {
-    every pile in @piles {
-      every probe in pile.probes { probe.reading is none }
-    }
-  }
-
-  // Streaks go on only in the very next slot. If that has passed too, its readings are missing.
-  claim if result is some(finished) and now < old @slot.end + @terms.slot_length {
-    @slot.start == old @slot.end
-      and @slot.end == @slot.start + @terms.slot_length
-      and every index, pile in @piles { pile.streak == finished.piles[index].streak }
-  }
-
-  claim if now >= old @slot.end + @terms.slot_length {
-    every pile in @piles { pile.streak is none }
+    is_judgment(finished, old self)
+      and finished.slot == old @slot
+      and opens_after(self, finished, now)
+      and @slot.is_watched
   }
 
   if now < @slot.end { return none }
@@ -161,7 +153,25 @@ pub fn Yard.advance(edit self, now: Moment) -> Finished? {
   finished
 }
 
-spec fn credit_after(pile: Pile, slot: Slot, terms: Terms) -> Duration {
-  if not is_all_hot(pile, terms.minimum) { return 0s }
-  if slot.is_watched { pile.credit() + (slot.end - slot.start) } else { pile.credit() }
+// Says whether `finished` has each of the yard's piles, judged by its own readings alone.
+spec fn is_judgment(finished: Finished, yard: Yard) -> Bool {
+  finished.terms == yard.terms
+    and finished.piles.size == yard.piles.size
+    and every index, pile in finished.piles {
+      is_judged(pile, yard.piles[index], finished.slot, yard.terms.minimum)
+    }
+}
+
+// Says whether the yard has the slot that opens at `now`, after `finished`, with no readings yet.
+spec fn opens_after(yard: Yard, finished: Finished, now: Moment) -> Bool {
+  // Streaks go on only in the very next slot. If that has passed too, its readings are missing.
+  is_next = now < finished.slot.end + finished.terms.slot_length
+  yard.terms == finished.terms
+    and yard.slot.start == (if is_next { finished.slot.end } else { now })
+    and yard.slot.end == yard.slot.start + yard.terms.slot_length
+    and yard.piles.size == finished.piles.size
+    and every index, pile in yard.piles {
+      is_blank_copy(pile, finished.piles[index])
+        and pile.streak == if is_next { finished.piles[index].streak } else { none }
+    }
 }
