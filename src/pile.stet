@@ -34,6 +34,13 @@ pub spec fn has_probes(pile: Pile, names: [Text]) -> Bool {
     and every index, probe in pile.probes { probe.name == names[index] }
 }
 
+// Says whether the two have the same name, and probes with the same names.
+pub spec fn is_same_pile(a: Pile, b: Pile) -> Bool {
+  a.name == b.name
+    and a.probes.size == b.probes.size
+    and every index, probe in a.probes { probe.name == b.probes[index].name }
+}
+
 // Says whether `after` is what a finished slot makes of the pile `before`.
 pub spec fn is_judged(after: Pile, before: Pile, slot: Slot, minimum: Celsius) -> Bool {
   // It keeps the readings that it was judged by.
@@ -49,13 +56,9 @@ pub spec fn is_judged(after: Pile, before: Pile, slot: Slot, minimum: Celsius) -
     and streak.credit == (before.streak?.credit else 0s) + (slot.end - slot.start)
 }
 
-// Says whether `blank` has the same name and probes as `pile`, and no readings.
+// Says whether `blank` is the same pile, with no readings.
 pub spec fn is_blank_copy(blank: Pile, pile: Pile) -> Bool {
-  blank.name == pile.name
-    and blank.probes.size == pile.probes.size
-    and every index, probe in blank.probes {
-      probe.name == pile.probes[index].name and probe.reading is none
-    }
+  is_same_pile(blank, pile) and every probe in blank.probes { probe.reading is none }
 }
 
 // Returns the pile with its streak extended or broken by the readings of a finished slot.

@@ -1,6 +1,6 @@
 // All the piles, as they move from one slot to the next. Nothing here reads a clock or waits.
 import json { Json }
-import ./pile { Pile, Reading, is_blank_copy, is_judged }
+import ./pile { Pile, Reading, is_blank_copy, is_judged, is_same_pile }
 import ./terms { Slot, Terms }
 
 // The piles' streaks are as they stood when the current slot began.
@@ -46,16 +46,23 @@ pub fn Stop.resumed(self, terms: Terms, piles: [Pile], now: Moment) -> Yard? {
       and terms.minimum == @yard.terms.minimum
       and terms.slot_length == @yard.terms.slot_length)
 
-  // The interrupted slot earns nothing, and a pile only gets back what it had with the same probes.
+  // The interrupted slot earns nothing.
   claim if result is some(yard) {
     yard.terms == terms
       and yard.slot == Slot { ..@yard.slot, is_watched: false }
       and yard.piles.size == piles.size
-      and every index, pile in yard.piles {
-        pile.name == piles[index].name
-          and (pile.streak is none
-            or (@yard.piles.has(pile) and pile.probe_names() == piles[index].probe_names()))
-      }
+  }
+
+  // A pile with the same probes gets back all that it had, and any other starts from nothing.
+  claim if result is some(yard) {
+    every index, pile in yard.piles {
+      is_same_pile(pile, piles[index])
+        and if any saved in @yard.piles { is_same_pile(saved, piles[index]) } {
+          @yard.piles.has(pile)
+        } else {
+          is_blank_copy(pile, piles[index]) and pile.streak is none
+        }
+    }
   }
 
   // If the clock has been set back, there's no telling how long the stop was.
