@@ -2,14 +2,14 @@
 import queue
 import system
 import tasks
-import ./certificates
+import ./certifier { Certifier }
 import ./layout { Address, Layout }
 import ./pile { Probe }
 import ./record { Entry, History, SlotEntry, Start }
 import ./terms { Terms, hours_text }
 import ./thermometer { Answer, Pacing }
 import ./vigil { Lapse, Vigil }
-import ./yard { Finished, Stop, Yard }
+import ./yard { Yard }
 
 pub data Job { layout: Layout, terms: Terms, pacing: Pacing, folder: Path }
 
@@ -41,62 +41,45 @@ pub fn run(job: Job, history: History) {
 }
 
 fn watch(job: Job, history: History, save: fn(Entry)) {
-  var vigil = Vigil.new(), held = copy history.certificates
+  var vigil = Vigil.new()
   var now = vigil.look().0
-  resumed = history.stop?.resumed(job.terms, job.layout.piles, now)
-  var finished: Finished? = none
-  var yard = Yard.new(job.terms, job.layout.piles, now)
-  if resumed is some(saved) {
-    yard = saved
-    finished = yard.advance_after_absence(now)
-  }
-
-  if history.has_entries { log_streaks(yard) }
+  var (certifier, finished) = Certifier.start(job.terms, job.layout.piles, history, now)
+  if history.has_entries { log_streaks(certifier.yard) }
 
   // A round lasts until the slot's end, a lapse or a stop, which cancels the tries under way.
   loop {
-    if finished is some(slot) {
-      earned = certificates.due(slot, held)
-      held.extend(earned)
-      save(:slot(SlotEntry { finished: slot, certificates: earned }))
-    }
-
+    if finished is some(entry) { save(:slot(entry)) }
     if tasks.is_canceled() { break }
-    unheard = job.layout.addresses.filter(address => probe_at(yard, address).reading is none)
-    (_, answers) = tasks.race(
-      () => vigil.wait_until(yard.slot.end),
-      () => poll_until_canceled(unheard, job.pacing),
-    )
+    end = certifier.yard.slot.end
+    unheard =
+      job.layout.addresses.filter(address => probe_at(certifier.yard, address).reading is none)
+    (_, answers) =
+      tasks.race(() => vigil.wait_until(end), () => poll_until_canceled(unheard, job.pacing))
 
     (round_end, lapse) = vigil.look()
     now = round_end
     for index, address in unheard {
       match answers[index] {
-        :reading(reading) => yard.accept(address.pile_index, address.probe_index, reading)
-        :no_reading(why) => if now >= yard.slot.end { log_missing(yard, address, why) }
+        :reading(reading) => certifier.accept(address.pile_index, address.probe_index, reading)
+        :no_reading(why) => if now >= end { log_missing(certifier.yard, address, why) }
       }
     }
 
-    finished = move_on(edit yard, now, lapse)
-    if lapse is not none { log_streaks(yard) }
+    finished = certifier.move_on(now, lapse)
+    if lapse is some(kind) { log_lapse(kind, certifier.yard) }
   }
 
-  save(:stop(Stop { at: now, yard }))
+  save(:stop(certifier.stop(now)))
 }
 
-fn move_on(edit yard: Yard, now: Moment, lapse: Lapse?) -> Finished? {
+fn log_lapse(lapse: Lapse, yard: Yard) {
   match lapse {
-    none => yard.advance(now)
-    some(:absence) => {
+    :absence =>
       Log.line("the worker was paused or the clock was set forward, and that earns no credit")
-      yard.advance_after_absence(now)
-    }
-    some(:clock_set_back) => {
-      Log.line("the clock was set back, so every pile starts again")
-      yard = Yard.new(yard.terms, yard.piles, now)
-      none
-    }
+    :clock_set_back => Log.line("the clock was set back, so every pile starts again")
   }
+
+  log_streaks(yard)
 }
 
 fn probe_at(yard: Yard, address: Address) -> read Probe {
