@@ -22,10 +22,10 @@ pub spec fn is_for(certificate: Certificate, pile: Pile, terms: Terms) -> Bool {
     and certificate.terms == terms
 }
 
-// Returns the certificates that are due at the end of a slot, given the ones that are `held`.
-pub fn due(finished: Finished, held: [Certificate]) -> List<Certificate> {
+// Says whether these are the certificates that are due at the end of a slot.
+pub spec fn are_due(given: [Certificate], finished: Finished, held: [Certificate]) -> Bool {
   // Each states the streak of a pile that has all the hours required, and that didn't have one.
-  claim every certificate in result {
+  are_earned = every certificate in given {
     certificate.to == finished.slot.end
       and certificate.credit >= finished.terms.required
       and any pile in finished.piles {
@@ -38,12 +38,19 @@ pub fn due(finished: Finished, held: [Certificate]) -> List<Certificate> {
   }
 
   // No pile that has the hours is kept waiting.
-  claim every pile in finished.piles {
+  are_all_there = every pile in finished.piles {
     if pile.credit() >= finished.terms.required {
       (any earlier in held { is_for(earlier, pile, finished.terms) })
-        or any certificate in result { is_for(certificate, pile, finished.terms) }
+        or any certificate in given { is_for(certificate, pile, finished.terms) }
     }
   }
+
+  are_earned and are_all_there
+}
+
+// Returns the certificates that are due at the end of a slot, given the ones that are `held`.
+pub fn due(finished: Finished, held: [Certificate]) -> List<Certificate> {
+  claim are_due(result, finished, held)
 
   finished.piles.filter_map(pile => earned_by(pile, finished, held))
 }

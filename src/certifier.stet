@@ -1,10 +1,10 @@
 // Makes every decision of one run of the worker. Nothing here reads a clock or waits.
-import ./certificates { Certificate }
+import ./certificates { Certificate, are_due }
 import ./pile { Pile, Reading }
 import ./record { History, SlotEntry }
 import ./terms { Terms }
 import ./vigil { Lapse }
-import ./yard { Finished, Stop, Yard }
+import ./yard { Finished, Stop, Yard, is_judgment, opens_after }
 
 // `held` has every certificate so far, from this run and the earlier ones.
 pub type Certifier { pub readonly yard: Yard, pub readonly held: List<Certificate> }
@@ -19,6 +19,13 @@ pub fn Certifier.start(
   // The time before the start earns nothing, whether its slot is over or still open.
   claim if result.1 is some(entry) { not entry.finished.slot.is_watched }
   claim if result.0.yard.slot.is_watched { result.0.yard.slot.start == now }
+
+  // The last run's open slot is judged like any other.
+  claim if result.1 is some(entry) {
+    history.stop is some(stop)
+      and stop.resumed(terms, piles, now) is some(resumed)
+      and is_closing(entry, resumed, result.0.yard, history.certificates, now)
+  }
 
   // After a crash, every streak starts again.
   claim if history.stop is none {
@@ -39,6 +46,8 @@ pub fn Certifier.accept(edit self, pile_index: Size, probe_index: Size, reading:
 
 // Catches up with the clock. If that finishes a slot, returns the entry that has to be saved.
 pub fn Certifier.move_on(edit self, now: Moment, lapse: Lapse?) -> SlotEntry? {
+  claim if result is some(entry) { is_closing(entry, old @yard, @yard, old @held, now) }
+
   // A pause earns nothing, whether its slot is over or still open.
   claim if lapse is not none and result is some(entry) { not entry.finished.slot.is_watched }
   claim if lapse is not none and @yard.slot.is_watched { @yard.slot.start == now }
@@ -69,3 +78,18 @@ fn advance(edit yard: Yard, now: Moment, lapse: Lapse?) -> Finished? {
 }
 
 pub fn Certifier.stop(self, now: Moment) -> Stop { Stop { at: now, yard: @yard } }
+
+// Says whether `entry` closes the slot of the yard `before` at `now`, which leaves it as `after`.
+pub spec fn is_closing(
+  entry: SlotEntry,
+  before: Yard,
+  after: Yard,
+  held: [Certificate],
+  now: Moment,
+) -> Bool {
+  entry.finished.slot.start == before.slot.start
+    and entry.finished.slot.end == before.slot.end
+    and is_judgment(entry.finished, before)
+    and opens_after(after, entry.finished, now)
+    and are_due(entry.certificates, entry.finished, held)
+}

@@ -161,7 +161,7 @@ pub fn Yard.advance(edit self, now: Moment) -> Finished? {
 }
 
 // Says whether `finished` has each of the yard's piles, judged by its own readings alone.
-spec fn is_judgment(finished: Finished, yard: Yard) -> Bool {
+pub spec fn is_judgment(finished: Finished, yard: Yard) -> Bool {
   finished.terms == yard.terms
     and finished.piles.size == yard.piles.size
     and every index, pile in finished.piles {
@@ -170,7 +170,7 @@ spec fn is_judgment(finished: Finished, yard: Yard) -> Bool {
 }
 
 // Says whether the yard has the slot that opens at `now`, after `finished`, with no readings yet.
-spec fn opens_after(yard: Yard, finished: Finished, now: Moment) -> Bool {
+pub spec fn opens_after(yard: Yard, finished: Finished, now: Moment) -> Bool {
   // Streaks go on only in the very next slot. If that has passed too, its readings are missing.
   is_next = now < finished.slot.end + finished.terms.slot_length
   yard.terms == finished.terms

@@ -1,0 +1,177 @@
+// Proves that every certificate in a record is backed by an unbroken stretch of hot slots.
+//
+// The program doesn't call this module. It stands in for the polling loop and the disk, and puts
+// the worker's own Certifier through any list of events, at any times.
+import ./certificates { Certificate }
+import ./certifier { Certifier, is_closing }
+import ./pile { Pile, Reading, has_probes, is_judged, is_same_pile }
+import ./record { History, SlotEntry }
+import ./terms { Celsius, Terms }
+import ./vigil { Lapse }
+import ./yard { Finished, Stop, Yard }
+
+part lifetime_proof
+
+// Each start of the worker may have other terms and other piles.
+pub data Launch { terms: Terms, piles: List<Pile>, at: Moment }
+
+pub type Event =
+  | answer(pile_index: Size, probe_index: Size, Reading)
+  | look(now: Moment, Lapse?)
+  | restart(stopped_at: Moment, Launch)
+  | crash(unsaved_count: Size, Launch)
+
+// Returns the slots that are in the record after these events.
+pub fn record_after(first: Launch, events: [Event]) -> List<SlotEntry> {
+  claim are_all_earned(result)
+
+  var (certifier, _) = Certifier.start(first.terms, first.piles, History {}, first.at)
+  var slots = List<SlotEntry>()
+  for event in events {
+    invariant are_all_earned(slots) and is_backed(certifier.yard, slots)
+
+    if event is :crash(unsaved_count, _) { slots.truncate(max(slots.size - unsaved_count, 0)) }
+    if apply(edit certifier, event, slots) is some(entry) { slots.push(entry) }
+  }
+
+  slots
+}
+
+fn apply(edit certifier: Certifier, event: Event, slots: [SlotEntry]) -> SlotEntry? {
+  proved require event is :crash(_, _) or is_backed(certifier.yard, slots)
+  claim is_sound_step(result, certifier.yard, slots)
+
+  spec before = certifier
+  match event {
+    :answer(pile_index, probe_index, reading) => {
+      certifier.accept(pile_index, probe_index, reading)
+      prove every index, pile in certifier.yard.piles {
+        names_of(pile) == names_of(before.yard.piles[index])
+      } by {
+        same_names(pile, before.yard.piles[index])
+      }
+
+      none
+    }
+    :look(now, lapse) => {
+      closed = certifier.move_on(now, lapse)
+      proof closing_is_sound(closed, before.yard, certifier.yard, before.held, now, slots)
+      closed
+    }
+    :restart(stopped_at, launch) =>
+      relaunch(edit certifier, certifier.stop(stopped_at), launch, slots)
+    :crash(_, launch) => relaunch(edit certifier, none, launch, slots)
+  }
+}
+
+fn relaunch(
+  edit certifier: Certifier,
+  stop: Stop?,
+  launch: Launch,
+  slots: [SlotEntry],
+) -> SlotEntry? {
+  proved require if stop is some(saved) { is_backed(saved.yard, slots) }
+  claim is_sound_step(result, certifier.yard, slots)
+
+  held = slots.flat_map(entry => entry.certificates)
+  history = History { has_entries: true, certificates: held, stop }
+  (next, closed) = Certifier.start(launch.terms, launch.piles, history, launch.at)
+  spec resumed = stop?.resumed(launch.terms, launch.piles, launch.at) else next.yard
+  prove is_backed(resumed, slots)
+  proof closing_is_sound(closed, resumed, next.yard, history.certificates, launch.at, slots)
+  certifier = next
+  closed
+}
+
+// Says whether every certificate was earned in the slots that lead up to it.
+pub spec fn are_all_earned(slots: [SlotEntry]) -> Bool {
+  every index, entry in slots {
+    every certificate in entry.certificates { is_earned(certificate, slots[..index + 1]) }
+  }
+}
+
+pub spec fn is_earned(certificate: Certificate, slots: [SlotEntry]) -> Bool {
+  certificate.credit >= certificate.terms.required
+    and ends_in_stretch(
+      slots,
+      subject_of(certificate),
+      certificate.from,
+      certificate.to,
+      certificate.credit,
+    )
+}
+
+// What stays the same throughout a stretch. The hours required may change in the middle of one.
+pub spec data Subject { pile: Text, probes: List<Text>, minimum: Celsius, slot_length: Duration }
+
+pub spec fn subject_of(certificate: Certificate) -> Subject {
+  Subject {
+    pile: certificate.pile,
+    probes: certificate.probes,
+    minimum: certificate.terms.minimum,
+    slot_length: certificate.terms.slot_length,
+  }
+}
+
+// Says whether the last of `slots` run back to back from `from` to `to`, are all hot, and were
+// watched for `credit` in all.
+pub spec fn ends_in_stretch(
+  slots: [SlotEntry],
+  subject: Subject,
+  from: Moment,
+  to: Moment,
+  credit: Duration,
+) -> Bool {
+  last = slots.last() else return false
+  slot = last.finished.slot
+  earlier_credit = if slot.is_watched { credit - (slot.end - slot.start) } else { credit }
+  slot.end == to
+    and was_hot(last.finished, subject)
+    and ((slot.start == from and earlier_credit == 0s)
+      or ends_in_stretch(slots[..slots.size - 1], subject, from, slot.start, earlier_credit))
+}
+
+// Says whether the slot is of the right length, and each probe gave a hot reading within it.
+pub spec fn was_hot(finished: Finished, subject: Subject) -> Bool {
+  slot = finished.slot
+  slot.start <= slot.end
+    and slot.end == slot.start + subject.slot_length
+    and any pile in finished.piles {
+      pile.name == subject.pile
+        and names_of(pile) == subject.probes
+        and pile.probes.size > 0
+        and every probe in pile.probes {
+          probe.reading is some(reading)
+            and reading.celsius >= subject.minimum
+            and slot.start <= reading.at < slot.end
+        }
+    }
+}
+
+pub spec fn names_of(pile: Pile) -> [Text] { pile.probes.map(probe => probe.name) }
+
+// The harm would be compost that's sold as safe, and wasn't hot for the time that's stated.
+pub proof fn no_certificate_overstates(
+  certificate: Certificate,
+  slots: [SlotEntry],
+  moment: Moment,
+) {
+  require is_earned(certificate, slots)
+
+  claim certificate.to - certificate.from >= certificate.terms.required
+  claim if certificate.from <= moment < certificate.to {
+    any entry in slots {
+      entry.finished.slot.start <= moment < entry.finished.slot.end
+        and was_hot(entry.finished, subject_of(certificate))
+    }
+  }
+
+  stretch_has_no_gap(
+    slots,
+    subject_of(certificate),
+    certificate.from,
+    certificate.to,
+    certificate.credit,
+    moment,
+  )
+}
