@@ -1,3 +1,5 @@
+import ./model { PlayedSlot, Upset, first_stretch }
+
 const noon = Moment.from_seconds(1_800_014_400)
 const usual = Terms { minimum: 55, required: 20m, slot_length: 10m }
 
@@ -26,4 +28,85 @@ test "a certificate's stretch can span a restart, whose slot earns nothing" {
   slots = record_after(launch_at(noon), events)
   expect stretches_of("south", slots) == [(noon, noon + 30m, 20m)]
   expect stretches_of("north", slots).is_empty()
+}
+
+// What the probe `tail` answers before a slot's upset, and after it.
+table Answers   | early: Celsius? | late: Celsius? | is_hot: Bool {
+  hot           | 70              | none           | true
+  at_minimum    | 55              | none           | true
+  hot_then_cold | 70              | 20             | true
+  only_late     | none            | 70             | true
+  cold_then_hot | 54.999          | 70             | false
+  silent        | none            | none           | false
+}
+
+type Minutes = Int where 1 <= it <= 35
+
+// Adds one slot's events, and returns when the next slot starts.
+fn play(
+  edit events: List<Event>,
+  start: Moment,
+  answers: Answers,
+  upset: Upset,
+  terms: Terms,
+) -> Moment {
+  for (pile_index, probe_index, reported) in [
+    (0, 0, some(60)),
+    (0, 1, answers.early),
+    (1, 0, some(60)),
+  ] {
+    if reported is some(celsius) {
+      events.push(:answer(pile_index, probe_index, Reading { celsius, at: start + 2m }))
+    }
+  }
+
+  if upset.length is some(:within_slot) {
+    events.push(absence(upset, start + 3m, start + 4m, terms))
+  }
+
+  if answers.late is some(celsius) {
+    events.push(:answer(0, 1, Reading { celsius, at: start + 5m }))
+  }
+
+  if upset is :crash {
+    events.push(:crash(0, launch_at(start + 7m, terms)))
+    return start + 7m
+  }
+
+  match upset.length {
+    none | some(:within_slot) => events.push(:look(start + 10m, none))
+    some(:into_next_slot) => events.push(absence(upset, start + 6m, start + 11m, terms))
+    some(:past_next_slot) => {
+      events.push(absence(upset, start + 6m, start + 20m, terms))
+      return start + 20m
+    }
+  }
+
+  start + 10m
+}
+
+fn absence(upset: Upset, from: Moment, to: Moment, terms: Terms) -> Event {
+  if upset.is_stop { :restart(from, launch_at(to, terms)) } else { :look(to, :absence) }
+}
+
+test "through stops, pauses and crashes, each pile is certified just when the model says" (
+  steps: List<(Answers, Upset)>,
+  minutes: Minutes,
+) {
+  terms = Terms { ..usual, required: 1m * minutes }
+  var events = List<Event>(), north = List<PlayedSlot>(), start = noon
+  for (answers, upset) in steps {
+    north.push(PlayedSlot { start, is_hot: answers.is_hot, upset })
+    start = play(edit events, start, answers, upset, terms)
+  }
+
+  slots = record_after(launch_at(noon, terms), events)
+  south = north.map(slot => PlayedSlot { ..slot, is_hot: true })
+  needed = minutes.ceil_div(10)
+  for (pile, played) in [("north", north), ("south", south)] {
+    expect stretches_of(pile, slots) == match first_stretch(played, needed, 10m) {
+      some((from, to)) => [(from, to, 10m * needed)]
+      none => []
+    }
+  }
 }
