@@ -1,9 +1,11 @@
 // These tests run the real main on a simulated machine, and play the thermometers.
 import sim
+import time
 import server/scenarios {
   CommandResult, FakeResponse, HostProcess, PeerRequest, Peers, move_clock, peer_address,
   power_loss, read_file, run_command, set_disk_fault, set_peer, start_command, wait, write_file,
 }
+import ./model { PlayedSlot, Upset, first_stretch }
 
 // Each probe is a peer, which reports 60 C at once unless a test has scripted its next answers.
 shared type Thermometers {
@@ -435,7 +437,7 @@ fn Turn.answers(self) -> List<FakeResponse> {
     :retried => [reads("20", after: 1500ms), reads("70")]
     :garbled_first => [reads("7O"), reads("70")]
     :cold => [reads("54.9999"), reads("70")]
-    :silent => List.filled(9, reads("70", after: 4s))
+    :silent => List.filled(12, reads("70", after: 4s))
   }
 }
 
@@ -455,6 +457,92 @@ test "the worker agrees with a plain reading of the spec" (turns: Turns) with sc
     has_stretch = turns.map(turn => if turn.is_hot { "H" } else { "-" }).join("").contains("HH")
     expect certified_in(process.stdout()).contains("north") == has_stretch
     expect saved_slot_count() == turns.size
+  })
+}
+
+// A pile needs two slots of 20 s each, which are long enough to hold a pause that's noticed.
+const roomy =
+  "run --record yard --piles piles.json --minimum 55 --hours 0.01 --slot 20s --timeout 1s"
+
+type Steps = List<(Turn, Upset)> where it.size <= 8
+
+// `wait` drops any part of a millisecond, and would otherwise return just before the moment.
+fn wait_until(moment: Moment) { wait(moment - Clock.now().round_down(1ms)) }
+
+fn interrupt(process: HostProcess, upset: Upset) {
+  if upset is :crash {
+    power_loss()
+  } else if upset.is_stop {
+    stop(process)
+  } else if upset.length is not none {
+    process.signal(:stop)
+  }
+}
+
+fn bring_back(edit process: HostProcess, upset: Upset) {
+  if upset is :crash or upset.is_stop {
+    process = start_command(roomy)
+  } else if upset.length is not none {
+    process.signal(:cont)
+  }
+}
+
+// Returns the start and the end of each of the pile's certificates, in whole seconds from `began`.
+// That leaves out the few milliseconds that a worker takes to start.
+fn stretches_on_record(pile: Str, began: Moment) -> List<(Int, Int)> {
+  lines =
+    run_command("certified --record yard").stdout.lines().filter(line => line.starts_with(pile))
+  lines.map(line => {
+    [.., "from", from, "to", to] = line.words().list() else panic("that's how a summary ends")
+    (some(start), some(end)) = (time.parse(from), time.parse(to)) else panic("those are times")
+    ((start - began).seconds(), (end - began).seconds())
+  })
+}
+
+test "through stops, pauses and crashes, the worker agrees with the model" (steps: Steps)
+    with scenarios {
+  set_time_limit(120s)
+  sim.set_max_delay(0ms)
+  with_yard(() => {
+    began = Clock.now().round_down(1ms)
+    var process = start_command(roomy), start = began, north = List<PlayedSlot>()
+    for (turn, upset) in steps {
+      // A silent probe is tried every 2 s. The worker comes back on an odd second, so that no try
+      // falls between this change of script and the end of the last slot.
+      Peers.forget_scripts()
+      Peers.script("tail", turn.answers())
+      if north.last() is some(previous) and previous.upset.length != :within_slot {
+        wait_until(if previous.upset.length == :into_next_slot { start + 3s } else { start })
+        bring_back(edit process, previous.upset)
+      }
+
+      north.push(PlayedSlot { start, is_hot: turn.is_hot, upset })
+      wait_until(start + 7500ms)
+      interrupt(process, upset)
+      if upset.length == :within_slot {
+        wait_until(start + 13s)
+        bring_back(edit process, upset)
+      }
+
+      start += if upset is :crash {
+        9s
+      } else if upset.length == :past_next_slot {
+        41s
+      } else {
+        20s
+      }
+
+      wait_until(start - 500ms)
+    }
+
+    wait(1s)
+    south = north.map(slot => PlayedSlot { ..slot, is_hot: true })
+    for (pile, played) in [("north", north), ("south", south)] {
+      expect stretches_on_record(pile, began) == match first_stretch(played, 2, 20s) {
+        some((from, to)) => [((from - began).seconds(), (to - began).seconds())]
+        none => []
+      }
+    }
   })
 }
 
