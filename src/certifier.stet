@@ -4,7 +4,7 @@ import ./pile { Pile, Reading }
 import ./record { History, SlotEntry }
 import ./terms { Terms }
 import ./vigil { Lapse }
-import ./yard { Finished, Stop, Yard, is_judgment, opens_after }
+import ./yard { Finished, Stop, Yard, has_accepted, is_judgment, opens_after }
 
 // `held` has every certificate so far, from this run and the earlier ones.
 pub type Certifier { pub readonly yard: Yard, pub readonly held: List<Certificate> }
@@ -20,16 +20,21 @@ pub fn Certifier.start(
   claim if result.1 is some(entry) { not entry.finished.slot.is_watched }
   claim if result.0.yard.slot.is_watched { result.0.yard.slot.start == now }
 
-  // The last run's open slot is judged like any other.
-  claim if result.1 is some(entry) {
-    history.stop is some(stop)
-      and stop.resumed(terms, piles, now) is some(resumed)
-      and is_closing(entry, resumed, result.0.yard, history.certificates, now)
+  // The last run's open slot goes on as it was, or if it's over, is judged like any other.
+  spec taken_up = history.stop?.resumed(terms, piles, now)
+  claim if taken_up is some(resumed) {
+    match result.1 {
+      none => now < resumed.slot.end and result.0.yard == resumed
+      some(entry) => now >= resumed.slot.end
+        and is_closing(entry, resumed, result.0.yard, history.certificates, now)
+    }
   }
 
-  // After a crash, every streak starts again.
-  claim if history.stop is none {
-    every pile in result.0.yard.piles { pile.streak is none }
+  claim result.0.held == history.certificates + (result.1?.certificates else [])
+
+  // Otherwise, as after a crash, every streak starts again.
+  claim if taken_up is none {
+    result.1 is none and result.0.yard == Yard.new(terms, piles, now)
   }
 
   held = history.certificates
@@ -41,12 +46,25 @@ pub fn Certifier.start(
 }
 
 pub fn Certifier.accept(edit self, pile_index: Size, probe_index: Size, reading: Reading) {
+  claim has_accepted(@yard, old @yard, pile_index, probe_index, reading) and @held == old @held
+
   @yard.accept(pile_index, probe_index, reading)
 }
 
 // Catches up with the clock. If that finishes a slot, returns the entry that has to be saved.
 pub fn Certifier.move_on(edit self, now: Moment, lapse: Lapse?) -> SlotEntry? {
+  // Unless the clock was set back, a slot is closed just when it's over, and no reading is lost.
+  claim (result is not none) == (now >= old @yard.slot.end and lapse is not some(:clock_set_back))
   claim if result is some(entry) { is_closing(entry, old @yard, @yard, old @held, now) }
+  claim if result is none and lapse is not some(:clock_set_back) { @yard.piles == old @yard.piles }
+
+  // With no lapse, no credit is withheld.
+  claim if lapse is none {
+    match result {
+      none => @yard == old @yard
+      some(entry) => entry.finished.slot == old @yard.slot and @yard.slot.is_watched
+    }
+  }
 
   // A pause earns nothing, whether its slot is over or still open.
   claim if lapse is not none and result is some(entry) { not entry.finished.slot.is_watched }

@@ -83,24 +83,7 @@ fn Yard.saved_state_of(self, pile: Pile) -> Pile {
 // Keeps a probe's answer if it's the first to arrive within the slot.
 pub fn Yard.accept(edit self, pile_index: Size, probe_index: Size, reading: Reading) {
   require pile_index < @piles.size and probe_index < @piles[pile_index].probes.size
-
-  // A reading is never replaced, so a hot one can't hide a cold one. A late one fills no gap.
-  spec held = old @piles[pile_index].probes[probe_index].reading
-  claim @piles[pile_index].probes[probe_index].reading
-    == if held is none and @slot.start <= reading.at < @slot.end { reading } else { held }
-
-  // An answer changes no streak, and never stands in for another probe's.
-  claim @terms == old @terms and @slot == old @slot and @piles.size == old @piles.size
-  claim every index, before in old @piles {
-    @piles[index].name == before.name
-      and @piles[index].streak == before.streak
-      and @piles[index].probes.size == before.probes.size
-      and every position, probe in before.probes {
-        @piles[index].probes[position].name == probe.name
-          and ((index == pile_index and position == probe_index)
-            or @piles[index].probes[position] == probe)
-      }
-  }
+  claim has_accepted(self, old self, pile_index, probe_index, reading)
 
   edit probe = @piles[pile_index].probes[probe_index]
   if probe.reading is none and @slot.contains(reading.at) { probe.reading = reading }
@@ -158,6 +141,32 @@ pub fn Yard.advance(edit self, now: Moment) -> Finished? {
   }
 
   finished
+}
+
+// Says whether `after` is the yard `before`, once this probe has answered.
+pub spec fn has_accepted(
+  after: Yard,
+  before: Yard,
+  pile_index: Int,
+  probe_index: Int,
+  reading: Reading,
+) -> Bool {
+  is_in_time = before.slot.start <= reading.at < before.slot.end
+  after.terms == before.terms
+    and after.slot == before.slot
+    and after.piles.size == before.piles.size
+    and every index, pile in before.piles {
+      is_same_pile(after.piles[index], pile)
+        and after.piles[index].streak == pile.streak
+        and every position, probe in pile.probes {
+          // A reading is never replaced, so a hot one can't hide a cold one. A late one fills no
+          // gap, and none stands in for another probe's.
+          is_kept =
+            index == pile_index and position == probe_index and probe.reading is none and is_in_time
+          after.piles[index].probes[position].reading
+            == if is_kept { reading } else { probe.reading }
+        }
+    }
 }
 
 // Says whether `finished` has each of the yard's piles, judged by its own readings alone.
