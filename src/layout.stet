@@ -1,7 +1,7 @@
 // Reads the operator's file, which names each pile's probes and gives their addresses.
 import settings
 import system
-import ./pile { Pile }
+import ./pile { Pile, has_probes }
 
 // Where to reach `piles[pile_index].probes[probe_index]`.
 pub data Address { pile_index: Size, probe_index: Size, url: Url }
@@ -12,6 +12,19 @@ pub data Layout { piles: List<Pile>, addresses: List<Address> }
 pub type Listing = Map<Text, Map<Text, system.Setting>>
 
 pub fn Layout.of(listing: Listing) -> Layout {
+  // No pile or probe is left out, since a pile could then be certified without it.
+  claim if succeeds { result.piles.size == listing.size }
+  claim if succeeds {
+    every index, pile in result.piles {
+      is_listed_as(pile, listing.keys()[index], listing.values()[index])
+    }
+  }
+
+  // Each probe is asked at its own URL.
+  claim if succeeds {
+    every address in result.addresses { is_own_address(address, result.piles, listing) }
+  }
+
   if listing.is_empty() { fail settings.invalid("--piles", "there are no piles") }
   var layout = Layout { piles: [], addresses: [] }, seen = Set<Text>()
   for pile_name, probes in listing {
@@ -42,6 +55,17 @@ pub fn Layout.of(listing: Listing) -> Layout {
   }
 
   layout
+}
+
+spec fn is_listed_as(pile: Pile, name: Text, probes: Map<Text, system.Setting>) -> Bool {
+  pile.name == name and has_probes(pile, probes.keys().sorted())
+}
+
+spec fn is_own_address(address: Address, piles: [Pile], listing: Listing) -> Bool {
+  piles.get(address.pile_index) is some(pile)
+    and pile.probes.get(address.probe_index) is some(probe)
+    and listing.get(pile.name)?.get(probe.name) is some(listed)
+    and http_url(listed) == address.url
 }
 
 fn http_url(setting: system.Setting) -> Url? {

@@ -321,6 +321,25 @@ test "a pile whose probes change starts again, and the others go on" with scenar
   })
 }
 
+test "piles and probes that are listed in another order keep their streaks and URLs"
+    with scenarios {
+  with_yard(() => {
+    run_and_stop(10s)
+    reordered = """
+      \{
+        "south": \{"core": "{peer_address("core")}"\},
+        "north": \{"tail": "{peer_address("tail")}", "head": "{peer_address("head")}"\}
+      \}
+      """
+    write_file("piles.json", reordered)
+    Peers.script("tail", [reads("60"), reads("20")])
+    process = start_command(usual)
+    expect_north_in(80s, process)
+    wait(1m)
+    expect process.stderr().contains("pile north: tail is cold")
+  })
+}
+
 test "a clock that's set back during a stop breaks the streak" with scenarios {
   with_yard(() => {
     run_and_stop(10m)
