@@ -74,6 +74,10 @@ test "hot piles are certified once, on time, with one request a slot" with scena
   })
 }
 
+test "hours that are just over a whole number of slots need one more" with scenarios {
+  with_yard(() => expect_north_in(4m, start_command(usual.replace("0.05", "0.0501"))))
+}
+
 test "a cold reading sends its pile back to zero" with scenarios {
   with_yard(() => {
     Peers.script("tail", [reads("60"), reads("60"), reads("54.9")])
@@ -106,6 +110,15 @@ test "an answer that comes after its slot doesn't count for the next" with scena
   with_yard(() => {
     Peers.script("tail", [reads("60", after: 61s), reads("60", after: 1h)])
     expect_north_in(5m, start_command("{usual} --timeout 5m"))
+  })
+}
+
+test "an answer of over 64 KB, or with a status other than 200, is no reading" with scenarios {
+  with_yard(() => {
+    oversized = reads("60" + " ".repeat(64 << 10))
+    partial = FakeResponse { ..reads("60"), status: 206 }
+    Peers.script("tail", [oversized, partial, reads("20")])
+    expect_north_in(4m, start_command(usual))
   })
 }
 
@@ -244,6 +257,22 @@ test "each signal to stop saves the finished slots, and not the open one" with s
   })
 }
 
+test "a stop that comes just as a slot ends saves that slot and its certificates" with scenarios {
+  with_yard(() => {
+    process = start_command(usual)
+    wait(179s + 500ms)
+
+    // The worker is held for too short a time to count, and wakes to both events at once.
+    process.signal(:stop)
+    wait(1s)
+    process.signal(:term)
+    process.signal(:cont)
+    expect process.wait_for_exit(1s) == 0 and certified_in(process.stdout()) == "north south"
+    power_loss()
+    expect saved_slot_count() == 3 and certified_on_record() == "north south"
+  })
+}
+
 test "a stop within a slot keeps the streak, and that slot earns nothing" with scenarios {
   with_yard(() => {
     run_and_stop(10s)
@@ -275,6 +304,16 @@ test "a restart doesn't hide a cold reading in the open slot" with scenarios {
   })
 }
 
+test "nor does it when the pile has no streak yet" with scenarios {
+  with_yard(() => {
+    Peers.script("tail", [reads("60"), reads("20"), reads("20")])
+    run_and_stop(10s)
+    process = start_command(usual)
+    wait(22s)
+    expect process.stderr().contains("pile north: tail is cold")
+  })
+}
+
 test "nor does a crash, even just after a restart" with scenarios {
   with_yard(() => {
     Peers.script("tail", [reads("60"), reads("60"), reads("60"), reads("20")])
@@ -282,6 +321,15 @@ test "nor does a crash, even just after a restart" with scenarios {
     _ = start_command(usual)
     wait(1s)
     power_loss()
+    expect_north_in(3m, start_command(usual))
+  })
+}
+
+test "nor does damage to the only line that a crashed run left" with scenarios {
+  with_yard(() => {
+    run_and_stop(10s)
+    saved = read_file("yard/record.jsonl") else panic("the worker made it")
+    write_file("yard/record.jsonl", saved + `{"type":"sta`)
     expect_north_in(3m, start_command(usual))
   })
 }

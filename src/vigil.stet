@@ -47,11 +47,13 @@ fn lapse_in(by_wall: Duration, by_monotonic: Duration) -> Lapse? {
 }
 
 test lapse_in {
-  1s, 1s   => none
-  3s, 3s   => none
-  4s, 4s   => :absence
-  1h, 1s   => :absence
-  -1s, 1s  => none
-  -2s, 1s  => :clock_set_back
-  10m, 70m => :clock_set_back
+  1s, 1s         => none
+  3s, 3s         => none
+  3001ms, 3001ms => :absence
+  4s, 4s         => :absence
+  1h, 1s         => :absence
+  -1s, 1s        => none
+  -1001ms, 1s    => :clock_set_back
+  -2s, 1s        => :clock_set_back
+  10m, 70m       => :clock_set_back
 }
