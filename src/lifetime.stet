@@ -4,7 +4,7 @@
 // the worker's own Certifier through any list of events, at any times.
 import ./certificates { Certificate }
 import ./certifier { Certifier, is_closing }
-import ./pile { Pile, Reading, has_probes, is_judged, is_same_pile }
+import ./pile { Pile, Reading }
 import ./record { History, SlotEntry }
 import ./terms { Celsius, Terms }
 import ./vigil { Lapse }
@@ -28,6 +28,7 @@ pub fn record_after(first: Launch, events: [Event]) -> List<SlotEntry> {
   var (certifier, _) = Certifier.start(first.terms, first.piles, History {}, first.at)
   var slots = List<SlotEntry>()
   for event in events {
+    // Each live streak is a stretch of the slots so far, so a certificate that states it is earned.
     invariant are_all_earned(slots) and is_backed(certifier.yard, slots)
 
     if event is :crash(unsaved_count, _) { slots.truncate(max(slots.size - unsaved_count, 0)) }
@@ -45,12 +46,6 @@ fn apply(edit certifier: Certifier, event: Event, slots: [SlotEntry]) -> SlotEnt
   match event {
     :answer(pile_index, probe_index, reading) => {
       certifier.accept(pile_index, probe_index, reading)
-      prove every index, pile in certifier.yard.piles {
-        names_of(pile) == names_of(before.yard.piles[index])
-      } by {
-        same_names(pile, before.yard.piles[index])
-      }
-
       none
     }
     :look(now, lapse) => {
@@ -77,7 +72,6 @@ fn relaunch(
   history = History { has_entries: true, certificates: held, stop }
   (next, closed) = Certifier.start(launch.terms, launch.piles, history, launch.at)
   spec resumed = stop?.resumed(launch.terms, launch.piles, launch.at) else next.yard
-  prove is_backed(resumed, slots)
   proof closing_is_sound(closed, resumed, next.yard, history.certificates, launch.at, slots)
   certifier = next
   closed

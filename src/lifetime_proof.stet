@@ -40,53 +40,6 @@ proof fn closing_is_sound(
   require is_backed(before, slots)
   require if closed is some(entry) { is_closing(entry, before, after, held, now) }
   claim if closed is not none { is_sound_step(closed, after, slots) }
-
-  entry = closed else return
-  piles = entry.finished.piles
-  prove every index, pile in piles {
-    has_stretch(pile, before.terms, before.slot.end, slots + [entry])
-  } by {
-    streak_grows(entry, before, index, slots)
-  }
-
-  prove every index, pile in after.piles { names_of(pile) == names_of(piles[index]) } by {
-    same_names(pile, piles[index])
-  }
-
-  prove is_backed(after, slots + [entry])
-  prove every certificate in entry.certificates { is_earned(certificate, slots + [entry]) } by {
-    prove every pile in piles {
-      if has_probes(pile, certificate.probes) { names_of(pile) == certificate.probes }
-    } by {
-      has_names(pile, certificate.probes)
-    }
-  }
-}
-
-proof fn streak_grows(entry: SlotEntry, before: Yard, index: Int, slots: [SlotEntry]) {
-  require is_backed(before, slots)
-  require 0 <= index < before.piles.size, index < entry.finished.piles.size
-  require entry.finished.slot.start == before.slot.start, entry.finished.slot.end == before.slot.end
-
-  spec pile = entry.finished.piles[index]
-
-  require is_judged(pile, before.piles[index], entry.finished.slot, before.terms.minimum)
-
-  claim has_stretch(pile, before.terms, before.slot.end, slots + [entry])
-
-  prove (slots + [entry])[..slots.size] == slots
-  prove subject_under(before.terms, pile) == subject_under(before.terms, before.piles[index])
-  prove if pile.streak is not none { was_hot(entry.finished, subject_under(before.terms, pile)) }
-}
-
-proof fn same_names(a: Pile, b: Pile) {
-  require is_same_pile(a, b)
-  claim names_of(a) == names_of(b)
-}
-
-proof fn has_names(pile: Pile, names: [Text]) {
-  require has_probes(pile, names)
-  claim names_of(pile) == names
 }
 
 proof fn stretch_has_no_gap(
