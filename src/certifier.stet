@@ -95,7 +95,12 @@ fn advance(edit yard: Yard, now: Moment, lapse: Lapse?) -> Finished? {
   }
 }
 
-pub fn Certifier.stop(self, now: Moment) -> Stop { Stop { at: now, yard: @yard } }
+pub fn Certifier.stop(self, now: Moment) -> Stop {
+  // The open slot is kept with its readings, so that a restart can't hide a cold one.
+  claim result.at == now and result.yard == @yard
+
+  Stop { at: now, yard: @yard }
+}
 
 // Says whether `entry` closes the slot of the yard `before` at `now`, which leaves it as `after`.
 pub spec fn is_closing(
