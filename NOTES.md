@@ -32,7 +32,8 @@
 - After a crash, a power cut or a failed save, every streak starts again, since a cold reading may
   have been lost. Certificates stay.
 - A streak goes on after a stop only with the same minimum and slot length, and the same names for
-  the pile and its probes. The hours and the URLs may change.
+  the pile and its probes. The hours and the URLs may change. New hours first apply at the end of
+  the slot that was open, so a pile that's cold in that slot isn't certified under them.
 - A pile is certified once. With other terms or other probes it can earn a further certificate.
 - If the worker is held up, or the clock jumps forward, by more than 2 to 3 s, that counts as a stop.
   If the clock is set back by more than 2 s, or to before the last stop, every streak starts again.
