@@ -1,6 +1,7 @@
 #!/usr/bin/env python3
 """Runs the built program, $PROGRAM, against real sockets, signals and a real disk."""
 import asyncio
+import contextlib
 import json
 import os
 import resource
@@ -29,8 +30,11 @@ async def thermometer(reader, writer):
         writer.close()
 
 
-def start(name, piles, port, options, max_files):
-    """Starts the worker with a hard limit of max_files, and the usual soft limit of 1,024."""
+def start(name, piles, port, options, max_files, **streams):
+    """Starts the worker with a hard limit of max_files, and the usual soft limit of 1,024.
+
+    Its stdout and its stderr go to name.log, unless they're among the streams.
+    """
     with open(f"{name}.json", "w") as file:
         json.dump(
             {
@@ -46,15 +50,14 @@ def start(name, piles, port, options, max_files):
     with open(f"{name}.log", "w") as log:
         return subprocess.Popen(
             command + options,
-            stdout=log,
-            stderr=log,
+            **{"stdout": log, "stderr": log, **streams},
             preexec_fn=lambda: resource.setrlimit(resource.RLIMIT_NOFILE, (1024, max_files)),
         )
 
 
-async def run_until(name, piles, port, options, is_done, max_files=4096):
+async def run_until(name, piles, port, options, is_done, max_files=4096, exit_code=0, **streams):
     """Runs the worker until its record satisfies is_done, stops it, and returns the record."""
-    worker = start(name, piles, port, options, max_files)
+    worker = start(name, piles, port, options, max_files, **streams)
     try:
         deadline = time.monotonic() + 45
         while not is_done(entries(name)):
@@ -62,7 +65,7 @@ async def run_until(name, piles, port, options, is_done, max_files=4096):
             assert time.monotonic() < deadline, open(f"{name}.log").read()[-2000:]
             await asyncio.sleep(0.2)
         worker.send_signal(signal.SIGTERM)
-        assert worker.wait(timeout=5) == 0
+        assert worker.wait(timeout=5) == exit_code
     finally:
         worker.kill()
     return entries(name)
@@ -87,6 +90,10 @@ def slots(record):
 
 def has_certificate(record):
     return any(slot["certificates"] for slot in slots(record))
+
+
+def has_three_slots(record):
+    return len(slots(record)) >= 3
 
 
 async def a_small_yard_with_a_restart(port):
@@ -134,12 +141,40 @@ async def just_enough_open_files_delay_no_probe(port):
     assert "open files" not in open("full.log").read()
 
 
+def full_pipe():
+    """Returns the two ends of a pipe whose reader has fallen behind, as a pager does."""
+    read_end, write_end = os.pipe()
+    os.set_blocking(write_end, False)
+    with contextlib.suppress(BlockingIOError):
+        while True:
+            os.write(write_end, b"." * 4096)
+    os.set_blocking(write_end, True)
+    return read_end, write_end
+
+
+async def an_unread_stream_holds_up_no_probe_and_no_stop(port, stream, exit_code, said_elsewhere):
+    name = f"unread_{stream}"
+    piles = {"good": ["hot"], "chilly": ["cold"], "jammed": ["stuck"]}
+    options = ["--hours", "0.0005", "--slot", "2s", "--timeout", "1m"]
+    _, pipe = full_pipe()
+    record = await run_until(
+        name, piles, port, options, has_three_slots, exit_code=exit_code, **{stream: pipe}
+    )
+    assert record[-1]["type"] == "stop" and certified(name) == ["good"]
+    assert slots(record)[2]["finished"]["piles"][0]["streak"]["credit"] == 6
+    assert said_elsewhere in open(f"{name}.log").read()
+
+
 async def main():
     hard = resource.getrlimit(resource.RLIMIT_NOFILE)[1]
     resource.setrlimit(resource.RLIMIT_NOFILE, (min(hard, 16384), hard))
     server = await asyncio.start_server(thermometer, "127.0.0.1", 0, backlog=4096)
     port = server.sockets[0].getsockname()[1]
-    await a_small_yard_with_a_restart(port)
+    await asyncio.gather(
+        a_small_yard_with_a_restart(port),
+        an_unread_stream_holds_up_no_probe_and_no_stop(port, "stdout", 101, "p0 is cold"),
+        an_unread_stream_holds_up_no_probe_and_no_stop(port, "stderr", 0, "good is certified"),
+    )
     await many_stuck_probes_delay_no_others(port)
     too_few_open_files_are_refused(port)
     await just_enough_open_files_delay_no_probe(port)
