@@ -1,7 +1,9 @@
 // Polls every probe in each slot and records the results, until it's canceled.
+import io
 import queue
 import system
 import tasks
+import web
 import ./certifier { Certifier }
 import ./layout { Address, Layout }
 import ./pile { Probe }
@@ -18,6 +20,10 @@ pub fn run(job: Job, history: History) {
   // The start is saved first. Otherwise a crash would leave the last stop as the last line, and
   // the next run would resume from it without the readings that this one has seen.
   claim before watch(_, _, _) { record.append returned _ }
+
+  // A write to a standard stream can block every task, for as long as its reader likes.
+  claim never uses Log except [io.append_lines, web.send]
+  claim never uses Stdout
 
   record.append(job.folder, [:start(Start { at: Clock.now() })])
   queue.Queue<Entry>.new(system.no_limit).with_handle(unsaved => {
