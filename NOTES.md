@@ -38,7 +38,9 @@
 - If the worker is held up, or the clock jumps forward, by more than 2 to 3 s, that counts as a stop.
   If the clock is set back by more than 2 s, or to before the last stop, every streak starts again.
 - The length of a stop is read from the wall clock, so that has to be right when the worker starts.
-- The worker's output has to be read. A full pipe holds it up, which counts as a stop.
+- Output that isn't being read waits in memory, and holds nothing up. Log lines past 100,000 are
+  dropped, and so is all that's still unread 1 s after a stop. If the system won't let the worker
+  reopen its standard error, a log that isn't read does hold it up, which counts as a stop.
 - A stop that can't save within 10 s ends the worker as a crash does.
 - A damaged line in the record is reported and skipped, along with any certificate in it.
 - Only one worker can use a record at a time.

@@ -7,6 +7,7 @@ import sockets
 import tls
 import ./layout { Layout, Listing }
 import ./open_files
+import ./output { Outbox }
 import ./record
 import ./terms { Celsius, Hours, SlotLength, Terms, hours_unit }
 import ./thermometer { Pacing }
@@ -14,6 +15,10 @@ import ./worker { Job }
 
 // How long a stop may take before the program is ended without saving.
 const grace = 10s
+
+// The usual exit codes for these. Nobody asked for either, so neither is a success.
+const lost_output: u8 = 101
+const closed_output: u8 = 141
 
 // Polls compost thermometers, and certifies the piles that stay hot for long enough.
 type Command =
@@ -75,14 +80,17 @@ fn run(options: Run) -> u8 {
   history = record.read(folder) catch io.Error { reason: :missing, .. } { record.History {} }
   pacing = Pacing.new(options.slot, options.timeout)
   job = Job { layout, terms: options.terms(), pacing, folder }
-  with Tls = tls.Off {}, Http = client.new_pool(quiet: true) {
-    (_, received) = sockets.until_signal([:int, :term, :hup], grace, () => worker.run(job, history))
+  with Tls = tls.Off {}, Http = client.new_pool(quiet: true), Outbox = output.Backlog.new() {
+    delivery = output.written_during(() => {
+      _ = sockets.until_signal([:int, :term, :hup], grace, () => worker.run(job, history))
+    })
 
-    // A closed output stops the work too, but nobody asked for that, so it isn't a success.
-    if received is some(:pipe) { Signals.exit_with_signal(:pipe) }
+    match delivery {
+      :printed => 0
+      :lost => lost_output
+      :closed => closed_output
+    }
   }
-
-  0
 }
 
 fn list_certified(options: Certified) -> u8 {

@@ -6,6 +6,7 @@ import tasks
 import web
 import ./certifier { Certifier }
 import ./layout { Address, Layout }
+import ./output
 import ./pile { Probe }
 import ./record { Entry, History, SlotEntry, Start }
 import ./terms { Terms, hours_text }
@@ -81,8 +82,8 @@ fn watch(job: Job, history: History, save: fn(Entry)) {
 fn log_lapse(lapse: Lapse, yard: Yard) {
   match lapse {
     :absence =>
-      Log.line("the worker was paused or the clock was set forward, and that earns no credit")
-    :clock_set_back => Log.line("the clock was set back, so every pile starts again")
+      output.log("the worker was paused or the clock was set forward, and that earns no credit")
+    :clock_set_back => output.log("the clock was set back, so every pile starts again")
   }
 
   log_streaks(yard)
@@ -94,7 +95,7 @@ fn probe_at(yard: Yard, address: Address) -> read Probe {
 
 fn log_streaks(yard: Yard) {
   for pile in yard.piles {
-    Log.line("pile {pile.name}: goes on with {hours_text(pile.credit())} h of credit")
+    output.log("pile {pile.name}: goes on with {hours_text(pile.credit())} h of credit")
   }
 }
 
@@ -113,12 +114,12 @@ fn announce(slot: SlotEntry) {
   for pile in slot.finished.piles {
     for probe in pile.probes {
       if probe.reading is some(reading) and not probe.is_hot(minimum) {
-        Log.line("pile {pile.name}: {probe.name} is cold, at {reading.celsius} C")
+        output.log("pile {pile.name}: {probe.name} is cold, at {reading.celsius} C")
       }
     }
   }
 
-  for certificate in slot.certificates { Console.print(certificate.summary()) }
+  for certificate in slot.certificates { output.print(certificate.summary()) }
 }
 
 // Each probe has a task of its own, with no limit on how many run, so none waits for another.
@@ -131,5 +132,5 @@ fn poll_until_canceled(addresses: [Address], pacing: Pacing) -> List<Answer> {
 fn log_missing(yard: Yard, address: Address, why: Str) {
   pile = yard.piles[address.pile_index]
   probe = probe_at(yard, address)
-  Log.line("pile {pile.name}: no reading from {probe.name}: {system.unquoted_line(why)}")
+  output.log("pile {pile.name}: no reading from {probe.name}: {system.unquoted_line(why)}")
 }

@@ -165,6 +165,26 @@ async def an_unread_stream_holds_up_no_probe_and_no_stop(port, stream, exit_code
     assert said_elsewhere in open(f"{name}.log").read()
 
 
+async def a_reader_that_catches_up_gets_every_line(port):
+    read_end, pipe = full_pipe()
+    piles = {"good": ["hot"], "chilly": ["cold"]}
+    options = ["--hours", "0.0005", "--slot", "2s", "--timeout", "1m"]
+    said = b""
+
+    def catch_up(record):
+        nonlocal said
+        if has_three_slots(record):
+            said = os.read(read_end, 1 << 20)
+        return said
+
+    record = await run_until("behind", piles, port, options, catch_up, stdout=pipe, stderr=pipe)
+    os.close(pipe)
+    with open(read_end, "rb") as rest:
+        said += rest.read()
+    assert said.count(b"good is certified") == 1
+    assert said.count(b"pile chilly: p0 is cold, at 31.000 C\n") == len(slots(record))
+
+
 async def main():
     hard = resource.getrlimit(resource.RLIMIT_NOFILE)[1]
     resource.setrlimit(resource.RLIMIT_NOFILE, (min(hard, 16384), hard))
@@ -174,6 +194,7 @@ async def main():
         a_small_yard_with_a_restart(port),
         an_unread_stream_holds_up_no_probe_and_no_stop(port, "stdout", 101, "p0 is cold"),
         an_unread_stream_holds_up_no_probe_and_no_stop(port, "stderr", 0, "good is certified"),
+        a_reader_that_catches_up_gets_every_line(port),
     )
     await many_stuck_probes_delay_no_others(port)
     too_few_open_files_are_refused(port)
