@@ -451,6 +451,18 @@ test "a clock that's set back or far forward breaks the streak" with scenarios {
   })
 }
 
+test "a clock that's nudged back while a probe is answering hides no cold reading" with scenarios {
+  with_yard(() => {
+    Peers.script("tail", [reads("60"), reads("60"), reads("20", after: 500ms)])
+    first = start_command(usual)
+    wait(120s + 200ms)
+    move_clock(-1s)
+    wait(30s)
+    stop(first)
+    expect_north_in(31s + 3m, start_command(usual))
+  })
+}
+
 // A pile needs two slots of four seconds each, which keeps the searches below quick.
 const brief = "run --record yard --piles piles.json --minimum 55 --hours 0.002 --slot 4s"
 
