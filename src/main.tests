@@ -463,6 +463,29 @@ test "a clock that's nudged back while a probe is answering hides no cold readin
   })
 }
 
+// Milliseconds, up to the most that the clock can be set back without breaking the streaks.
+type Brief = Int where 0 <= it <= 2000
+
+test "wherever a nudge of the clock falls, an answer that's given in its slot is recorded" (
+  nudge: Brief,
+  nudged_after: Brief,
+  answered_after: Brief,
+  is_hot: Bool,
+) with scenarios {
+  set_time_limit(120s)
+  with_yard(() => {
+    celsius = if is_hot { "70" } else { "20" }
+    Peers.script("tail", [reads("60"), reads(celsius, after: Duration.from_ms(answered_after))])
+    process = start_command(usual)
+    wait(1m + Duration.from_ms(nudged_after))
+    move_clock(-Duration.from_ms(nudge))
+    wait(125s)
+    stop(process)
+    expect (read_file("yard/record.jsonl") else "").contains("\"celsius\":{celsius}.000")
+    expect certified_on_record() == if is_hot { "north south" } else { "south" }
+  })
+}
+
 // A pile needs two slots of four seconds each, which keeps the searches below quick.
 const brief = "run --record yard --piles piles.json --minimum 55 --hours 0.002 --slot 4s"
 
