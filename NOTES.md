@@ -37,6 +37,7 @@
 - A pile is certified once. With other terms or other probes it can earn a further certificate.
 - If the worker is held up, or the clock jumps forward, by more than 2 to 3 s, that counts as a stop.
   If the clock is set back by more than 2 s, or to before the last stop, every streak starts again.
+  A smaller step back loses no reading: one that it dates before its slot gets the slot's start.
 - The length of a stop is read from the wall clock, so that has to be right when the worker starts.
 - Output that isn't being read waits in memory, and holds nothing up. Log lines past 100,000 are
   dropped, and so is all that's still unread 1 s after a stop. If the system won't let the worker

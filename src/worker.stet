@@ -7,7 +7,7 @@ import web
 import ./certifier { Certifier }
 import ./layout { Address, Layout }
 import ./output
-import ./pile { Probe }
+import ./pile { Probe, Reading }
 import ./record { Entry, History, SlotEntry, Start }
 import ./terms { Terms, hours_text }
 import ./thermometer { Answer, Pacing }
@@ -57,18 +57,22 @@ fn watch(job: Job, history: History, save: fn(Entry)) {
   loop {
     if finished is some(entry) { save(:slot(entry)) }
     if tasks.is_canceled() { break }
-    end = certifier.yard.slot.end
+    slot = certifier.yard.slot
     unheard =
       job.layout.addresses.filter(address => probe_at(certifier.yard, address).reading is none)
     (_, answers) =
-      tasks.race(() => vigil.wait_until(end), () => poll_until_canceled(unheard, job.pacing))
+      tasks.race(() => vigil.wait_until(slot.end), () => poll_until_canceled(unheard, job.pacing))
 
     (round_end, lapse) = vigil.look()
     now = round_end
     for index, address in unheard {
       match answers[index] {
-        :reading(reading) => certifier.accept(address.pile_index, address.probe_index, reading)
-        :no_reading(why) => if now >= end { log_missing(certifier.yard, address, why) }
+        :reading(reading) => {
+          // It was asked for in this slot, even if a small step back of the clock dates it earlier.
+          at = max(reading.at, slot.start)
+          certifier.accept(address.pile_index, address.probe_index, Reading { ..reading, at })
+        }
+        :no_reading(why) => if now >= slot.end { log_missing(certifier.yard, address, why) }
       }
     }
 
