@@ -343,6 +343,17 @@ test "a probe that was silent at the stop can still report after the restart" wi
   })
 }
 
+test "one that's still silent when its slot ends during the stop is logged" with scenarios {
+  with_yard(() => {
+    silent = reads("60", after: 1h)
+    Peers.script("tail", [reads("60"), reads("60"), silent, silent, silent])
+    run_and_stop(40s)
+    process = start_command(usual)
+    wait(1s)
+    expect process.stderr().count("pile north: no reading from tail: ") == 1
+  })
+}
+
 test "a streak doesn't carry over to another minimum or slot length" with scenarios {
   with_yard(() => {
     run_and_stop(10s)
@@ -432,6 +443,7 @@ test "an answer that's only read after a pause past its slot is late" with scena
     wait(150s)
     pause(process, 40s)
     expect_north_in(50s + 3m, process)
+    expect process.stderr().contains("pile north: no reading from tail: no answer in time\n")
   })
 }
 
