@@ -593,8 +593,10 @@ fn interrupt(process: HostProcess, upset: Upset) {
   }
 }
 
-fn bring_back(edit process: HostProcess, upset: Upset) {
+// Adds the log of a process that has ended to `earlier_log`.
+fn bring_back(edit process: HostProcess, edit earlier_log: Text, upset: Upset) {
   if upset is :crash or upset.is_stop {
+    earlier_log += process.stderr()
     process = start_command(roomy)
   } else if upset.length is not none {
     process.signal(:cont)
@@ -613,6 +615,16 @@ fn stretches_on_record(pile: Str, began: Moment) -> List<(Int, Int)> {
   })
 }
 
+// Checks that the log has one line for each cold or missing reading in the saved slots.
+fn expect_each_break_logged(log: Str) {
+  record = read_file("yard/record.jsonl") else panic("the worker made it")
+  slots = record.lines().filter(line => line.starts_with(`{"type":"slot"`)).join("\n")
+  expect log.count("tail is cold") == slots.count(`"celsius":54.999`)
+  for probe in ["head", "tail", "core"] {
+    expect log.count("no reading from {probe}") == slots.count("\{\"name\":\"{probe}\"\}")
+  }
+}
+
 test "through stops, pauses and crashes, the worker agrees with the model" (steps: Steps)
     with scenarios {
   set_time_limit(120s)
@@ -620,6 +632,7 @@ test "through stops, pauses and crashes, the worker agrees with the model" (step
   with_yard(() => {
     began = Clock.now().round_down(1ms)
     var process = start_command(roomy), start = began, north = List<PlayedSlot>()
+    var earlier_log = ""
     for (turn, upset) in steps {
       // A silent probe is tried every 2 s. The worker comes back on an odd second, so that no try
       // falls between this change of script and the end of the last slot.
@@ -627,7 +640,7 @@ test "through stops, pauses and crashes, the worker agrees with the model" (step
       Peers.script("tail", turn.answers())
       if north.last() is some(previous) and previous.upset.length != :within_slot {
         wait_until(if previous.upset.length == :into_next_slot { start + 3s } else { start })
-        bring_back(edit process, previous.upset)
+        bring_back(edit process, edit earlier_log, previous.upset)
       }
 
       north.push(PlayedSlot { start, is_hot: turn.is_hot, upset })
@@ -635,7 +648,7 @@ test "through stops, pauses and crashes, the worker agrees with the model" (step
       interrupt(process, upset)
       if upset.length == :within_slot {
         wait_until(start + 13s)
-        bring_back(edit process, upset)
+        bring_back(edit process, edit earlier_log, upset)
       }
 
       start += if upset is :crash {
@@ -657,6 +670,8 @@ test "through stops, pauses and crashes, the worker agrees with the model" (step
         none => []
       }
     }
+
+    expect_each_break_logged(earlier_log + process.stderr())
   })
 }
 
