@@ -12,9 +12,12 @@ import ./record { Entry, History, SlotEntry, Start }
 import ./terms { Terms, hours_text }
 import ./thermometer { Answer, Pacing }
 import ./vigil { Lapse, Vigil }
-import ./yard { Yard }
+import ./yard { Finished, Yard }
 
 pub data Job { layout: Layout, terms: Terms, pacing: Pacing, folder: Path }
+
+// Why a probe gave no reading in the last round, by its pile's index and its own.
+type Failures = Map<(Size, Size), Text>
 
 // Saving has a task of its own, so that a slow disk takes no time from the probes.
 pub fn run(job: Job, history: History) {
@@ -52,10 +55,15 @@ fn watch(job: Job, history: History, save: fn(Entry)) {
   var now = vigil.look().0
   var (certifier, finished) = Certifier.start(job.terms, job.layout.piles, history, now)
   if history.has_entries { log_streaks(certifier.yard) }
+  var failures = Failures()
 
   // A round lasts until the slot's end, a lapse or a stop, which cancels the tries under way.
   loop {
-    if finished is some(entry) { save(:slot(entry)) }
+    if finished is some(entry) {
+      log_missing(entry.finished, failures)
+      save(:slot(entry))
+    }
+
     if tasks.is_canceled() { break }
     slot = certifier.yard.slot
     unheard =
@@ -65,6 +73,7 @@ fn watch(job: Job, history: History, save: fn(Entry)) {
 
     (round_end, lapse) = vigil.look()
     now = round_end
+    failures.clear()
     for index, address in unheard {
       match answers[index] {
         :reading(reading) => {
@@ -72,7 +81,7 @@ fn watch(job: Job, history: History, save: fn(Entry)) {
           at = max(reading.at, slot.start)
           certifier.accept(address.pile_index, address.probe_index, Reading { ..reading, at })
         }
-        :no_reading(why) => if now >= slot.end { log_missing(certifier.yard, address, why) }
+        :no_reading(why) => failures[(address.pile_index, address.probe_index)] = why
       }
     }
 
@@ -133,8 +142,14 @@ fn poll_until_canceled(addresses: [Address], pacing: Pacing) -> List<Answer> {
   answers
 }
 
-fn log_missing(yard: Yard, address: Address, why: Str) {
-  pile = yard.piles[address.pile_index]
-  probe = probe_at(yard, address)
-  output.log("pile {pile.name}: no reading from {probe.name}: {system.unquoted_line(why)}")
+// A probe has no failure if its answer was late, or if it was last asked before a restart.
+fn log_missing(finished: Finished, failures: Failures) {
+  for pile_index, pile in finished.piles {
+    for probe_index, probe in pile.probes {
+      if probe.reading is none {
+        why = failures.get((pile_index, probe_index)) else "no answer in time"
+        output.log("pile {pile.name}: no reading from {probe.name}: {system.unquoted_line(why)}")
+      }
+    }
+  }
 }
