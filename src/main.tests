@@ -709,3 +709,12 @@ test "a mistake in the piles is refused" with scenarios {
     expect refusal_of_piles(`{"a": {"p": "http://x/"}, "a": {"q": "http://y/"}}`).contains("twice")
   })
 }
+
+test "one URL is refused for two probes, even with a slash added" with scenarios {
+  with_yard(() => {
+    write_file("piles.json", `{"a": {"p": "http://x:8101", "q": "http://x:8101/"}}`)
+    process = start_command(usual)
+    expect process.wait_for_exit(1s) == 2
+    expect process.stderr().contains("probe q of pile a has the same URL as another")
+  })
+}
