@@ -45,4 +45,6 @@
 - A stop that can't save within 10 s ends the worker as a crash does.
 - A damaged line in the record is reported and skipped, along with any certificate in it.
 - Only one worker can use a record at a time.
-- An empty yard, a pile with no probes, a repeated name and a URL that's listed twice are refused.
+- An empty yard, a pile with no probes, a repeated name and a URL that's listed twice are refused. Two
+  URLs are the same if they have the same host, in any case, and the same port, path and query. Two
+  names for one machine aren't noticed.

@@ -26,7 +26,7 @@ pub fn Layout.of(listing: Listing) -> Layout {
   }
 
   if listing.is_empty() { fail settings.invalid("--piles", "there are no piles") }
-  var layout = Layout { piles: [], addresses: [] }, seen = Set<Text>()
+  var layout = Layout { piles: [], addresses: [] }, seen = Set<Endpoint>()
   for pile_name, probes in listing {
     if probes.is_empty() {
       fail settings.invalid("--piles", "pile {pile_name} has no probes")
@@ -41,7 +41,7 @@ pub fn Layout.of(listing: Listing) -> Layout {
       )
 
       // A line that was copied and not edited would have one thermometer vouch for two places.
-      if not seen.add(Str(url)) {
+      if not seen.add(endpoint_of(url)) {
         fail settings.invalid(
           "--piles",
           "probe {name} of pile {pile_name} has the same URL as another",
@@ -70,4 +70,19 @@ spec fn is_own_address(address: Address, piles: [Pile], listing: Listing) -> Boo
 
 fn http_url(setting: system.Setting) -> Url? {
   if setting.starts_with("http://") { settings.parse_url(setting) } else { none }
+}
+
+// Where a request goes and what it asks for, which is the same however the URL is written.
+data Endpoint { host: Text, port: Int, target: Text }
+
+fn endpoint_of(url: Url) -> Endpoint {
+  parts = Url.raw_parts(url) else panic("it has been parsed once already")
+  written = parts.host else panic("an http:// URL has a host")
+  host = if Url.host_kind(written) is some(:v6(high, low)) {
+    "{high}:{low}"
+  } else {
+    written.lower_ascii()
+  }
+
+  Endpoint { host, port: parts.port else 80, target: parts.target() }
 }
