@@ -44,6 +44,7 @@
   reopen its standard error, a log that isn't read does hold it up, which counts as a stop.
 - A stop that can't save within 10 s ends the worker as a crash does.
 - A damaged line in the record is reported and skipped, along with any certificate in it.
+- A control character in a pile's name is printed as � in a certificate. The record has it as it is.
 - Only one worker can use a record at a time.
 - An empty yard, a pile with no probes, a repeated name and a URL that's listed twice are refused. Two
   URLs are the same if they have the same host, in any case, and the same port, path and query. Two

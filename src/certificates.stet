@@ -1,5 +1,6 @@
 // Decides which piles have earned a certificate.
 import json { Json }
+import printf
 import time
 import ./pile { Pile, has_probes }
 import ./terms { Terms, hours_text }
@@ -83,5 +84,6 @@ fn is_certified(pile: Pile, terms: Terms, held: [Certificate]) -> Bool {
 pub fn Certificate.summary(self) -> Text {
   hours = hours_text(@terms.required)
   minimum = @terms.minimum.text().without_trailing_zeros()
-  "{@pile} is certified: at least {minimum} C for {hours} h, from {@from} to {@to}"
+  pile = printf.replace_control_chars(@pile)
+  "{pile} is certified: at least {minimum} C for {hours} h, from {@from} to {@to}"
 }
