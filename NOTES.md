@@ -10,7 +10,21 @@
   new batch needs a new name, even if it lies in the same place.
 - **What if there are more probes than open files?** They can't all be asked at once, and taking
   turns would let stuck probes delay the rest. So the worker refuses to start, even if every probe
-  happens to be healthy, and says what limit it needs.
+  happens to be healthy, and says what limit it needs. Files that it inherits aren't counted:
+  with 100 of them, the largest yard that's allowed starves a healthy probe and then can't save.
+- **Does the machine keep time while it's off?** The length of a stop is read from the wall clock.
+  One that comes back from a 10 h stop showing the time it went down keeps its streaks, until the
+  clock is corrected, and can certify across the gap. Breaking every streak at a reboot would cure it.
+- **Is a freeze of under 2 to 3 s a stop?** Here it isn't, so that a busy machine loses no credit. A
+  worker that's frozen again and again earns in full, as long as it gets every reading.
+- **Should a slot have to be much shorter than the hours?** Nothing checks that, so with
+  `--hours 72 --slot 72h` one reading from each probe, taken at the start, certifies a pile.
+- **Should a pile's probes be fixed once it has started?** Here a probe that's given a new URL keeps
+  its streak, and the record has no URLs. A pile whose cold probe is taken off the list starts
+  again, but the certificate that it then earns names its probes only in the record.
+- **Should a record that's been moved or damaged be an error?** If record.jsonl is moved away, as by
+  log rotation, the worker starts a new one without a word, and `certified` lists only that one's
+  certificates. After a damaged line, `certified` warns but exits with 0.
 
 ## Rules that must always hold
 1. A pile is certified only after an unbroken stretch of hot slots that covers the hours required,
@@ -23,9 +37,11 @@
 6. When told to stop, the worker exits promptly, and no finished slot or certificate is lost.
 
 ## Other rules
-- A reading equal to the minimum is hot. Readings are rounded down to a thousandth of a degree.
+- A reading equal to the minimum is hot. Readings are read as 64-bit floats, which have about 16
+  digits, and then rounded down to a thousandth of a degree.
 - A probe's first reading in a slot is final. An error or a garbled answer is retried like a timeout,
-  and so is an answer of over 64 KB. An answer to a try that has timed out is never read.
+  and so is an answer of over 64 KB. An answer to a try that has timed out, or that a stop cut
+  off, is never read.
 - Slots run back to back from the worker's start, and keep their places across a quick restart. Each
   includes its start and not its end.
 - Credit comes in whole slots, at each one's end, so the hours required are rounded up to whole slots.
@@ -38,7 +54,6 @@
 - If the worker is held up, or the clock jumps forward, by more than 2 to 3 s, that counts as a stop.
   If the clock is set back by more than 2 s, or to before the last stop, every streak starts again.
   A smaller step back loses no reading: one that it dates before its slot gets the slot's start.
-- The length of a stop is read from the wall clock, so that has to be right when the worker starts.
 - Output that isn't being read waits in memory, and holds nothing up. Log lines past 100,000 are
   dropped, and so is all that's still unread 1 s after a stop. If the system won't let the worker
   reopen its standard error, a log that isn't read does hold it up, which counts as a stop.

@@ -53,7 +53,7 @@ fn ask(url: Url, timeout: Duration) -> Answer {
   }
 }
 
-// Rounds down, so that extra digits can't lift a cold reading to the minimum.
+// Rounds down, so that a reading just under the minimum isn't lifted to it.
 fn parse_celsius(answer: [u8]) -> Celsius? {
   body = json.decode_strict<Body>(answer, ignores_unknown_names: true) catch _ { return none }
   Celsius.from_float(body.celsius, :floor)
