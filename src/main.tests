@@ -35,6 +35,9 @@ fn reads(celsius: Str, after: Duration = 0s) -> FakeResponse {
 // A pile needs three slots of a minute each. A try times out after 10 s, and the next is 3 s later.
 const usual = "run --record yard --piles piles.json --minimum 55 --hours 0.05 --slot 1m"
 
+// Linux puts a new random ID here each time that the machine starts.
+const boot_id_file = "/proc/sys/kernel/random/boot_id"
+
 fn with_yard(scene: fn()) {
   piles = """
     \{
@@ -42,7 +45,17 @@ fn with_yard(scene: fn()) {
       "south": \{"core": "{peer_address("core")}"\}
     \}
     """
-  scenarios.run(main, autostart: false, files: [("piles.json", piles)], scene)
+  scenarios.run(
+    main,
+    autostart: false,
+    files: [("piles.json", piles), (boot_id_file, "b\n")],
+    scene,
+  )
+}
+
+fn restart_machine() {
+  power_loss()
+  write_file(boot_id_file, "b" + (read_file(boot_id_file) else ""))
 }
 
 // Returns the names of the piles that this output calls certified.
@@ -404,6 +417,18 @@ test "a clock that's set back during a stop breaks the streak" with scenarios {
     run_and_stop(10m)
     move_clock(-10m - 5s)
     expect_north_in(3m, start_command(usual))
+  })
+}
+
+test "a restart of the machine breaks every streak, though its clock stood still" with scenarios {
+  with_yard(() => {
+    run_and_stop(10h)
+    restart_machine()
+    move_clock(-10h + each(10s, 40s))
+    process = start_command(usual)
+    expect_north_in(3m, process)
+    expect process.stderr()
+      .starts_with("the machine has restarted since the stop, so every pile starts again\n")
   })
 }
 
