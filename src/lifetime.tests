@@ -68,8 +68,9 @@ fn play(
     events.push(:answer(0, 1, Reading { celsius, at: start + 5m }))
   }
 
-  if upset is :crash {
-    events.push(:crash(0, launch_at(start + 7m, terms)))
+  if upset.ends_slot() {
+    launch = launch_at(start + 7m, terms)
+    events.push(if upset is :crash { :crash(0, launch) } else { :restart(start + 6m, launch) })
     return start + 7m
   }
 
@@ -89,7 +90,7 @@ fn absence(upset: Upset, from: Moment, to: Moment, terms: Terms) -> Event {
   if upset.is_stop { :restart(from, launch_at(to, terms)) } else { :look(to, :absence) }
 }
 
-test "through stops, pauses and crashes, each pile is certified just when the model says" (
+test "through stops, pauses, crashes and reboots, each pile is certified just when the model says" (
   steps: List<(Answers, Upset)>,
   minutes: Minutes,
 ) {

@@ -613,6 +613,7 @@ fn interrupt(process: HostProcess, upset: Upset) {
     power_loss()
   } else if upset.is_stop {
     stop(process)
+    if upset is :reboot { restart_machine() }
   } else if upset.length is not none {
     process.signal(:stop)
   }
@@ -650,7 +651,7 @@ fn expect_each_break_logged(log: Str) {
   }
 }
 
-test "through stops, pauses and crashes, the worker agrees with the model" (steps: Steps)
+test "through stops, pauses, crashes and reboots, the worker agrees with the model" (steps: Steps)
     with scenarios {
   set_time_limit(120s)
   sim.set_max_delay(0ms)
@@ -676,7 +677,7 @@ test "through stops, pauses and crashes, the worker agrees with the model" (step
         bring_back(edit process, edit earlier_log, upset)
       }
 
-      start += if upset is :crash {
+      start += if upset.ends_slot() {
         9s
       } else if upset.length == :past_next_slot {
         41s

@@ -11,7 +11,11 @@ pub table Upset  | is_stop: Bool | length: Length? {
   long_stop      | true          | :past_next_slot
   long_pause     | false         | :past_next_slot
   crash          | false         | none
+  reboot         | true          | none
 }
+
+// After these, the worker begins a new slot as soon as it's back, however soon that is.
+pub fn Upset.ends_slot(self) -> Bool { self is :crash | :reboot }
 
 pub type Length = within_slot | into_next_slot | past_next_slot
 
@@ -25,7 +29,7 @@ pub fn first_stretch(slots: [PlayedSlot], needed: Int, slot_length: Duration) ->
     var watched_count = 0
     for first in reverse 0..=last {
       slot = slots[first]
-      if not slot.is_hot or slot.upset == :crash or slot.upset.length == :past_next_slot { break }
+      if not slot.is_hot or slot.upset.ends_slot() or slot.upset.length == :past_next_slot { break }
       if is_watched(slots, first) { watched_count += 1 }
       if watched_count == needed { return (slot.start, slots[last].start + slot_length) }
     }
