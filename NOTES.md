@@ -12,9 +12,6 @@
   turns would let stuck probes delay the rest. So the worker refuses to start, even if every probe
   happens to be healthy, and says what limit it needs. Files that it inherits aren't counted:
   with 100 of them, the largest yard that's allowed starves a healthy probe and then can't save.
-- **Does the machine keep time while it's off?** The length of a stop is read from the wall clock.
-  One that comes back from a 10 h stop showing the time it went down keeps its streaks, until the
-  clock is corrected, and can certify across the gap. Breaking every streak at a reboot would cure it.
 - **Is a freeze of under 2 to 3 s a stop?** Here it isn't, so that a busy machine loses no credit. A
   worker that's frozen again and again earns in full, as long as it gets every reading.
 - **Should a slot have to be much shorter than the hours?** Nothing checks that, so with
@@ -35,6 +32,7 @@
 4. One stuck probe never delays another.
 5. Time during which the worker was stopped earns no credit.
 6. When told to stop, the worker exits promptly, and no finished slot or certificate is lost.
+7. No streak goes on across a restart of the machine.
 
 ## Other rules
 - A reading equal to the minimum is hot. Readings are read as 64-bit floats, which have about 16

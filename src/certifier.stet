@@ -1,4 +1,5 @@
 // Makes every decision of one run of the worker. Nothing here reads a clock or waits.
+import ./boot { BootId }
 import ./certificates { Certificate, are_due }
 import ./pile { Pile, Reading }
 import ./record { History, SlotEntry }
@@ -15,13 +16,19 @@ pub fn Certifier.start(
   piles: [Pile],
   history: History,
   now: Moment,
+  boot: BootId?,
 ) -> (Certifier, SlotEntry?) {
+  // Nothing is carried over or certified unless the machine is known not to have restarted.
+  claim if boot is none or history.stop?.boot != boot {
+    result.1 is none and every pile in result.0.yard.piles { pile.streak is none }
+  }
+
   // The time before the start earns nothing, whether its slot is over or still open.
   claim if result.1 is some(entry) { not entry.finished.slot.is_watched }
   claim if result.0.yard.slot.is_watched { result.0.yard.slot.start == now }
 
   // The last run's open slot goes on as it was, or if it's over, is judged like any other.
-  spec taken_up = history.stop?.resumed(terms, piles, now)
+  spec taken_up = history.stop?.resumed(terms, piles, now, boot)
   claim if taken_up is some(resumed) {
     match result.1 {
       none => now < resumed.slot.end and result.0.yard == resumed
@@ -38,7 +45,7 @@ pub fn Certifier.start(
   }
 
   held = history.certificates
-  yard = history.stop?.resumed(terms, piles, now)
+  yard = history.stop?.resumed(terms, piles, now, boot)
     else return (Certifier { yard: Yard.new(terms, piles, now), held }, none)
   var certifier = Certifier { yard, held }
   entry = certifier.move_on(now, :absence)
@@ -95,11 +102,11 @@ fn advance(edit yard: Yard, now: Moment, lapse: Lapse?) -> Finished? {
   }
 }
 
-pub fn Certifier.stop(self, now: Moment) -> Stop {
+pub fn Certifier.stop(self, now: Moment, boot: BootId?) -> Stop {
   // The open slot is kept with its readings, so that a restart can't hide a cold one.
-  claim result.at == now and result.yard == @yard
+  claim result.at == now and result.boot == boot and result.yard == @yard
 
-  Stop { at: now, yard: @yard }
+  Stop { at: now, boot, yard: @yard }
 }
 
 // Says whether `entry` closes the slot of the yard `before` at `now`, which leaves it as `after`.

@@ -2,6 +2,7 @@
 //
 // The program doesn't call this module. It stands in for the polling loop and the disk, and puts
 // the worker's own Certifier through any list of events, at any times.
+import ./boot { BootId }
 import ./certificates { Certificate }
 import ./certifier { Certifier, is_closing }
 import ./pile { Pile, Reading }
@@ -12,20 +13,21 @@ import ./yard { Finished, Stop, Yard }
 
 part lifetime_proof
 
-// Each start of the worker may have other terms and other piles.
-pub data Launch { terms: Terms, piles: List<Pile>, at: Moment }
+// Each start of the worker may have other terms and other piles, and follow a restart of the
+// machine.
+pub data Launch { terms: Terms, piles: List<Pile>, at: Moment, boot: BootId? }
 
 pub type Event =
   | answer(pile_index: Size, probe_index: Size, Reading)
   | look(now: Moment, Lapse?)
-  | restart(stopped_at: Moment, Launch)
+  | restart(stopped_at: Moment, stopped_in: BootId?, Launch)
   | crash(unsaved_count: Size, Launch)
 
 // Returns the slots that are in the record after these events.
 pub fn record_after(first: Launch, events: [Event]) -> List<SlotEntry> {
   claim are_all_earned(result)
 
-  var (certifier, _) = Certifier.start(first.terms, first.piles, History {}, first.at)
+  var (certifier, _) = Certifier.start(first.terms, first.piles, History {}, first.at, first.boot)
   var slots = List<SlotEntry>()
   for event in events {
     // Each live streak is a stretch of the slots so far, so a certificate that states it is earned.
@@ -53,8 +55,8 @@ fn apply(edit certifier: Certifier, event: Event, slots: [SlotEntry]) -> SlotEnt
       proof closing_is_sound(closed, before.yard, certifier.yard, before.held, now, slots)
       closed
     }
-    :restart(stopped_at, launch) =>
-      relaunch(edit certifier, certifier.stop(stopped_at), launch, slots)
+    :restart(stopped_at, stopped_in, launch) =>
+      relaunch(edit certifier, certifier.stop(stopped_at, stopped_in), launch, slots)
     :crash(_, launch) => relaunch(edit certifier, none, launch, slots)
   }
 }
@@ -70,8 +72,8 @@ fn relaunch(
 
   held = slots.flat_map(entry => entry.certificates)
   history = History { has_entries: true, certificates: held, stop }
-  (next, closed) = Certifier.start(launch.terms, launch.piles, history, launch.at)
-  spec resumed = stop?.resumed(launch.terms, launch.piles, launch.at) else next.yard
+  (next, closed) = Certifier.start(launch.terms, launch.piles, history, launch.at, launch.boot)
+  spec resumed = stop?.resumed(launch.terms, launch.piles, launch.at, launch.boot) else next.yard
   proof closing_is_sound(closed, resumed, next.yard, history.certificates, launch.at, slots)
   certifier = next
   closed

@@ -3,9 +3,9 @@ import ./model { PlayedSlot, Upset, first_stretch }
 const noon = Moment.from_seconds(1_800_014_400)
 const usual = Terms { minimum: 55, required: 20m, slot_length: 10m }
 
-fn launch_at(at: Moment, terms: Terms = usual) -> Launch {
+fn launch_at(at: Moment, terms: Terms = usual, boot: Str = "b") -> Launch {
   piles = [Pile.new("north", ["head", "tail"]), Pile.new("south", ["core"])]
-  Launch { terms, piles, at }
+  Launch { terms, piles, at, boot }
 }
 
 // Returns each of the pile's certificates as its start, its end and its credit.
@@ -21,7 +21,10 @@ test "a certificate's stretch can span a restart, whose slot earns nothing" {
   for index in 0..4 {
     start = noon + 10m * index
     events.push(:answer(1, 0, Reading { celsius: 60, at: start }))
-    if index == 1 { events.push(:restart(start + 1m, launch_at(start + 2m))) }
+    if index == 1 {
+      events.push(:restart(start + 1m, "b", launch_at(start + 2m)))
+    }
+
     events.push(:look(start + 10m, none))
   }
 
@@ -45,6 +48,7 @@ type Minutes = Int where 1 <= it <= 35
 // Adds one slot's events, and returns when the next slot starts.
 fn play(
   edit events: List<Event>,
+  edit boot: Text,
   start: Moment,
   answers: Answers,
   upset: Upset,
@@ -61,7 +65,7 @@ fn play(
   }
 
   if upset.length is some(:within_slot) {
-    events.push(absence(upset, start + 3m, start + 4m, terms))
+    events.push(absence(upset, start + 3m, start + 4m, terms, boot))
   }
 
   if answers.late is some(celsius) {
@@ -69,16 +73,20 @@ fn play(
   }
 
   if upset.ends_slot() {
-    launch = launch_at(start + 7m, terms)
-    events.push(if upset is :crash { :crash(0, launch) } else { :restart(start + 6m, launch) })
+    stopped_in = boot
+    boot += "b"
+    launch = launch_at(start + 7m, terms, boot)
+    events.push(
+      if upset is :crash { :crash(0, launch) } else { :restart(start + 6m, stopped_in, launch) }
+    )
     return start + 7m
   }
 
   match upset.length {
     none | some(:within_slot) => events.push(:look(start + 10m, none))
-    some(:into_next_slot) => events.push(absence(upset, start + 6m, start + 11m, terms))
+    some(:into_next_slot) => events.push(absence(upset, start + 6m, start + 11m, terms, boot))
     some(:past_next_slot) => {
-      events.push(absence(upset, start + 6m, start + 20m, terms))
+      events.push(absence(upset, start + 6m, start + 20m, terms, boot))
       return start + 20m
     }
   }
@@ -86,8 +94,8 @@ fn play(
   start + 10m
 }
 
-fn absence(upset: Upset, from: Moment, to: Moment, terms: Terms) -> Event {
-  if upset.is_stop { :restart(from, launch_at(to, terms)) } else { :look(to, :absence) }
+fn absence(upset: Upset, from: Moment, to: Moment, terms: Terms, boot: Str) -> Event {
+  if upset.is_stop { :restart(from, boot, launch_at(to, terms, boot)) } else { :look(to, :absence) }
 }
 
 test "through stops, pauses, crashes and reboots, each pile is certified just when the model says" (
@@ -95,10 +103,10 @@ test "through stops, pauses, crashes and reboots, each pile is certified just wh
   minutes: Minutes,
 ) {
   terms = Terms { ..usual, required: 1m * minutes }
-  var events = List<Event>(), north = List<PlayedSlot>(), start = noon
+  var events = List<Event>(), north = List<PlayedSlot>(), start = noon, boot = "b"
   for (answers, upset) in steps {
     north.push(PlayedSlot { start, is_hot: answers.is_hot, upset })
-    start = play(edit events, start, answers, upset, terms)
+    start = play(edit events, edit boot, start, answers, upset, terms)
   }
 
   slots = record_after(launch_at(noon, terms), events)

@@ -5,6 +5,7 @@ import io
 import settings
 import sockets
 import tls
+import ./boot
 import ./layout { Layout, Listing }
 import ./open_files
 import ./output { Outbox }
@@ -79,7 +80,7 @@ fn run(options: Run) -> u8 {
 
   history = record.read(folder) catch io.Error { reason: :missing, .. } { record.History {} }
   pacing = Pacing.new(options.slot, options.timeout)
-  job = Job { layout, terms: options.terms(), pacing, folder }
+  job = Job { layout, terms: options.terms(), pacing, folder, boot: boot.current() }
   with Tls = tls.Off {}, Http = client.new_pool(quiet: true), Outbox = output.Backlog.new() {
     delivery = output.written_during(() => {
       _ = sockets.until_signal([:int, :term, :hup], grace, () => worker.run(job, history))

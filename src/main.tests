@@ -3,7 +3,8 @@ import sim
 import time
 import server/scenarios {
   CommandResult, FakeResponse, HostProcess, PeerRequest, Peers, move_clock, peer_address,
-  power_loss, read_file, run_command, set_disk_fault, set_peer, start_command, wait, write_file,
+  power_loss, read_file, remove_file, run_command, set_disk_fault, set_peer, start_command, wait,
+  write_file,
 }
 import ./model { PlayedSlot, Upset, first_stretch }
 
@@ -429,6 +430,45 @@ test "a restart of the machine breaks every streak, though its clock stood still
     expect_north_in(3m, process)
     expect process.stderr()
       .starts_with("the machine has restarted since the stop, so every pile starts again\n")
+  })
+}
+
+test "certificates outlast a restart of the machine, and aren't given again" with scenarios {
+  with_yard(() => {
+    first = start_command(usual)
+    expect_north_in(3m, first)
+    stop(first)
+    restart_machine()
+    process = start_command(usual)
+    wait(5m)
+    expect process.stdout() == "" and certified_on_record() == "north south"
+  })
+}
+
+test "a stop breaks every streak if the boot ID is missing or blank" with scenarios {
+  with_yard(() => {
+    if each(true, false) { remove_file(boot_id_file) } else { write_file(boot_id_file, "") }
+    run_and_stop(10s)
+    process = start_command(usual)
+    expect_north_in(3m, process)
+    expect process.stderr().starts_with("can't tell if the machine has restarted since the stop")
+  })
+}
+
+// Leaves the record as the release before boot IDs would have.
+fn remove_boot_id_from_record() {
+  saved = read_file("yard/record.jsonl") else panic("the worker made it")
+  expect saved.count(`"boot":"b",`) == 1
+  write_file("yard/record.jsonl", saved.replace(`"boot":"b",`, ""))
+}
+
+test "so does a stop that was saved without one" with scenarios {
+  with_yard(() => {
+    run_and_stop(10s)
+    remove_boot_id_from_record()
+    process = start_command(usual)
+    expect_north_in(3m, process)
+    expect process.stderr().starts_with("can't tell if the machine has restarted since the stop")
   })
 }
 

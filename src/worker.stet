@@ -4,6 +4,7 @@ import queue
 import system
 import tasks
 import web
+import ./boot { BootId }
 import ./certifier { Certifier }
 import ./layout { Address, Layout }
 import ./output
@@ -12,9 +13,9 @@ import ./record { Entry, History, SlotEntry, Start }
 import ./terms { Terms, hours_text }
 import ./thermometer { Answer, Pacing }
 import ./vigil { Lapse, Vigil }
-import ./yard { Finished, Yard }
+import ./yard { Finished, Stop, Yard }
 
-pub data Job { layout: Layout, terms: Terms, pacing: Pacing, folder: Path }
+pub data Job { layout: Layout, terms: Terms, pacing: Pacing, folder: Path, boot: BootId? }
 
 // Why a probe gave no reading in the last round, by its pile's index and its own.
 type Failures = Map<(Size, Size), Text>
@@ -53,7 +54,8 @@ pub fn run(job: Job, history: History) {
 fn watch(job: Job, history: History, save: fn(Entry)) {
   var vigil = Vigil.new()
   var now = vigil.look().0
-  var (certifier, finished) = Certifier.start(job.terms, job.layout.piles, history, now)
+  var (certifier, finished) = Certifier.start(job.terms, job.layout.piles, history, now, job.boot)
+  if history.stop is some(stop) { log_any_reboot(stop, job.boot) }
   if history.has_entries { log_streaks(certifier.yard) }
   var failures = Failures()
 
@@ -89,7 +91,15 @@ fn watch(job: Job, history: History, save: fn(Entry)) {
     if lapse is some(kind) { log_lapse(kind, certifier.yard) }
   }
 
-  save(:stop(certifier.stop(now)))
+  save(:stop(certifier.stop(now, job.boot)))
+}
+
+fn log_any_reboot(stop: Stop, boot: BootId?) {
+  if boot is none or stop.boot is none {
+    output.log("can't tell if the machine has restarted since the stop, so every pile starts again")
+  } else if boot != stop.boot {
+    output.log("the machine has restarted since the stop, so every pile starts again")
+  }
 }
 
 fn log_lapse(lapse: Lapse, yard: Yard) {

@@ -1,5 +1,6 @@
 // All the piles, as they move from one slot to the next. Nothing here reads a clock or waits.
 import json { Json }
+import ./boot { BootId }
 import ./pile { Pile, Reading, is_blank_copy, is_judged, is_same_pile }
 import ./terms { Slot, Terms }
 
@@ -24,8 +25,8 @@ pub Yard is Json
 // A slot that's over, with its readings and the streaks that they led to.
 pub data Finished is Json { terms: Terms, slot: Slot, piles: List<Pile> }
 
-// The yard as it stood when the worker was told to stop.
-pub data Stop is Json { at: Moment, yard: Yard }
+// The yard as it stood when the worker was told to stop. An older release saved no `boot`.
+pub data Stop is Json { at: Moment, boot: BootId? = none, yard: Yard }
 
 // Starts a slot at `now`, with these piles at zero.
 pub fn Yard.new(terms: Terms, piles: [Pile], now: Moment) -> Yard {
@@ -40,9 +41,11 @@ pub fn Yard.new(terms: Terms, piles: [Pile], now: Moment) -> Yard {
 
 // Takes up the slot that was open when the last run stopped, with the readings that it had, so a
 // restart can't hide a cold one. Returns none if the streaks can't be trusted under these terms.
-pub fn Stop.resumed(self, terms: Terms, piles: [Pile], now: Moment) -> Yard? {
+pub fn Stop.resumed(self, terms: Terms, piles: [Pile], now: Moment, boot: BootId?) -> Yard? {
   claim (result is not none)
     == (now >= @at
+      and boot is not none
+      and boot == @boot
       and terms.minimum == @yard.terms.minimum
       and terms.slot_length == @yard.terms.slot_length)
 
@@ -65,8 +68,9 @@ pub fn Stop.resumed(self, terms: Terms, piles: [Pile], now: Moment) -> Yard? {
     }
   }
 
-  // If the clock has been set back, there's no telling how long the stop was.
-  if now < @at { return none }
+  // If the machine may have been off, or the clock has been set back, there's no telling how long
+  // the stop was.
+  if boot is none or boot != @boot or now < @at { return none }
   if terms.minimum != @yard.terms.minimum or terms.slot_length != @yard.terms.slot_length {
     return none
   }
