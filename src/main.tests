@@ -136,6 +136,17 @@ test "an answer of over 64 KB, or with a status other than 200, is no reading" w
   })
 }
 
+test "a probe that always answers 850 C certifies nothing, and the log says why" with scenarios {
+  with_yard(() => {
+    Peers.script("tail", List.filled(100, reads("850")))
+    process = start_command(usual)
+    wait(182s)
+    expect certified_in(process.stdout()) == "south"
+    expect process.stderr()
+      == "pile north: no reading from tail: 850 C is too hot to believe\n".repeat(3)
+  })
+}
+
 test "a stuck or broken probe delays no other, and doesn't hold up a stop" with scenarios {
   with_yard(() => {
     set_peer("head", each(:stall, :down, :drop, :status(503)))
