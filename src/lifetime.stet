@@ -127,7 +127,8 @@ pub spec fn ends_in_stretch(
       or ends_in_stretch(slots[..slots.size - 1], subject, from, slot.start, earlier_credit))
 }
 
-// Says whether the slot is of the right length, and each probe gave a hot reading within it.
+// Says whether the slot is of the right length, and each probe gave a hot reading within it,
+// which a working thermometer in compost could have given.
 pub spec fn was_hot(finished: Finished, subject: Subject) -> Bool {
   slot = finished.slot
   slot.start <= slot.end
@@ -138,7 +139,7 @@ pub spec fn was_hot(finished: Finished, subject: Subject) -> Bool {
         and pile.probes.size > 0
         and every probe in pile.probes {
           probe.reading is some(reading)
-            and reading.celsius >= subject.minimum
+            and subject.minimum <= reading.celsius <= 100
             and slot.start <= reading.at < slot.end
         }
     }

@@ -614,7 +614,9 @@ table Turn      | is_hot: Bool {
   slow          | true
   retried       | true
   garbled_first | true
+  too_hot_first | true
   cold          | false
+  too_hot       | false
   silent        | false
 }
 
@@ -626,7 +628,9 @@ fn Turn.answers(self) -> List<FakeResponse> {
     :slow => [reads("70", after: 500ms)]
     :retried => [reads("20", after: 1500ms), reads("70")]
     :garbled_first => [reads("7O"), reads("70")]
+    :too_hot_first => [reads("850"), reads("100")]
     :cold => [reads("54.9999"), reads("70")]
+    :too_hot => List.filled(24, reads("100.001"))
     :silent => List.filled(12, reads("70", after: 4s))
   }
 }

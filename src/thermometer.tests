@@ -43,3 +43,15 @@ test "the tries are paced, and end with the slot" with Http = FakeHttp {} {
   expect poll_for_a_minute() == :no_reading("status 404")
   expect Http.sent.size == 20
 }
+
+// Ten-thousandths of a degree, which is one more place than a reading keeps.
+type Fine = Int where -10_000_000 <= it <= 10_000_000
+
+test "an answer is final if it rounds down to at most 100 C, and is retried otherwise" (drawn: Fine)
+    with Http = FakeHttp {} {
+  fine = each(drawn, 1_000_000, 1_000_009, 1_000_010, -9_990_000)
+  Http.replies = [web.reply(200, "\{\"celsius\": {fine}e-4\}"), web.reply(200, `{"celsius": 12}`)]
+  thousandths = fine.floor_div(10)
+  expect poll_for_a_minute() is :reading(reading)
+    and reading.celsius.units == if thousandths <= 100_000 { thousandths } else { 12_000 }
+}
