@@ -4,8 +4,6 @@
 - **Does a stop break a streak?** SPEC.md says only that stopped time earns no credit. Here a stop
   breaks a streak if it costs any probe its reading for a slot, since that's a missing reading. A
   shorter stop keeps the streak, and the slots that it touched earn nothing.
-- **Can a reading be too hot to believe?** SPEC.md gives no upper limit, so a faulty probe that
-  reports 850 °C counts as hot.
 - **Can a pile lose its certificate?** Here it can't, since a pile is meant to cool afterward. So a
   new batch needs a new name, even if it lies in the same place.
 - **What if there are more probes than open files?** They can't all be asked at once, and taking
@@ -33,6 +31,7 @@
 5. Time during which the worker was stopped earns no credit.
 6. When told to stop, the worker exits promptly, and no finished slot or certificate is lost.
 7. No streak goes on across a restart of the machine.
+8. No answer above 100 C ever helps to earn a certificate.
 
 ## Other rules
 - A reading equal to the minimum is hot. Readings are read as 64-bit floats, which have about 16
@@ -40,6 +39,11 @@
 - A probe's first reading in a slot is final. An error or a garbled answer is retried like a timeout,
   and so is an answer of over 64 KB. An answer to a try that has timed out, or that a stop cut
   off, is never read.
+- An answer that's above 100 C once it's rounded is retried too, and exactly 100 is hot. There's no
+  lower limit, so -999 is cold and final. Only a number too large for the record to hold, below about
+  -9e15, counts as garbled.
+- The log's line for a missing reading gives the last failure, such as "850 C is too hot to believe".
+  Failures aren't saved, so if the slot ended during a stop, it says "no answer in time".
 - Slots run back to back from the worker's start, and keep their places across a quick restart. Each
   includes its start and not its end.
 - Credit comes in whole slots, at each one's end, so the hours required are rounded up to whole slots.

@@ -1,7 +1,7 @@
 // Makes every decision of one run of the worker. Nothing here reads a clock or waits.
 import ./boot { BootId }
 import ./certificates { Certificate, are_due }
-import ./pile { Pile, Reading }
+import ./pile { Believable, Pile }
 import ./record { History, SlotEntry }
 import ./terms { Terms }
 import ./vigil { Lapse }
@@ -52,7 +52,7 @@ pub fn Certifier.start(
   (certifier, entry)
 }
 
-pub fn Certifier.accept(edit self, pile_index: Size, probe_index: Size, reading: Reading) {
+pub fn Certifier.accept(edit self, pile_index: Size, probe_index: Size, reading: Believable) {
   claim has_accepted(@yard, old @yard, pile_index, probe_index, reading) and @held == old @held
 
   @yard.accept(pile_index, probe_index, reading)

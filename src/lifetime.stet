@@ -5,7 +5,7 @@
 import ./boot { BootId }
 import ./certificates { Certificate }
 import ./certifier { Certifier, is_closing }
-import ./pile { Pile, Reading }
+import ./pile { Believable, Pile, Reading }
 import ./record { History, SlotEntry }
 import ./terms { Celsius, Terms }
 import ./vigil { Lapse }
@@ -18,7 +18,7 @@ part lifetime_proof
 pub data Launch { terms: Terms, piles: List<Pile>, at: Moment, boot: BootId? }
 
 pub type Event =
-  | answer(pile_index: Size, probe_index: Size, Reading)
+  | answer(pile_index: Size, probe_index: Size, Believable)
   | look(now: Moment, Lapse?)
   | restart(stopped_at: Moment, stopped_in: BootId?, Launch)
   | crash(unsaved_count: Size, Launch)

@@ -2,10 +2,15 @@
 part of lifetime
 
 // Says whether each of the yard's streaks is a stretch of slots that ends where the open one
-// starts.
+// starts, and the open one has no reading that's too hot.
 spec fn is_backed(yard: Yard, slots: [SlotEntry]) -> Bool {
   yard.slot.end == yard.slot.start + yard.terms.slot_length
     and every pile in yard.piles { has_stretch(pile, yard.terms, yard.slot.start, slots) }
+    and every pile in yard.piles {
+      every probe in pile.probes {
+        if probe.reading is some(reading) { reading.celsius <= 100 }
+      }
+    }
 }
 
 spec fn has_stretch(pile: Pile, terms: Terms, to: Moment, slots: [SlotEntry]) -> Bool {

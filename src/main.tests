@@ -483,6 +483,19 @@ test "so does a stop that was saved without one" with scenarios {
   })
 }
 
+test "readings of 850 C that an older release saved still open, and earn nothing" with scenarios {
+  with_yard(() => {
+    run_and_stop(10s)
+    remove_boot_id_from_record()
+    saved = read_file("yard/record.jsonl") else panic("the worker made it")
+    expect saved.contains(`"celsius":60.000`)
+    write_file("yard/record.jsonl", saved.replace(`"celsius":60.000`, `"celsius":850.000`))
+    process = start_command(usual)
+    expect_north_in(3m, process)
+    expect not process.stderr().contains("damaged")
+  })
+}
+
 // Starts the worker, and returns once it has run for two slots and a half.
 fn well_under_way() -> HostProcess {
   process = start_command(usual)

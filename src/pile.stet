@@ -1,9 +1,13 @@
 // One pile: its probes' readings in the current slot, and its streak of hot slots.
 import json { Json }
 import time
-import ./terms { Celsius, Slot }
+import ./terms { Celsius, Slot, max_celsius }
 
 pub data Reading is Json { celsius: Celsius, at: Moment }
+
+// Only these are taken from a probe. An older release saved hotter ones, which still have to open.
+pub type Believable = Reading where it.celsius <= max_celsius
+
 pub data Probe is Json { name: Text, reading: Reading? = none }
 
 // An unbroken stretch of hot slots. `credit` leaves out those that weren't watched throughout.

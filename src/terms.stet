@@ -4,6 +4,9 @@ import time
 
 pub type Celsius = Decimal(3)
 
+// A probe that reports more than this is broken.
+pub const max_celsius: Celsius = 100
+
 pub type Hours = Decimal(4)
 pub const hours_unit = 360ms  // This is 0.0001 h.
 

@@ -2,8 +2,8 @@
 import json { Json }
 import tasks
 import web
-import ./pile { Reading }
-import ./terms { Celsius, SlotLength }
+import ./pile { Believable, Reading }
+import ./terms { Celsius, SlotLength, max_celsius }
 
 // Keeps a probe that babbles from filling the memory.
 const max_answer_bytes = 64 << 10
@@ -16,7 +16,7 @@ pub fn Pacing.new(slot_length: SlotLength, timeout: Duration?) -> Pacing {
   Pacing { timeout: timeout else min(10s, slot_length / 5), pause: min(5s, slot_length / 20) }
 }
 
-pub type Answer = reading(Reading) | no_reading(why: Text)
+pub type Answer = reading(Believable) | no_reading(why: Text)
 
 data Body is Json { celsius: F64 }
 
@@ -44,17 +44,19 @@ fn ask(url: Url, timeout: Duration) -> Answer {
 
   match web.send(url, request) {
     :response(response) if response.status != 200 => :no_reading("status {response.status}")
-    :response(response) => {
-      celsius = parse_celsius(response.body) else return :no_reading("not a temperature")
-      :reading(Reading { celsius, at: Clock.now() })
-    }
+    :response(response) => parse_answer(response.body, Clock.now())
     :timed_out | :canceled(_) => :no_reading("no answer in time")
     failure => :no_reading(failure.describe())
   }
 }
 
 // Rounds down, so that a reading just under the minimum isn't lifted to it.
-fn parse_celsius(answer: [u8]) -> Celsius? {
-  body = json.decode_strict<Body>(answer, ignores_unknown_names: true) catch _ { return none }
-  Celsius.from_float(body.celsius, :floor)
+fn parse_answer(answer: [u8], at: Moment) -> Answer {
+  garbled = Answer.no_reading("not a temperature")
+  body = json.decode_strict<Body>(answer, ignores_unknown_names: true) catch _ { return garbled }
+  match Celsius.from_float(body.celsius, :floor) {
+    some(celsius) if celsius <= max_celsius => :reading(Reading { celsius, at })
+    none if body.celsius < 0.0 => garbled  // It's too far below zero for the record to hold.
+    else => :no_reading("{body.celsius} C is too hot to believe")
+  }
 }

@@ -1,10 +1,19 @@
 import web { FakeHttp }
 
+fn parse_celsius(body: Str) -> Celsius? {
+  if parse_answer(body, Moment.from_seconds(0)) is :reading(reading) {
+    reading.celsius
+  } else {
+    none
+  }
+}
+
 test parse_celsius {
   `{"celsius": 55}`                  => 55
   `{"celsius": 55.1, "battery": 80}` => 55.1
   `{"celsius": 54.99999}`            => 54.999
   `{"celsius": -3.0625}`             => -3.063
+  `{"celsius": -1e300}`              => none
   `{"celsius": 1e300}`               => none
   `{"celsius": 1e999}`               => none
   `{"celsius": "NaN"}`               => none
@@ -54,4 +63,15 @@ test "an answer is final if it rounds down to at most 100 C, and is retried othe
   thousandths = fine.floor_div(10)
   expect poll_for_a_minute() is :reading(reading)
     and reading.celsius.units == if thousandths <= 100_000 { thousandths } else { 12_000 }
+}
+
+test "an answer that's too hot is given as the reason, even if it's too large to round"
+    with Http = FakeHttp {} {
+  celsius = each("100.001", "850", "1e+300")
+  Http.replies = [web.reply(200, "warming up")]
+  for _ in 1..20 {
+    Http.replies.push(web.reply(200, "\{\"celsius\": {celsius}\}"))
+  }
+
+  expect poll_for_a_minute() == :no_reading("{celsius} C is too hot to believe")
 }

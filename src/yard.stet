@@ -1,7 +1,7 @@
 // All the piles, as they move from one slot to the next. Nothing here reads a clock or waits.
 import json { Json }
 import ./boot { BootId }
-import ./pile { Pile, Reading, is_blank_copy, is_judged, is_same_pile }
+import ./pile { Believable, Pile, Reading, is_blank_copy, is_judged, is_same_pile }
 import ./terms { Slot, Terms }
 
 // The piles' streaks are as they stood when the current slot began.
@@ -85,7 +85,7 @@ fn Yard.saved_state_of(self, pile: Pile) -> Pile {
 }
 
 // Keeps a probe's answer if it's the first to arrive within the slot.
-pub fn Yard.accept(edit self, pile_index: Size, probe_index: Size, reading: Reading) {
+pub fn Yard.accept(edit self, pile_index: Size, probe_index: Size, reading: Believable) {
   require pile_index < @piles.size and probe_index < @piles[pile_index].probes.size
   claim has_accepted(self, old self, pile_index, probe_index, reading)
 
