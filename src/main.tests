@@ -812,3 +812,27 @@ test "one URL is refused for two probes, even with a slash added" with scenarios
     expect process.stderr().contains("probe q of pile a has the same URL as another")
   })
 }
+
+test "terms that would make a certificate meaningless are refused" with scenarios {
+  with_yard(() => {
+    (terms, option) = each(
+      ("--minimum 100.001 --hours 72 --slot 10m", "--minimum"),
+      ("--minimum 131 --hours 72 --slot 10m", "--minimum"),
+      ("--minimum 55 --hours 72 --slot 72h", "--slot"),
+      ("--minimum 55 --hours 0.5 --slot 45m", "--slot"),
+    )
+
+    process = start_command("run --record yard --piles piles.json {terms}")
+    expect process.wait_for_exit(1s) == 2
+    expect process.stdout() == "" and process.stderr().contains(option)
+    expect read_file("yard/record.jsonl") is none
+  })
+}
+
+test "terms at the very limits are accepted" with scenarios {
+  with_yard(() => {
+    write_file("piles.json", `{"north": {}}`)
+    expect refusal("run --record yard --piles piles.json --minimum 100 --hours 1 --slot 3599s")
+      .contains("pile north has no probes")
+  })
+}
