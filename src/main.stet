@@ -71,6 +71,11 @@ fn load_layout() -> Layout {
 }
 
 fn run(options: Run) -> u8 {
+  // One slot is never enough for a certificate, and a believable reading can meet the minimum.
+  claim before worker.run(job, _) {
+    job.terms.slot_length < job.terms.required and job.terms.minimum <= 100
+  }
+
   layout = load_layout() catch e { return io.report(2, "windrow: {e}") }
   folder = options.record.path()
   io.make_folders(folder)

@@ -836,3 +836,21 @@ test "terms at the very limits are accepted" with scenarios {
       .contains("pile north has no probes")
   })
 }
+
+// In units of 0.0001 h, which is 360 ms.
+type Span = Int where 3 <= it <= 12
+
+test "terms are refused just when one reading would certify a pile" (hours: Span, slot: Span)
+    with scenarios {
+  set_time_limit(120s)
+  with_yard(() => {
+    terms = "--minimum 55 --hours 0.{hours.zero_pad(4)} --slot {360 * slot}ms"
+    process = start_command("run --record yard --piles piles.json {terms}")
+    wait(10s)
+    if hours.ceil_div(slot) == 1 {
+      expect process.exit_code() == 2 and Peers.asked.is_empty()
+    } else {
+      expect certified_in(process.stdout()) == "north south"
+    }
+  })
+}
