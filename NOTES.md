@@ -12,8 +12,6 @@
   with 100 of them, the largest yard that's allowed starves a healthy probe and then can't save.
 - **Is a freeze of under 2 to 3 s a stop?** Here it isn't, so that a busy machine loses no credit. A
   worker that's frozen again and again earns in full, as long as it gets every reading.
-- **Should a slot have to be much shorter than the hours?** Nothing checks that, so with
-  `--hours 72 --slot 72h` one reading from each probe, taken at the start, certifies a pile.
 - **Should a pile's probes be fixed once it has started?** Here a probe that's given a new URL keeps
   its streak, and the record has no URLs. A pile whose cold probe is taken off the list starts
   again, but the certificate that it then earns names its probes only in the record.

@@ -10,7 +10,7 @@ import ./layout { Layout, Listing }
 import ./open_files
 import ./output { Outbox }
 import ./record
-import ./terms { Celsius, Hours, SlotLength, Terms, hours_unit }
+import ./terms { Celsius, Hours, SlotLength, Terms, hours_unit, max_celsius }
 import ./thermometer { Pacing }
 import ./worker { Job }
 
@@ -31,7 +31,7 @@ Command is cli.Cli
 data Run {
   record: cli.File,      // the folder to keep the record in
   piles: cli.File,       // a JSON file with each pile's probes and their URLs
-  minimum: Celsius,      // the lowest reading that counts as hot
+  minimum: Minimum,      // the lowest reading that counts as hot, at most 100
   hours: RequiredHours,  // how long a pile has to stay hot
   slot: SlotLength,      // every probe has to report once in this time, such as 10m
   timeout: Timeout?,     // the limit for one try (default: a fifth of the slot, at most 10s)
@@ -52,6 +52,7 @@ data Certified {
 
 Certified is cli.Cli { record as "--record FOLDER" }
 
+type Minimum = Celsius where it <= max_celsius, "must be at most 100, in degrees Celsius"
 type RequiredHours = Hours where it > 0, "must be above 0"
 type Timeout = Duration where it > 0s, "must be above 0"
 
@@ -76,6 +77,11 @@ fn run(options: Run) -> u8 {
     job.terms.slot_length < job.terms.required and job.terms.minimum <= 100
   }
 
+  terms = options.terms()
+  if terms.slot_length >= terms.required {
+    return cli.report(cli.invalid("windrow", "--slot: must be shorter than the hours required"))
+  }
+
   layout = load_layout() catch e { return io.report(2, "windrow: {e}") }
   folder = options.record.path()
   io.make_folders(folder)
@@ -85,7 +91,7 @@ fn run(options: Run) -> u8 {
 
   history = record.read(folder) catch io.Error { reason: :missing, .. } { record.History {} }
   pacing = Pacing.new(options.slot, options.timeout)
-  job = Job { layout, terms: options.terms(), pacing, folder, boot: boot.current() }
+  job = Job { layout, terms, pacing, folder, boot: boot.current() }
   with Tls = tls.Off {}, Http = client.new_pool(quiet: true), Outbox = output.Backlog.new() {
     delivery = output.written_during(() => {
       _ = sockets.until_signal([:int, :term, :hup], grace, () => worker.run(job, history))

@@ -113,8 +113,9 @@ async def a_small_yard_with_a_restart(port):
 async def many_stuck_probes_delay_no_others(port):
     piles = {f"jammed{n}": ["stuck"] * 10 for n in range(150)}
     piles.update({f"good{n}": ["hot"] * 10 for n in range(50)})
-    options = ["--hours", "0.001", "--slot", "8s", "--timeout", "1m"]
-    await run_until("large", piles, port, options, slots)
+    options = ["--hours", "0.003", "--slot", "8s", "--timeout", "1m"]
+    record = await run_until("large", piles, port, options, has_certificate)
+    assert len(slots(record)[1]["certificates"]) == 50
     assert certified("large") == sorted(f"good{n}" for n in range(50))
 
 
@@ -156,7 +157,7 @@ def full_pipe():
 async def an_unread_stream_holds_up_no_probe_and_no_stop(port, stream, exit_code, said_elsewhere):
     name = f"unread_{stream}"
     piles = {"good": ["hot"], "chilly": ["cold"], "jammed": ["stuck"]}
-    options = ["--hours", "0.0005", "--slot", "2s", "--timeout", "1m"]
+    options = ["--hours", "0.001", "--slot", "2s", "--timeout", "1m"]
     _, pipe = full_pipe()
     record = await run_until(
         name, piles, port, options, has_three_slots, exit_code=exit_code, **{stream: pipe}
@@ -169,7 +170,7 @@ async def an_unread_stream_holds_up_no_probe_and_no_stop(port, stream, exit_code
 async def a_reader_that_catches_up_gets_every_line(port):
     read_end, pipe = full_pipe()
     piles = {"good": ["hot"], "chilly": ["cold"]}
-    options = ["--hours", "0.0005", "--slot", "2s", "--timeout", "1m"]
+    options = ["--hours", "0.001", "--slot", "2s", "--timeout", "1m"]
     said = b""
 
     def catch_up(record):
