@@ -7,6 +7,7 @@ import server/scenarios {
   write_file,
 }
 import ./model { PlayedSlot, Upset, first_stretch }
+import ./old_records
 
 // Each probe is a peer, which reports 60 C at once unless a test has scripted its next answers.
 shared type Thermometers {
@@ -256,6 +257,42 @@ test "a closed output ends the worker with 141, and loses no certificate" with s
     process = start_command(usual)
     process.close_output()
     expect process.wait_for_exit(4m) == 141 and certified_on_record() == "north south"
+  })
+}
+
+test "a certificate gives its slot length and its probes, printed or listed" with scenarios {
+  with_yard(() => {
+    process = start_command(usual)
+    expect_north_in(3m, process)
+    expect process.stdout().lines().map(line => line.cut_text("Z, ").1 else "")
+      == ["read every 60 s at head, tail", "read every 60 s at core"]
+    expect run_command("certified --record yard").stdout == process.stdout()
+  })
+}
+
+fn listing_of(lines: [Text]) -> CommandResult {
+  write_file("yard/record.jsonl", lines.join("\n"))
+  run_command("certified --record yard")
+}
+
+test "so does one that's already on record, whatever its terms" with scenarios {
+  with_yard(() => {
+    expect listing_of(old_records.probe_taken_off) == CommandResult {
+      stdout: """
+        north is certified: at least 55 C for 0.5 h, from 2027-01-04T08:00:00.000Z to 2027-01-04T08:30:00.000Z, read every 600 s at head, tail
+        north is certified: at least 55 C for 0.5 h, from 2027-01-04T09:00:00.000Z to 2027-01-04T09:30:00.000Z, read every 600 s at head
+
+        """,
+    }
+
+    expect listing_of(old_records.odd_names) == CommandResult {
+      stdout: "east is certified: at least 55.5 C for 0.001 h, from 2027-01-04T08:00:00.000Z to 2027-01-04T08:00:04.500Z, read every 1.5 s at a\u{fffd}west, b\n",
+    }
+
+    expect listing_of(old_records.refused_terms) == CommandResult {
+      stdout: "south is certified: at least 131 C for 72 h, from 2027-01-04T08:00:00.000Z to 2027-01-07T08:00:00.000Z, read every 259200 s at core\n",
+      stderr: "line 3 of the record is damaged, and is skipped\n",
+    }
   })
 }
 
