@@ -73,3 +73,29 @@ test "a pile's name can't start a line of its own, or reach the terminal" {
   certificate = Certificate { pile, probes: ["core"], terms, from: at, to: at + 1h, credit: 1h }
   expect certificate.summary().starts_with("north\u{fffd}south is certified: ")
 }
+
+table ProbeName | text: Str   | printed: Str {
+  head          | "head"      | "head"
+  spaced        | "far end"   | "far end"
+  accented      | "cœur"      | "cœur"
+  two_lines     | "a\nb"      | "a\u{fffd}b"
+  escape        | "\u{1b}[2K" | "\u{fffd}[2K"
+}
+
+type ProbeNames = List<ProbeName> where it.size > 0
+type Milliseconds = Int where 1 <= it <= 1_000_000_000_000
+
+test "an inspector can read back the exact slot length and every probe" (
+  length: Milliseconds,
+  names: ProbeNames,
+) {
+  terms = Terms { ..usual, slot_length: Duration.from_ms(length) }
+  probes: List<Text> = names.map(name => copy name.text)
+  summary = due(ending_with(30m, terms, probes), [])[0].summary()
+  (seconds, listed) = (summary.cut_text(", read every ").1 else "").cut_text(" s at ")
+  (whole, fraction) = seconds.cut('.')
+  expect whole.to_int() == length / 1000
+  expect (fraction else "").pad_end(3, '0').to_int() == length % 1000
+  expect not seconds.ends_with(".") and not (fraction else "").ends_with("0")
+  expect (listed else "").split_text(", ").list() == names.map(name => name.printed)
+}
