@@ -12,9 +12,6 @@
   with 100 of them, the largest yard that's allowed starves a healthy probe and then can't save.
 - **Is a freeze of under 2 to 3 s a stop?** Here it isn't, so that a busy machine loses no credit. A
   worker that's frozen again and again earns in full, as long as it gets every reading.
-- **Should a pile's probes be fixed once it has started?** Here a probe that's given a new URL keeps
-  its streak, and the record has no URLs. A pile whose cold probe is taken off the list starts
-  again, but the certificate that it then earns names its probes only in the record.
 - **Should a record that's been moved or damaged be an error?** If record.jsonl is moved away, as by
   log rotation, the worker starts a new one without a word, and `certified` lists only that one's
   certificates. After a damaged line, `certified` warns but exits with 0.
@@ -48,8 +45,9 @@
 - After a crash, a power cut or a failed save, every streak starts again, since a cold reading may
   have been lost. Certificates stay.
 - A streak goes on after a stop only with the same minimum and slot length, and the same names for
-  the pile and its probes. The hours and the URLs may change. New hours first apply at the end of
-  the slot that was open, so a pile that's cold in that slot isn't certified under them.
+  the pile and its probes. The hours may change, and so may the URLs, since thermometers get
+  replaced. New hours first apply at the end of the slot that was open, so a pile that's cold in that
+  slot isn't certified under them.
 - A pile is certified once. With other terms or other probes it can earn a further certificate.
 - If the worker is held up, or the clock jumps forward, by more than 2 to 3 s, that counts as a stop.
   If the clock is set back by more than 2 s, or to before the last stop, every streak starts again.
@@ -59,7 +57,9 @@
   reopen its standard error, a log that isn't read does hold it up, which counts as a stop.
 - A stop that can't save within 10 s ends the worker as a crash does.
 - A damaged line in the record is reported and skipped, along with any certificate in it.
-- A control character in a pile's name is printed as � in a certificate. The record has it as it is.
+- A control character in a pile's or a probe's name is printed as � in a certificate. The record has
+  it as it is.
+- A certificate on record is listed even if its terms or its readings would now be refused.
 - Only one worker can use a record at a time.
 - An empty yard, a pile with no probes, a repeated name and a URL that's listed twice are refused. Two
   URLs are the same if they have the same host, in any case, and the same port, path and query. Two

@@ -3,7 +3,7 @@ import json { Json }
 import printf
 import time
 import ./pile { Pile, has_probes }
-import ./terms { Terms, hours_text }
+import ./terms { Terms, hours_text, seconds_text }
 import ./yard { Finished }
 
 // Says that a pile was hot from `from` to `to`, and that the worker watched `credit` of that time.
@@ -85,5 +85,8 @@ pub fn Certificate.summary(self) -> Text {
   hours = hours_text(@terms.required)
   minimum = @terms.minimum.text().without_trailing_zeros()
   pile = printf.replace_control_chars(@pile)
-  "{pile} is certified: at least {minimum} C for {hours} h, from {@from} to {@to}"
+  seconds = seconds_text(@terms.slot_length)
+  probes = printf.replace_control_chars(@probes.join(", "))
+  "{pile} is certified: at least {minimum} C for {hours} h, from {@from} to {@to}, "
+    + "read every {seconds} s at {probes}"
 }

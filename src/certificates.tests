@@ -14,7 +14,7 @@ fn ending_with(credit: Duration, terms: Terms = usual, probes: [Text] = ["core"]
 test "a certificate is due at exactly the hours required" {
   expect due(ending_with(30m - 1ms), []).is_empty()
   expect due(ending_with(30m), []).map(certificate => certificate.summary()) == [
-    "north is certified: at least 55 C for 0.5 h, from 2027-01-15T11:30:00.000Z to 2027-01-15T12:00:00.000Z",
+    "north is certified: at least 55 C for 0.5 h, from 2027-01-15T11:30:00.000Z to 2027-01-15T12:00:00.000Z, read every 600 s at core",
   ]
 }
 

@@ -740,7 +740,8 @@ fn stretches_on_record(pile: Str, began: Moment) -> List<(Int, Int)> {
   lines =
     run_command("certified --record yard").stdout.lines().filter(line => line.starts_with(pile))
   lines.map(line => {
-    [.., "from", from, "to", to] = line.words().list() else panic("that's how a summary ends")
+    [_, period, ..] = line.split_text(", ").list() else panic("a summary has three parts")
+    ["from", from, "to", to] = period.words().list() else panic("that's its second")
     (some(start), some(end)) = (time.parse(from), time.parse(to)) else panic("those are times")
     ((start - began).seconds(), (end - began).seconds())
   })

@@ -35,3 +35,9 @@ pub fn Terms.slot_at(self, start: Moment) -> Slot {
 pub fn hours_text(length: Duration) -> Text {
   Hours.units(length / hours_unit).text().without_trailing_zeros()
 }
+
+type ExactSeconds = Decimal(6)
+
+pub fn seconds_text(length: Duration) -> Text {
+  ExactSeconds.units(length.micros()).text().without_trailing_zeros()
+}
