@@ -232,6 +232,18 @@ test "a worker that can't save says so and exits, and announces nothing" with sc
   })
 }
 
+test "a record that's removed in mid-stretch is a failed save, and isn't begun anew"
+    with scenarios {
+  with_yard(() => {
+    process = well_under_way()
+    remove_file("yard/record.jsonl")
+    expect process.wait_for_exit(32s) == 1
+    expect process.stdout() == "" and read_file("yard/record.jsonl") is none
+    expect process.stderr()
+      == "windrow: can't use the record: it has been moved, removed, replaced or cut short\n"
+  })
+}
+
 test "half a line in the record is reported, and loses nothing else" with scenarios {
   with_yard(() => {
     write_file("yard/record.jsonl", `{"type":"slot","fini`)
