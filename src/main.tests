@@ -1,8 +1,9 @@
 // These tests run the real main on a simulated machine, and play the thermometers.
+import io
 import sim
 import time
 import server/scenarios {
-  CommandResult, FakeResponse, HostProcess, PeerRequest, Peers, move_clock, peer_address,
+  CommandResult, FakeResponse, HostProcess, PeerRequest, Peers, main_host, move_clock, peer_address,
   power_loss, read_file, remove_file, run_command, set_disk_fault, set_peer, start_command, wait,
   write_file,
 }
@@ -241,6 +242,89 @@ test "a record that's removed in mid-stretch is a failed save, and isn't begun a
     expect process.stdout() == "" and read_file("yard/record.jsonl") is none
     expect process.stderr()
       == "windrow: can't use the record: it has been moved, removed, replaced or cut short\n"
+  })
+}
+
+// What somebody else does to the record while the worker runs.
+table Meddling     | is_harmless: Bool {
+  removed          | false
+  moved            | false
+  rotated          | false
+  folder_moved     | false
+  replaced_by_copy | false
+  emptied          | false
+  cut_by_a_byte    | false
+  cut_and_refilled | false
+  overwritten      | false
+  backed_up        | true
+  added_to         | true
+}
+
+fn meddle(how: Meddling) {
+  path: Path = "yard/record.jsonl"
+  main_host()
+    .run_function(
+      () => {
+        size = io.open(path).size()
+        match how {
+          :removed => io.remove(path)
+          :moved => io.rename(path, "yard/old.jsonl")
+          :rotated => {
+            io.rename(path, "yard/old.jsonl")
+            io.save(path, "")
+          }
+          :folder_moved => io.rename("yard", "old")
+          :replaced_by_copy => io.save(path, io.read(path))
+          :emptied => io.open_to_write(path).resize(0)
+          :cut_by_a_byte => io.open_to_write(path).resize(size - 1)
+          :cut_and_refilled => {
+            io.open_to_write(path).resize(size / 2)
+            io.append_lines(path, "\n".repeat(size))
+          }
+          :overwritten => io.open_to_write(path).write_at(size / 2, "####")
+          :backed_up => io.copy_file(path, "yard/old.jsonl")
+          :added_to => io.open_to_write(path).add("a note")
+        }
+      } catch e {
+        panic("{e}")
+      }
+    )
+}
+
+fn record_files() -> List<Text?> {
+  [read_file("yard/record.jsonl"), read_file("yard/old.jsonl"), read_file("old/record.jsonl")]
+}
+
+test "whenever the record is meddled with, the worker goes on only if it's whole" with scenarios {
+  set_time_limit(120s)
+  sim.set_max_delay(0ms)
+  with_yard(() => {
+    process = start_command(brief)
+    (how, is_stopped) = (each(Meddling.all), each(false, true))
+    wait(each(500ms, 7500ms))
+    meddle(how)
+    left = record_files()
+    if is_stopped { process.signal(:term) }
+    wait(9s)
+    if not how.is_harmless {
+      expect process.exit_code() == 1 and process.stderr().contains("can't use the record")
+      expect process.stdout() == "" and record_files() == left
+    } else if is_stopped {
+      expect process.exit_code() == 0
+    } else {
+      expect certified_in(process.stdout()) == "north south"
+      expect certified_on_record() == "north south"
+    }
+  })
+}
+
+test "nor is a certificate printed if the record goes while it's being saved" with scenarios {
+  with_yard(() => {
+    process = well_under_way()
+    set_disk_fault(:slow(2s))
+    wait(each(31s, 33s))
+    meddle(each(:removed, :moved, :emptied))
+    expect process.wait_for_exit(10s) == 1 and process.stdout() == ""
   })
 }
 
