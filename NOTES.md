@@ -12,9 +12,6 @@
   with 100 of them, the largest yard that's allowed starves a healthy probe and then can't save.
 - **Is a freeze of under 2 to 3 s a stop?** Here it isn't, so that a busy machine loses no credit. A
   worker that's frozen again and again earns in full, as long as it gets every reading.
-- **Should a record that's been moved or damaged be an error?** If record.jsonl is moved away, as by
-  log rotation, the worker starts a new one without a word, and `certified` lists only that one's
-  certificates. After a damaged line, `certified` warns but exits with 0.
 
 ## Rules that must always hold
 1. A pile is certified only after an unbroken stretch of hot slots that covers the hours required,
@@ -27,6 +24,7 @@
 6. When told to stop, the worker exits promptly, and no finished slot or certificate is lost.
 7. No streak goes on across a restart of the machine.
 8. No answer above 100 C ever helps to earn a certificate.
+9. A certificate is printed only when the record still holds the slots behind it.
 
 ## Other rules
 - A reading equal to the minimum is hot. Readings are read as 64-bit floats, which have about 16
@@ -56,7 +54,10 @@
   dropped, and so is all that's still unread 1 s after a stop. If the system won't let the worker
   reopen its standard error, a log that isn't read does hold it up, which counts as a stop.
 - A stop that can't save within 10 s ends the worker as a crash does.
-- A damaged line in the record is reported and skipped, along with any certificate in it.
+- A damaged line in the record is reported and skipped, along with any certificate in it. It's only
+  a warning, so `certified` exits with 0.
+- A running worker counts even an exact copy of its record as a replacement. Lines that another
+  program adds between saves don't stop it.
 - A control character in a pile's or a probe's name is printed as � in a certificate. The record has
   it as it is.
 - A certificate on record is listed even if its terms or its readings would now be refused.

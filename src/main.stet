@@ -73,7 +73,7 @@ fn load_layout() -> Layout {
 
 fn run(options: Run) -> u8 {
   // One slot is never enough for a certificate, and a believable reading can meet the minimum.
-  claim before worker.run(job, _) {
+  claim before worker.run(job, _, _) {
     job.terms.slot_length < job.terms.required and job.terms.minimum <= 100
   }
 
@@ -89,20 +89,27 @@ fn run(options: Run) -> u8 {
     return io.report(1, "windrow: another worker is using {options.record}")
   }
 
-  history = record.read(folder) catch io.Error { reason: :missing, .. } { record.History {} }
+  (writer, history) = record.open(folder)
   pacing = Pacing.new(options.slot, options.timeout)
-  job = Job { layout, terms, pacing, folder, boot: boot.current() }
+  job = Job { layout, terms, pacing, boot: boot.current() }
   with Tls = tls.Off {}, Http = client.new_pool(quiet: true), Outbox = output.Backlog.new() {
-    delivery = output.written_during(() => {
-      _ = sockets.until_signal([:int, :term, :hup], grace, () => worker.run(job, history))
-    })
-
-    match delivery {
+    match output.written_during(() => work_until_signal(job, writer, history)) {
       :printed => 0
       :lost => lost_output
       :closed => closed_output
     }
   }
+}
+
+fn work_until_signal(job: Job, writer: record.Writer, history: record.History) {
+  // A failure that passed through `until_signal` during a stop would exit by the signal, not
+  // with 1.
+  (failure, _) = sockets.until_signal([:int, :term, :hup], grace, () => {
+    worker.run(job, writer, history) catch e { return some(e) }
+    none
+  })
+
+  if failure is some(e) { fail e }
 }
 
 fn list_certified(options: Certified) -> u8 {

@@ -217,7 +217,7 @@ test "on a slow disk, a stop waits for the finished slots" with scenarios {
     wait(150s + 500ms)
     expect Peers.asked.size == 3 * 4 and process.stdout() == ""
     process.signal(:term)
-    expect process.wait_for_exit(8s) == 0  // Two saves have two syncs each.
+    expect process.wait_for_exit(4s) == 0  // Two saves have a sync each.
     power_loss()
     expect saved_slot_count() == 3 and certified_on_record() == "north south"
   })
@@ -267,15 +267,15 @@ fn meddle(how: Meddling) {
       () => {
         size = io.open(path).size()
         match how {
-          :removed => io.remove(path)
-          :moved => io.rename(path, "yard/old.jsonl")
+          :removed => io.remove(path, durable: false)
+          :moved => io.rename(path, "yard/old.jsonl", durable: false)
           :rotated => {
             io.rename(path, "yard/old.jsonl")
             io.save(path, "")
           }
           :folder_moved => io.rename("yard", "old")
           :replaced_by_copy => io.save(path, io.read(path))
-          :emptied => io.open_to_write(path).resize(0)
+          :emptied => io.open_to_write(path, durable: false).resize(0)
           :cut_by_a_byte => io.open_to_write(path).resize(size - 1)
           :cut_and_refilled => {
             io.open_to_write(path).resize(size / 2)
@@ -322,8 +322,9 @@ test "nor is a certificate printed if the record goes while it's being saved" wi
   with_yard(() => {
     process = well_under_way()
     set_disk_fault(:slow(2s))
-    wait(each(31s, 33s))
-    meddle(each(:removed, :moved, :emptied))
+    wait(31s)
+    expect saved_slot_count() == 3 and process.stdout() == ""
+    meddle(each(:removed, :moved, :emptied))  // These don't wait for the disk.
     expect process.wait_for_exit(10s) == 1 and process.stdout() == ""
   })
 }

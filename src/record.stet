@@ -33,18 +33,69 @@ pub data History {
 
 fn file_in(folder: Path) -> Path { "{folder}/record.jsonl" }
 
-// Adds the entries, and returns once they'd survive a power cut. Other tasks run meanwhile.
-pub fn append(folder: Path, entries: [Entry]) {
-  lines = entries.map(entry => json.encode(entry) + "\n").join("")
-  tasks.uncanceled(save_limit, () => {
-    cores.without_blocking(() => io.append_lines(file_in(folder), lines))
-  })
+// The record that a run adds to. `file` stays open, so that no other file can take its identity.
+pub type Writer { path: Path, file: io.File }
+
+// Keeps the bookmark between saves. It's a port because `without_blocking` can't edit a capture.
+locked port LastSave = Shelf { keep, take_back }
+default LastSave = Shelf {}
+
+type Shelf { bookmark: io.Bookmark? = none }
+
+fn Shelf.keep(edit self, take bookmark: io.Bookmark) { @bookmark = bookmark }
+fn Shelf.take_back(edit self) -> io.Bookmark? { @bookmark.take() }
+
+// The file that has the record's name is no longer the one that this run has read and added to.
+pub type Lost {}
+
+pub Lost is Shown {
+  fn text(self) -> LogLine { "it has been moved, removed, replaced or cut short" }
 }
 
-// A crash can leave part of a line. That's reported and skipped, and stays in the file.
-pub fn read(folder: Path) -> History {
+// Opens the record for a run, or begins one, and returns what it holds.
+pub fn open(folder: Path) -> (Writer, History) {
+  path = file_in(folder)
+  turn = io.open_appender(path)
+  history = history_in(turn.file.reader())
+  file = io.open(path)
+  LastSave.keep(turn.into_bookmark() else fail Lost {})
+  (Writer { path, file }, history)
+}
+
+// Adds the entries, and returns once they'd survive a power cut. Other tasks run meanwhile.
+pub fn Writer.append(self, entries: [Entry]) {
+  lines = entries.map(entry => json.encode(entry) + "\n").join("")
+  tasks.uncanceled(save_limit, () => cores.without_blocking(() => @append_lines(lines)))
+}
+
+fn Writer.append_lines(self, lines: Str) {
+  @check_name()  // This comes first, since opening a missing file would create it.
+
+  // The bookmark shows whether every byte that the last turn left is still there.
+  var turn = io.open_appender(@path, LastSave.take_back())
+  if turn.change is :other { fail Lost {} }
+
+  // A crash can leave part of a line.
+  is_torn = turn.size > 0 and turn.file.read_exact(turn.size - 1, 1)?.first() != '\n'
+  turn.add(if is_torn { "\n{lines}" } else { lines })
+  turn.sync()
+
+  // A sync can take long enough for the record to be lost meanwhile.
+  LastSave.keep(turn.into_bookmark() else fail Lost {})
+  @check_name()
+}
+
+fn Writer.check_name(self) {
+  named = io.stat(@path) else fail Lost {}
+  if not named.is_same_file(@file.stat()) { fail Lost {} }
+}
+
+pub fn read(folder: Path) -> History { history_in(io.reader(file_in(folder))) }
+
+// Part of a line is reported and skipped, and stays in the file.
+fn history_in(take reader: io.Reader) -> History {
   var history = History {}, line_number = 0
-  io.reader(file_in(folder)).each_line(line => {
+  reader.each_line(line => {
     line_number += 1
     history.stop = none
     entry = json.decode_saved<Entry>(line) catch _ {

@@ -9,28 +9,28 @@ import ./certifier { Certifier }
 import ./layout { Address, Layout }
 import ./output
 import ./pile { Probe, Reading }
-import ./record { Entry, History, SlotEntry, Start }
+import ./record { Entry, History, SlotEntry, Start, Writer }
 import ./terms { Terms, hours_text }
 import ./thermometer { Answer, Pacing }
 import ./vigil { Lapse, Vigil }
 import ./yard { Finished, Stop, Yard }
 
-pub data Job { layout: Layout, terms: Terms, pacing: Pacing, folder: Path, boot: BootId? }
+pub data Job { layout: Layout, terms: Terms, pacing: Pacing, boot: BootId? }
 
 // Why a probe gave no reading in the last round, by its pile's index and its own.
 type Failures = Map<(Size, Size), Text>
 
 // Saving has a task of its own, so that a slow disk takes no time from the probes.
-pub fn run(job: Job, history: History) {
+pub fn run(job: Job, writer: Writer, history: History) {
   // The start is saved first. Otherwise a crash would leave the last stop as the last line, and
   // the next run would resume from it without the readings that this one has seen.
-  claim before watch(_, _, _) { record.append returned _ }
+  claim before watch(_, _, _) { Writer.append returned _ }
 
   // A write to a standard stream can block every task, for as long as its reader likes.
-  claim never uses Log except [io.append_lines, web.send]
+  claim never uses Log except [io.open_appender, web.send]
   claim never uses Stdout
 
-  record.append(job.folder, [:start(Start { at: Clock.now() })])
+  writer.append([:start(Start { at: Clock.now() })])
   queue.Queue<Entry>.new(system.no_limit).with_handle(unsaved => {
     _ = tasks.all(
       () => {
@@ -44,7 +44,7 @@ pub fn run(job: Job, history: History) {
       // After a cancel, this still saves all that's queued.
       () => tasks.uncanceled(forever, () => {
         while queue.pop_many(unsaved, system.no_limit) is :ok(entries) {
-          save_and_announce(job.folder, entries)
+          save_and_announce(writer, entries)
         }
       }),
     )
@@ -122,11 +122,11 @@ fn log_streaks(yard: Yard) {
   }
 }
 
-fn save_and_announce(folder: Path, entries: [Entry]) {
+fn save_and_announce(writer: Writer, entries: [Entry]) {
   // Nobody is told of a certificate that isn't safely on the disk.
-  claim before announce(_) { record.append(_, entries) returned _ }
+  claim before announce(_) { Writer.append(_, entries) returned _ }
 
-  record.append(folder, entries)
+  writer.append(entries)
   for entry in entries {
     if entry is :slot(slot) { announce(slot) }
   }

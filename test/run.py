@@ -187,6 +187,24 @@ async def a_reader_that_catches_up_gets_every_line(port):
     assert said.count(b"pile chilly: p0 is cold, at 31.000 C\n") == len(slots(record))
 
 
+async def a_lost_record_is_a_failed_save(port, name, command):
+    options = ["--hours", "0.002", "--slot", "2s", "--timeout", "1m"]
+    worker = start(name, {"good": ["hot"]}, port, options, max_files=4096)
+    try:
+        while not slots(entries(name)):
+            assert worker.poll() is None, open(f"{name}.log").read()
+            await asyncio.sleep(0.2)
+        await asyncio.sleep(0.5)
+        subprocess.run(command, shell=True, cwd=name, check=True)
+        left = (os.listdir(name), entries(name))
+        assert await asyncio.to_thread(worker.wait, 10) == 1
+    finally:
+        worker.kill()
+    assert (os.listdir(name), entries(name)) == left
+    said = open(f"{name}.log").read()
+    assert "moved, removed, replaced or cut short" in said and "certified" not in said
+
+
 async def main():
     hard = resource.getrlimit(resource.RLIMIT_NOFILE)[1]
     resource.setrlimit(resource.RLIMIT_NOFILE, (min(hard, 16384), hard))
@@ -197,6 +215,9 @@ async def main():
         an_unread_stream_holds_up_no_probe_and_no_stop(port, "stdout", 101, "p0 is cold"),
         an_unread_stream_holds_up_no_probe_and_no_stop(port, "stderr", 0, "good is certified"),
         a_reader_that_catches_up_gets_every_line(port),
+        a_lost_record_is_a_failed_save(port, "removed", "rm record.jsonl"),
+        a_lost_record_is_a_failed_save(port, "replaced", "cp record.jsonl x; mv x record.jsonl"),
+        a_lost_record_is_a_failed_save(port, "emptied", ": > record.jsonl"),
     )
     await many_stuck_probes_delay_no_others(port)
     too_few_open_files_are_refused(port)
