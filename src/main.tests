@@ -493,6 +493,15 @@ test "nor does damage to the only line that a crashed run left" with scenarios {
   })
 }
 
+test "a streak doesn't go on if its slots were trimmed away during the stop" with scenarios {
+  with_yard(() => {
+    run_and_stop(10s)
+    saved = read_file("yard/record.jsonl") else panic("the worker made it")
+    write_file("yard/record.jsonl", saved.lines().last_items(1).join("") + "\n")
+    expect_north_in(20s + 3m, start_command(usual))
+  })
+}
+
 test "a probe that was silent at the stop can still report after the restart" with scenarios {
   with_yard(() => {
     silent = reads("60", after: 1h)
