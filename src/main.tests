@@ -502,6 +502,36 @@ test "a streak doesn't go on if its slots were trimmed away during the stop" wit
   })
 }
 
+test "whichever lines are lost or damaged, a streak goes on just if its slots are left"
+    with scenarios {
+  set_time_limit(120s)
+  with_yard(() => {
+    // North is cold in the first slot, so its streak rests on the next two, and south's on all
+    // three.
+    Peers.script("tail", [reads("20")])
+    longer = usual.replace("0.05", "1")
+    first = start_command(longer)
+    wait(210s)
+    stop(first)
+
+    // The record has a start, the three slots and a stop.
+    is_kept = [each(true, false), each(true, false), each(true, false), each(true, false), true]
+    in_place = each("", "\{\"type\":\"sl\n")
+    var edited = ""
+    for index, line in (read_file("yard/record.jsonl") else "").lines() {
+      edited += if is_kept[index] { "{line}\n" } else { in_place }
+    }
+
+    write_file("yard/record.jsonl", edited)
+    process = start_command(longer)
+    wait(1s)
+    north = if is_kept[2] and is_kept[3] { "0.0333" } else { "0" }
+    south = if is_kept[1] and is_kept[2] and is_kept[3] { "0.05" } else { "0" }
+    expect process.stderr().contains("pile north: goes on with {north} h")
+    expect process.stderr().contains("pile south: goes on with {south} h")
+  })
+}
+
 test "a probe that was silent at the stop can still report after the restart" with scenarios {
   with_yard(() => {
     silent = reads("60", after: 1h)
