@@ -28,6 +28,7 @@ pub data History {
   certificates: List<Certificate> = [],
 
   // The last line, if that's a stop. After a crash there's none, since a cold reading may be lost.
+  // It has only the streaks whose slots are all in the record.
   stop: Stop? = none,
 }
 
@@ -92,9 +93,18 @@ fn Writer.check_name(self) {
 
 pub fn read(folder: Path) -> History { history_in(io.reader(file_in(folder))) }
 
+// The time that some slots cover, back to back.
+data Span { from: Moment, to: Moment }
+
+// Returns how far back from `moment` the span reaches without a gap.
+fn reach_from(moment: Moment, span: Span?) -> Moment {
+  if span is some(covered) and covered.to == moment { covered.from } else { moment }
+}
+
 // Part of a line is reported and skipped, and stays in the file.
 fn history_in(take reader: io.Reader) -> History {
   var history = History {}, line_number = 0
+  var latest: Span? = none
   reader.each_line(line => {
     line_number += 1
     history.stop = none
@@ -106,8 +116,13 @@ fn history_in(take reader: io.Reader) -> History {
     history.has_entries = true
     match entry {
       :start(_) => {}
-      :slot(slot) => history.certificates.extend(slot.certificates)
-      :stop(stop) => history.stop = stop
+      :slot(saved) => {
+        history.certificates.extend(saved.certificates)
+        slot = saved.finished.slot
+        latest = Span { from: reach_from(slot.start, latest), to: slot.end }
+      }
+      :stop(stop) =>
+        history.stop = stop.without_streaks_before(reach_from(stop.yard.slot.start, latest))
     }
   })
 

@@ -79,6 +79,19 @@ pub fn Stop.resumed(self, terms: Terms, piles: [Pile], now: Moment, boot: BootId
   Yard { terms, slot: Slot { ..@yard.slot, is_watched: false }, piles: carried }
 }
 
+// Sends each pile whose streak began before `moment` back to zero, and keeps its readings.
+pub fn Stop.without_streaks_before(self, moment: Moment) -> Stop {
+  piles = @yard.piles.map(pile => {
+    if pile.streak is some(streak) and streak.since < moment {
+      Pile { ..pile, streak: none }
+    } else {
+      pile
+    }
+  })
+
+  Stop { ..self, yard: Yard { ..@yard, piles } }
+}
+
 fn Yard.saved_state_of(self, pile: Pile) -> Pile {
   @piles.first_where(saved => saved.name == pile.name and saved.probe_names() == pile.probe_names())
     else pile.at_zero()
