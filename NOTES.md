@@ -1,17 +1,11 @@
 # Notes
 
 ## Open questions
-- **Does a stop break a streak?** SPEC.md says only that stopped time earns no credit. Here a stop
-  breaks a streak if it costs any probe its reading for a slot, since that's a missing reading. A
-  shorter stop keeps the streak, and the slots that it touched earn nothing.
-- **Can a pile lose its certificate?** Here it can't, since a pile is meant to cool afterward. So a
-  new batch needs a new name, even if it lies in the same place.
-- **What if there are more probes than open files?** They can't all be asked at once, and taking
-  turns would let stuck probes delay the rest. So the worker refuses to start, even if every probe
-  happens to be healthy, and says what limit it needs. Files that it inherits aren't counted:
-  with 100 of them, the largest yard that's allowed starves a healthy probe and then can't save.
-- **Is a freeze of under 2 to 3 s a stop?** Here it isn't, so that a busy machine loses no credit. A
-  worker that's frozen again and again earns in full, as long as it gets every reading.
+- **Should `certified` list a certificate whose slots were later lost or damaged?** Here it does,
+  since a certificate is permanent and a damaged line is only a warning. So rule 9 is kept for the
+  certificates that `run` gives, at the moment that it saves them.
+- **May a probe's name have a comma in it?** Here it may, so one probe named "head, tail" reads like
+  two in a certificate. The record tells them apart.
 
 ## Rules that must always hold
 1. A pile is certified only after an unbroken stretch of hot slots that covers the hours required,
@@ -40,6 +34,8 @@
 - Slots run back to back from the worker's start, and keep their places across a quick restart. Each
   includes its start and not its end.
 - Credit comes in whole slots, at each one's end, so the hours required are rounded up to whole slots.
+- A stop breaks a streak if it costs any probe its reading for a slot. A stop that costs none keeps
+  the streak, unless the machine has restarted, and the slots that it touched earn nothing.
 - After a crash, a power cut or a failed save, every streak starts again, since a cold reading may
   have been lost. Certificates stay.
 - A streak goes on after a stop only with the same minimum and slot length, and the same names for
@@ -47,9 +43,13 @@
   replaced. New hours first apply at the end of the slot that was open, so a pile that's cold in that
   slot isn't certified under them.
 - A pile is certified once. With other terms or other probes it can earn a further certificate.
+- A certificate is permanent, since a pile is meant to cool afterward. So a new batch needs a new
+  name, even if it lies in the same place.
 - If the worker is held up, or the clock jumps forward, by more than 2 to 3 s, that counts as a stop.
   If the clock is set back by more than 2 s, or to before the last stop, every streak starts again.
   A smaller step back loses no reading: one that it dates before its slot gets the slot's start.
+- A freeze of under 2 to 3 s isn't a stop, so that a busy machine loses no credit. A worker that's
+  frozen again and again earns in full, as long as it gets every reading.
 - Output that isn't being read waits in memory, and holds nothing up. Log lines past 100,000 are
   dropped, and so is all that's still unread 1 s after a stop. If the system won't let the worker
   reopen its standard error, a log that isn't read does hold it up, which counts as a stop.
@@ -61,6 +61,8 @@
 - A control character in a pile's or a probe's name is printed as � in a certificate. The record has
   it as it is.
 - A certificate on record is listed even if its terms or its readings would now be refused.
+- More probes than the open-file limit allows are refused, even if all are healthy, since taking turns
+  would let stuck probes delay the rest. Inherited files aren't counted, and README.md gives their limit.
 - Only one worker can use a record at a time.
 - An empty yard, a pile with no probes, a repeated name and a URL that's listed twice are refused. Two
   URLs are the same if they have the same host, in any case, and the same port, path and query. Two
