@@ -1,15 +1,16 @@
 # Notes
 
 ## Open questions
-- **Should `certified` list a certificate whose slots were later lost or damaged?** Here it does,
-  since a certificate is permanent and a damaged line is only a warning. So rule 9 is kept for the
-  certificates that `run` gives, at the moment that it saves them.
-- **May a probe's name have a comma in it?** Here it may, so one probe named "head, tail" reads like
-  two in a certificate. The record tells them apart.
+- **What should a certificate show if the clock was set back between its stretches?** Here the order
+  of the record's lines says which came first, and each time is printed as the clock gave it. So the
+  times can be out of order, though the events weren't.
+- **Should a turning that was recorded by mistake be undone?** Here it can't be, since one is never
+  lost.
 
 ## Rules that must always hold
-1. A pile is certified only after an unbroken stretch of hot slots that covers the hours required,
-   and it's certified as soon as it has one.
+1. A certificate with N turns rests on N + 1 unbroken stretches of hot slots on record, each of which
+   covers the hours required. There's a recorded turning between each and the next, and none inside
+   any. A pile is certified as soon as it has them.
 2. One cold or missing reading from any probe sends that pile back to zero, and no other pile.
    Neither a retry nor a restart can hide a cold reading.
 3. An answer counts only in the slot in which it was asked for. A late one fills no gap.
@@ -19,6 +20,7 @@
 7. No streak goes on across a restart of the machine.
 8. No answer above 100 C ever helps to earn a certificate.
 9. A certificate is printed only when the record still holds the slots behind it.
+10. A turning that was reported as recorded is never lost, and affects no other pile.
 
 ## Other rules
 - A reading equal to the minimum is hot. Readings are read as 64-bit floats, which have about 16
@@ -37,14 +39,28 @@
 - A stop breaks a streak if it costs any probe its reading for a slot. A stop that costs none keeps
   the streak, unless the machine has restarted, and the slots that it touched earn nothing.
 - After a crash, a power cut or a failed save, every streak starts again, since a cold reading may
-  have been lost. Certificates stay.
+  have been lost. Finished stretches and certificates stay.
 - A streak goes on after a stop only with the same minimum and slot length, and the same names for
-  the pile and its probes. The hours may change, and so may the URLs, since thermometers get
-  replaced. New hours first apply at the end of the slot that was open, so a pile that's cold in that
-  slot isn't certified under them.
+  the pile and its probes. The hours and `--turns` may change, and so may the URLs, since
+  thermometers get replaced. New terms first apply at the end of the slot that was open, so a pile
+  that's cold in that slot finishes no stretch under them.
+- A stretch ends with the slot in which its streak reaches the hours, and outlasts anything but the
+  loss of one of its slots. More heat makes no second one without a turning, and several turnings
+  count as one.
+- Stretches add up only under the same minimum, hours, slot length, `--turns` and probe names. Earlier
+  terms keep theirs, and a turning counts for those too, whatever terms were in force.
+- A turning sends its pile's streak to zero, even with `--turns 0`, and the slot that it falls in
+  earns that pile nothing. One that's made between slots, while the worker is stopped, costs no slot.
+- A turning's time is when `turned` gets to write it. If that's over 2 s ahead of the clock when a
+  slot is saved, the clock has been set back, and the turning falls in that slot.
+- `turned` and the worker take turns at the record. If either is kept waiting for a minute, its save
+  has failed.
+- `status` shows a streak whose slots are lost or damaged as 0 h, since it can't finish a stretch.
+  Otherwise it shows what the last slot left, even if a crash has since broken the streak.
 - A pile is certified once. With other terms or other probes it can earn a further certificate.
 - A certificate is permanent, since a pile is meant to cool afterward. So a new batch needs a new
-  name, even if it lies in the same place.
+  name, even if it lies in the same place. It stays listed even if its slots are later lost, so rule 9
+  holds at the moment that it's saved.
 - If the worker is held up, or the clock jumps forward, by more than 2 to 3 s, that counts as a stop.
   If the clock is set back by more than 2 s, or to before the last stop, every streak starts again.
   A smaller step back loses no reading: one that it dates before its slot gets the slot's start.
@@ -54,12 +70,12 @@
   dropped, and so is all that's still unread 1 s after a stop. If the system won't let the worker
   reopen its standard error, a log that isn't read does hold it up, which counts as a stop.
 - A stop that can't save within 10 s ends the worker as a crash does.
-- A damaged line in the record is reported and skipped, along with any certificate in it. It's only
-  a warning, so `certified` exits with 0.
+- A damaged line in the record is reported and skipped, along with any certificate or turning in it.
+  It's only a warning, so `certified`, `status` and `turned` go on.
 - A running worker counts even an exact copy of its record as a replacement. Lines that another
   program adds between saves don't stop it.
 - A control character in a pile's or a probe's name is printed as � in a certificate. The record has
-  it as it is.
+  it as it is. A probe's name may have a comma, so one probe can read like two.
 - A certificate on record is listed even if its terms or its readings would now be refused.
 - More probes than the open-file limit allows are refused, even if all are healthy, since taking turns
   would let stuck probes delay the rest. Inherited files aren't counted, and README.md gives their limit.
