@@ -71,7 +71,7 @@ fn earned_by(pile: Pile, finished: Finished, held: [Certificate]) -> Certificate
 }
 
 // A certificate says nothing of other terms or other probes, so under those a pile earns a new one.
-fn is_certified(pile: Pile, terms: Terms, held: [Certificate]) -> Bool {
+pub fn is_certified(pile: Pile, terms: Terms, held: [Certificate]) -> Bool {
   claim result == any certificate in held { is_for(certificate, pile, terms) }
 
   held.any(certificate => {

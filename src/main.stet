@@ -10,6 +10,7 @@ import ./layout { Layout, Listing }
 import ./open_files
 import ./output { Outbox }
 import ./record
+import ./status
 import ./terms { Celsius, Hours, SlotLength, Terms, hours_unit, max_celsius }
 import ./thermometer { Pacing }
 import ./worker { Job }
@@ -23,8 +24,9 @@ const closed_output: u8 = 141
 
 // Polls compost thermometers, and certifies the piles that stay hot for long enough.
 type Command =
-  | run(Run)              // poll the probes until stopped
-  | certified(Certified)  // list the certificates in a record
+  | run(Run)           // poll the probes until stopped
+  | certified(Report)  // list the certificates in a record
+  | status(Report)     // show how far each pile has come
 
 Command is cli.Cli
 
@@ -46,11 +48,11 @@ Run is cli.Cli {
   timeout as "--timeout DURATION"
 }
 
-data Certified {
+data Report {
   record: cli.File,  // the folder that has the record
 }
 
-Certified is cli.Cli { record as "--record FOLDER" }
+Report is cli.Cli { record as "--record FOLDER" }
 
 type Minimum = Celsius where it <= max_celsius, "must be at most 100, in degrees Celsius"
 type RequiredHours = Hours where it > 0, "must be above 0"
@@ -112,10 +114,18 @@ fn work_until_signal(job: Job, writer: record.Writer, history: record.History) {
   if failure is some(e) { fail e }
 }
 
-fn list_certified(options: Certified) -> u8 {
+fn list_certified(options: Report) -> u8 {
   for certificate in record.read(options.record.path()).certificates {
     Console.print(certificate.summary())
   }
+
+  0
+}
+
+fn show_status(options: Report) -> u8 {
+  claim never uses files except [files.read]
+
+  for line in status.lines(record.read(options.record.path())) { Console.print(line) }
 
   0
 }
@@ -125,6 +135,7 @@ fn main() -> u8 {
   match command {
     :run(options) => run(options)
     :certified(options) => list_certified(options)
+    :status(options) => show_status(options)
   } catch e {
     io.report(1, "windrow: can't use the record: {e}")
   }

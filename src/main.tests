@@ -1028,3 +1028,55 @@ test "terms are refused just when one reading would certify a pile" (hours: Span
     }
   })
 }
+
+fn status_of(lines: [Text]) -> CommandResult {
+  write_file("yard/record.jsonl", lines.join("\n"))
+  run_command("status --record yard")
+}
+
+test "status gives the last slot's piles, under that slot's terms" with scenarios {
+  with_yard(() => {
+    expect status_of(old_records.four_piles) == CommandResult {
+      stdout: """
+        as of 2027-01-04T08:40:00.000Z
+        north: stretch 1 of 1, 0.3333 of 0.5 h
+        south: stretch 1 of 1, 0.1666 of 0.5 h
+        east: certified
+        west: stretch 1 of 1, 0 of 0.5 h
+
+        """,
+    }
+
+    expect status_of(old_records.stricter_terms) == CommandResult {
+      stdout: """
+        as of 2027-01-04T09:30:00.000Z
+        east: stretch 1 of 1, 0.5 of 1 h
+        a\u{fffd}b: stretch 1 of 1, 0.1666 of 1 h
+
+        """,
+      stderr: "line 9 of the record is damaged, and is skipped\n",
+    }
+  })
+}
+
+// Returns the lines that `status` prints for the piles.
+fn standings() -> List<Text> {
+  result = run_command("status --record yard")
+  expect result.exit_code == 0
+  result.stdout.lines()[1..].map(line => copy line)
+}
+
+test "status needs a record, is empty until a slot ends, and works beside the worker"
+    with scenarios {
+  with_yard(() => {
+    expect run_command("status --record yard").exit_code == 1
+    process = start_command(usual)
+    wait(30s)
+    expect run_command("status --record yard") == CommandResult {}
+    wait(1m)
+    expect standings()
+      == ["north: stretch 1 of 1, 0.0166 of 0.05 h", "south: stretch 1 of 1, 0.0166 of 0.05 h"]
+    expect_north_in(90s, process)
+    expect standings() == ["north: certified", "south: certified"]
+  })
+}

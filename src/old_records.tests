@@ -28,3 +28,26 @@ pub const refused_terms: List<Text> = [
   `{"type":"slot","finished":{"terms":{"minimum":131,"required":259200,"slot_length":259200},"slot":{"start":"2027-01-04T08:00:00Z","end":"2027-01-07T08:00:00Z","is_watched":true},"piles":[{"name":"south","probes":[{"name":"core","reading":{"celsius":850,"at":"2027-01-04T08:00:00Z"}}],"streak":{"since":"2027-01-04T08:00:00Z","credit":259200}}]},"certificates":[{"pile":"south","probes":["core"],"terms":{"minimum":131,"required":259200,"slot_length":259200},"from":"2027-01-04T08:00:00Z","to":"2027-01-07T08:00:00Z","credit":259200}]}`,
   `{"type":"slot","fini`,
 ]
+
+// East is certified and has cooled since, two piles are heating, and west is cold.
+pub const four_piles: List<Text> = [
+  `{"type":"start","at":"2027-01-04T08:00:00Z"}`,
+  `{"type":"slot","finished":{"terms":{"minimum":55,"required":1800,"slot_length":600},"slot":{"start":"2027-01-04T08:00:00Z","end":"2027-01-04T08:10:00Z","is_watched":true},"piles":[{"name":"north","probes":[{"name":"head","reading":{"celsius":61,"at":"2027-01-04T08:00:00Z"}},{"name":"tail","reading":{"celsius":50,"at":"2027-01-04T08:00:00Z"}}]},{"name":"south","probes":[{"name":"core","reading":{"celsius":60,"at":"2027-01-04T08:00:00Z"}}],"streak":{"since":"2027-01-04T08:00:00Z","credit":600}},{"name":"east","probes":[{"name":"core","reading":{"celsius":62,"at":"2027-01-04T08:00:00Z"}}],"streak":{"since":"2027-01-04T08:00:00Z","credit":600}},{"name":"west","probes":[{"name":"core","reading":{"celsius":60,"at":"2027-01-04T08:00:00Z"}}],"streak":{"since":"2027-01-04T08:00:00Z","credit":600}}]},"certificates":[]}`,
+  `{"type":"slot","finished":{"terms":{"minimum":55,"required":1800,"slot_length":600},"slot":{"start":"2027-01-04T08:10:00Z","end":"2027-01-04T08:20:00Z","is_watched":true},"piles":[{"name":"north","probes":[{"name":"head","reading":{"celsius":61,"at":"2027-01-04T08:10:00Z"}},{"name":"tail","reading":{"celsius":54.999,"at":"2027-01-04T08:10:00Z"}}]},{"name":"south","probes":[{"name":"core","reading":{"celsius":60,"at":"2027-01-04T08:10:00Z"}}],"streak":{"since":"2027-01-04T08:00:00Z","credit":1200}},{"name":"east","probes":[{"name":"core","reading":{"celsius":62,"at":"2027-01-04T08:10:00Z"}}],"streak":{"since":"2027-01-04T08:00:00Z","credit":1200}},{"name":"west","probes":[{"name":"core","reading":{"celsius":60,"at":"2027-01-04T08:10:00Z"}}],"streak":{"since":"2027-01-04T08:00:00Z","credit":1200}}]},"certificates":[]}`,
+  `{"type":"slot","finished":{"terms":{"minimum":55,"required":1800,"slot_length":600},"slot":{"start":"2027-01-04T08:20:00Z","end":"2027-01-04T08:30:00Z","is_watched":true},"piles":[{"name":"north","probes":[{"name":"head","reading":{"celsius":61,"at":"2027-01-04T08:20:00Z"}},{"name":"tail","reading":{"celsius":55,"at":"2027-01-04T08:20:00Z"}}],"streak":{"since":"2027-01-04T08:20:00Z","credit":600}},{"name":"south","probes":[{"name":"core"}]},{"name":"east","probes":[{"name":"core","reading":{"celsius":62,"at":"2027-01-04T08:20:00Z"}}],"streak":{"since":"2027-01-04T08:00:00Z","credit":1800}},{"name":"west","probes":[{"name":"core","reading":{"celsius":20,"at":"2027-01-04T08:20:00Z"}}]}]},"certificates":[{"pile":"east","probes":["core"],"terms":{"minimum":55,"required":1800,"slot_length":600},"from":"2027-01-04T08:00:00Z","to":"2027-01-04T08:30:00Z","credit":1800}]}`,
+  `{"type":"slot","finished":{"terms":{"minimum":55,"required":1800,"slot_length":600},"slot":{"start":"2027-01-04T08:30:00Z","end":"2027-01-04T08:40:00Z","is_watched":true},"piles":[{"name":"north","probes":[{"name":"head","reading":{"celsius":61,"at":"2027-01-04T08:30:00Z"}},{"name":"tail","reading":{"celsius":58,"at":"2027-01-04T08:30:00Z"}}],"streak":{"since":"2027-01-04T08:20:00Z","credit":1200}},{"name":"south","probes":[{"name":"core","reading":{"celsius":60,"at":"2027-01-04T08:30:00Z"}}],"streak":{"since":"2027-01-04T08:30:00Z","credit":600}},{"name":"east","probes":[{"name":"core","reading":{"celsius":40,"at":"2027-01-04T08:30:00Z"}}]},{"name":"west","probes":[{"name":"core","reading":{"celsius":21,"at":"2027-01-04T08:30:00Z"}}]}]},"certificates":[]}`,
+  "",
+]
+
+// East is certified, and then the terms and the piles change. The last line is cut off.
+pub const stricter_terms: List<Text> = [
+  `{"type":"start","at":"2027-01-04T08:00:00Z"}`,
+  `{"type":"slot","finished":{"terms":{"minimum":55,"required":1800,"slot_length":600},"slot":{"start":"2027-01-04T08:00:00Z","end":"2027-01-04T08:10:00Z","is_watched":true},"piles":[{"name":"east","probes":[{"name":"core","reading":{"celsius":62,"at":"2027-01-04T08:00:00Z"}}],"streak":{"since":"2027-01-04T08:00:00Z","credit":600}},{"name":"gone","probes":[{"name":"core","reading":{"celsius":62,"at":"2027-01-04T08:00:00Z"}}],"streak":{"since":"2027-01-04T08:00:00Z","credit":600}}]},"certificates":[]}`,
+  `{"type":"slot","finished":{"terms":{"minimum":55,"required":1800,"slot_length":600},"slot":{"start":"2027-01-04T08:10:00Z","end":"2027-01-04T08:20:00Z","is_watched":true},"piles":[{"name":"east","probes":[{"name":"core","reading":{"celsius":62,"at":"2027-01-04T08:10:00Z"}}],"streak":{"since":"2027-01-04T08:00:00Z","credit":1200}},{"name":"gone","probes":[{"name":"core","reading":{"celsius":62,"at":"2027-01-04T08:10:00Z"}}],"streak":{"since":"2027-01-04T08:00:00Z","credit":1200}}]},"certificates":[]}`,
+  `{"type":"slot","finished":{"terms":{"minimum":55,"required":1800,"slot_length":600},"slot":{"start":"2027-01-04T08:20:00Z","end":"2027-01-04T08:30:00Z","is_watched":true},"piles":[{"name":"east","probes":[{"name":"core","reading":{"celsius":62,"at":"2027-01-04T08:20:00Z"}}],"streak":{"since":"2027-01-04T08:00:00Z","credit":1800}},{"name":"gone","probes":[{"name":"core","reading":{"celsius":30,"at":"2027-01-04T08:20:00Z"}}]}]},"certificates":[{"pile":"east","probes":["core"],"terms":{"minimum":55,"required":1800,"slot_length":600},"from":"2027-01-04T08:00:00Z","to":"2027-01-04T08:30:00Z","credit":1800}]}`,
+  `{"type":"start","at":"2027-01-04T09:00:00Z"}`,
+  `{"type":"slot","finished":{"terms":{"minimum":60,"required":3600,"slot_length":600},"slot":{"start":"2027-01-04T09:00:00Z","end":"2027-01-04T09:10:00Z","is_watched":true},"piles":[{"name":"east","probes":[{"name":"core","reading":{"celsius":62,"at":"2027-01-04T09:00:00Z"}}],"streak":{"since":"2027-01-04T09:00:00Z","credit":600}},{"name":"a\nb","probes":[{"name":"core","reading":{"celsius":59,"at":"2027-01-04T09:00:00Z"}}]}]},"certificates":[]}`,
+  `{"type":"slot","finished":{"terms":{"minimum":60,"required":3600,"slot_length":600},"slot":{"start":"2027-01-04T09:10:00Z","end":"2027-01-04T09:20:00Z","is_watched":true},"piles":[{"name":"east","probes":[{"name":"core","reading":{"celsius":62,"at":"2027-01-04T09:10:00Z"}}],"streak":{"since":"2027-01-04T09:00:00Z","credit":1200}},{"name":"a\nb","probes":[{"name":"core","reading":{"celsius":59,"at":"2027-01-04T09:10:00Z"}}]}]},"certificates":[]}`,
+  `{"type":"slot","finished":{"terms":{"minimum":60,"required":3600,"slot_length":600},"slot":{"start":"2027-01-04T09:20:00Z","end":"2027-01-04T09:30:00Z","is_watched":true},"piles":[{"name":"east","probes":[{"name":"core","reading":{"celsius":62,"at":"2027-01-04T09:20:00Z"}}],"streak":{"since":"2027-01-04T09:00:00Z","credit":1800}},{"name":"a\nb","probes":[{"name":"core","reading":{"celsius":60,"at":"2027-01-04T09:20:00Z"}}],"streak":{"since":"2027-01-04T09:20:00Z","credit":600}}]},"certificates":[]}`,
+  `{"type":"slot","fini`,
+]

@@ -26,6 +26,7 @@ pub data SlotEntry { finished: Finished, certificates: List<Certificate> }
 pub data History {
   has_entries: Bool = false,
   certificates: List<Certificate> = [],
+  last_slot: Finished? = none,
 
   // The last line, if that's a stop. After a crash there's none, since a cold reading may be lost.
   // It has only the streaks whose slots are all in the record.
@@ -114,12 +115,13 @@ fn history_in(take reader: io.Reader) -> History {
     }
 
     history.has_entries = true
-    match entry {
+    match take entry {
       :start(_) => {}
       :slot(saved) => {
         history.certificates.extend(saved.certificates)
         slot = saved.finished.slot
         latest = Span { from: reach_from(slot.start, latest), to: slot.end }
+        history.last_slot = take saved.finished
       }
       :stop(stop) =>
         history.stop = stop.without_streaks_before(reach_from(stop.yard.slot.start, latest))
