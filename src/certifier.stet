@@ -10,46 +10,35 @@ import ./yard { Finished, Stop, Yard, has_accepted, is_judgment, opens_after }
 // `held` has every certificate so far, from this run and the earlier ones.
 pub type Certifier { pub readonly yard: Yard, pub readonly held: List<Certificate> }
 
-// Takes up the last run's streaks if it can. Also returns that run's open slot, if it's now over.
+// Takes up the last run's streaks if it can. Also returns the lapse that `move_on` has to be told
+// of first, so that the time before the start earns nothing.
 pub fn Certifier.start(
   terms: Terms,
   piles: [Pile],
   history: History,
   now: Moment,
   boot: BootId?,
-) -> (Certifier, SlotEntry?) {
-  // Nothing is carried over or certified unless the machine is known not to have restarted.
+) -> (Certifier, Lapse?) {
+  // Nothing is carried over unless the machine is known not to have restarted.
   claim if boot is none or history.stop?.boot != boot {
-    result.1 is none and every pile in result.0.yard.piles { pile.streak is none }
+    every pile in result.0.yard.piles { pile.streak is none }
   }
 
-  // The time before the start earns nothing, whether its slot is over or still open.
-  claim if result.1 is some(entry) { not entry.finished.slot.is_watched }
-  claim if result.0.yard.slot.is_watched { result.0.yard.slot.start == now }
-
-  // The last run's open slot goes on as it was, or if it's over, is judged like any other.
+  // The last run's open slot goes on as it was, and the stop counts as a pause.
   spec taken_up = history.stop?.resumed(terms, piles, now, boot)
-  claim if taken_up is some(resumed) {
-    match result.1 {
-      none => now < resumed.slot.end and result.0.yard == resumed
-      some(entry) => now >= resumed.slot.end
-        and is_closing(entry, resumed, result.0.yard, history.certificates, now)
-    }
-  }
-
-  claim result.0.held == history.certificates + (result.1?.certificates else [])
+  claim if taken_up is some(resumed) { result.0.yard == resumed and result.1 == :absence }
 
   // Otherwise, as after a crash, every streak starts again.
   claim if taken_up is none {
     result.1 is none and result.0.yard == Yard.new(terms, piles, now)
   }
 
+  claim result.0.held == history.certificates
+
   held = history.certificates
   yard = history.stop?.resumed(terms, piles, now, boot)
     else return (Certifier { yard: Yard.new(terms, piles, now), held }, none)
-  var certifier = Certifier { yard, held }
-  entry = certifier.move_on(now, :absence)
-  (certifier, entry)
+  (Certifier { yard, held }, :absence)
 }
 
 pub fn Certifier.accept(edit self, pile_index: Size, probe_index: Size, reading: Believable) {
@@ -91,7 +80,8 @@ pub fn Certifier.move_on(edit self, now: Moment, lapse: Lapse?) -> SlotEntry? {
   SlotEntry { finished, certificates: earned }
 }
 
-fn advance(edit yard: Yard, now: Moment, lapse: Lapse?) -> Finished? {
+// Moves a yard on to `now`, and returns its slot if that's over.
+pub fn advance(edit yard: Yard, now: Moment, lapse: Lapse?) -> Finished? {
   match lapse {
     none => yard.advance(now)
     some(:absence) => yard.advance_after_absence(now)

@@ -44,17 +44,12 @@ fn apply(edit certifier: Certifier, event: Event, slots: [SlotEntry]) -> SlotEnt
   proved require event is :crash(_, _) or is_backed(certifier.yard, slots)
   claim is_sound_step(result, certifier.yard, slots)
 
-  spec before = certifier
   match event {
     :answer(pile_index, probe_index, reading) => {
       certifier.accept(pile_index, probe_index, reading)
       none
     }
-    :look(now, lapse) => {
-      closed = certifier.move_on(now, lapse)
-      proof closing_is_sound(closed, before.yard, certifier.yard, before.held, now, slots)
-      closed
-    }
+    :look(now, lapse) => look(edit certifier, now, lapse, slots)
     :restart(stopped_at, stopped_in, launch) =>
       relaunch(edit certifier, certifier.stop(stopped_at, stopped_in), launch, slots)
     :crash(_, launch) => relaunch(edit certifier, none, launch, slots)
@@ -70,12 +65,27 @@ fn relaunch(
   proved require if stop is some(saved) { is_backed(saved.yard, slots) }
   claim is_sound_step(result, certifier.yard, slots)
 
+  // The time before the start earns nothing, whether its slot is over or still open.
+  claim if result is some(entry) { not entry.finished.slot.is_watched }
+  claim if certifier.yard.slot.is_watched { certifier.yard.slot.start == launch.at }
+
+  // Nothing is certified at a start unless the machine is known not to have restarted.
+  claim if launch.boot is none or stop?.boot != launch.boot { result is none }
+
   held = slots.flat_map(entry => entry.certificates)
   history = History { has_entries: true, certificates: held, stop }
-  (next, closed) = Certifier.start(launch.terms, launch.piles, history, launch.at, launch.boot)
-  spec resumed = stop?.resumed(launch.terms, launch.piles, launch.at, launch.boot) else next.yard
-  proof closing_is_sound(closed, resumed, next.yard, history.certificates, launch.at, slots)
+  (next, lapse) = Certifier.start(launch.terms, launch.piles, history, launch.at, launch.boot)
   certifier = next
+  look(edit certifier, launch.at, lapse, slots)
+}
+
+fn look(edit certifier: Certifier, now: Moment, lapse: Lapse?, slots: [SlotEntry]) -> SlotEntry? {
+  proved require is_backed(certifier.yard, slots)
+  claim is_sound_step(result, certifier.yard, slots)
+
+  spec before = certifier
+  closed = certifier.move_on(now, lapse)
+  proof closing_is_sound(closed, before.yard, certifier.yard, before.held, now, slots)
   closed
 }
 

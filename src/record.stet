@@ -77,10 +77,12 @@ fn Writer.append_lines(self, lines: Str) {
   var turn = io.open_appender(@path, LastSave.take_back())
   if turn.change is :other { fail Lost {} }
 
-  // A crash can leave part of a line.
-  is_torn = turn.size > 0 and turn.file.read_exact(turn.size - 1, 1)?.first() != '\n'
-  turn.add(if is_torn { "\n{lines}" } else { lines })
-  turn.sync()
+  if not lines.is_empty() {
+    // A crash can leave part of a line.
+    is_torn = turn.size > 0 and turn.file.read_exact(turn.size - 1, 1)?.first() != '\n'
+    turn.add(if is_torn { "\n{lines}" } else { lines })
+    turn.sync()
+  }
 
   // A sync can take long enough for the record to be lost meanwhile.
   LastSave.keep(turn.into_bookmark() else fail Lost {})

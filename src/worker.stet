@@ -5,10 +5,10 @@ import system
 import tasks
 import web
 import ./boot { BootId }
-import ./certifier { Certifier }
+import ./certifier { Certifier, advance }
 import ./layout { Address, Layout }
 import ./output
-import ./pile { Probe, Reading }
+import ./pile { Believable, Probe, Reading }
 import ./record { Entry, History, SlotEntry, Start, Writer }
 import ./terms { Terms, hours_text }
 import ./thermometer { Answer, Pacing }
@@ -20,22 +20,43 @@ pub data Job { layout: Layout, terms: Terms, pacing: Pacing, boot: BootId? }
 // Why a probe gave no reading in the last round, by its pile's index and its own.
 type Failures = Map<(Size, Size), Text>
 
-// Saving has a task of its own, so that a slow disk takes no time from the probes.
+// What the probes reported until `end`, and any lapse that was noticed by then.
+data Round {
+  readings: List<(Address, Believable)> = [],
+  end: Moment,
+  lapse: Lapse?,
+  logs_streaks: Bool,
+}
+
+// What the task that polls tells the one that saves.
+type Report = round(Round) | stop(Moment)
+
+// What some reports lead to. Nothing is logged until the entries are saved.
+data Outcome { certifier: Certifier, entries: List<Entry> = [], log: List<LogLine> = [] }
+
+// Saving has a task of its own, so that a slow disk takes no time from the probes. That task also
+// makes the decisions, so that they can depend on what's in the record by then.
 pub fn run(job: Job, writer: Writer, history: History) {
   // The start is saved first. Otherwise a crash would leave the last stop as the last line, and
   // the next run would resume from it without the readings that this one has seen.
-  claim before watch(_, _, _) { Writer.append returned _ }
+  claim before watch(_, _, _, _, _) { Writer.append returned _ }
 
   // A write to a standard stream can block every task, for as long as its reader likes.
   claim never uses Log except [io.open_appender, web.send]
   claim never uses Stdout
 
   writer.append([:start(Start { at: Clock.now() })])
-  queue.Queue<Entry>.new(system.no_limit).with_handle(unsaved => {
+  var vigil = Vigil.new()
+  now = vigil.look().0
+  (certifier, lapse) = Certifier.start(job.terms, job.layout.piles, history, now, job.boot)
+  if history.stop is some(stop) { log_any_reboot(stop, job.boot) }
+  first = Round { end: now, lapse, logs_streaks: history.has_entries }
+
+  queue.Queue<Report>.new(system.no_limit).with_handle(unsaved => {
     _ = tasks.all(
       () => {
-        watch(job, history, entry => {
-          if not queue.try_put(unsaved, entry) { panic("the queue is open, and has no limit") }
+        watch(job, certifier.yard, edit vigil, first, report => {
+          if not queue.try_put(unsaved, report) { panic("the queue is open, and has no limit") }
         })
 
         queue.close(unsaved)
@@ -43,55 +64,76 @@ pub fn run(job: Job, writer: Writer, history: History) {
 
       // After a cancel, this still saves all that's queued.
       () => tasks.uncanceled(forever, () => {
-        while queue.pop_many(unsaved, system.no_limit) is :ok(entries) {
-          save_and_announce(writer, entries)
+        var latest = certifier
+        while queue.pop_many(unsaved, system.no_limit) is :ok(reports) {
+          latest = save_and_announce(writer, latest, reports, job.boot)
         }
       }),
     )
   })
 }
 
-fn watch(job: Job, history: History, save: fn(Entry)) {
-  var vigil = Vigil.new()
-  var now = vigil.look().0
-  var (certifier, finished) = Certifier.start(job.terms, job.layout.piles, history, now, job.boot)
-  if history.stop is some(stop) { log_any_reboot(stop, job.boot) }
-  if history.has_entries { log_streaks(certifier.yard) }
+// `yard` is a copy of the certifier's, which says when a slot ends and who has yet to report in it.
+// Its streaks are never used.
+fn watch(job: Job, take yard: Yard, edit vigil: Vigil, take round: Round, report: fn(Report)) {
   var failures = Failures()
 
   // A round lasts until the slot's end, a lapse or a stop, which cancels the tries under way.
   loop {
-    if finished is some(entry) {
-      log_missing(entry.finished, failures)
-      save(:slot(entry))
+    if advance(edit yard, round.end, round.lapse) is some(finished) {
+      log_missing(finished, failures)
     }
 
+    report(:round(copy round))
     if tasks.is_canceled() { break }
-    slot = certifier.yard.slot
-    unheard =
-      job.layout.addresses.filter(address => probe_at(certifier.yard, address).reading is none)
+    slot = yard.slot
+    unheard = job.layout.addresses.filter(address => probe_at(yard, address).reading is none)
     (_, answers) =
       tasks.race(() => vigil.wait_until(slot.end), () => poll_until_canceled(unheard, job.pacing))
 
-    (round_end, lapse) = vigil.look()
-    now = round_end
+    (end, lapse) = vigil.look()
+    if lapse is some(kind) { log_lapse(kind) }
+    round = Round { end, lapse, logs_streaks: lapse is not none }
     failures.clear()
     for index, address in unheard {
       match answers[index] {
-        :reading(reading) => {
+        :reading(answer) => {
           // It was asked for in this slot, even if a small step back of the clock dates it earlier.
-          at = max(reading.at, slot.start)
-          certifier.accept(address.pile_index, address.probe_index, Reading { ..reading, at })
+          reading: Believable = Reading { ..answer, at: max(answer.at, slot.start) }
+          yard.accept(address.pile_index, address.probe_index, reading)
+          round.readings.push((address, reading))
         }
         :no_reading(why) => failures[(address.pile_index, address.probe_index)] = why
       }
     }
-
-    finished = certifier.move_on(now, lapse)
-    if lapse is some(kind) { log_lapse(kind, certifier.yard) }
   }
 
-  save(:stop(certifier.stop(now, job.boot)))
+  report(:stop(round.end))
+}
+
+fn outcome_of(reports: [Report], certifier: Certifier, boot: BootId?) -> Outcome {
+  var outcome = Outcome { certifier: copy certifier }
+  for report in reports {
+    match report {
+      :round(round) => outcome.add_round(round)
+      :stop(now) => outcome.entries.push(:stop(outcome.certifier.stop(now, boot)))
+    }
+  }
+
+  outcome
+}
+
+fn Outcome.add_round(edit self, round: Round) {
+  for (address, reading) in round.readings {
+    @certifier.accept(address.pile_index, address.probe_index, reading)
+  }
+
+  if @certifier.move_on(round.end, round.lapse) is some(entry) { @entries.push(:slot(entry)) }
+  if round.logs_streaks {
+    for pile in @certifier.yard.piles {
+      @log.push("pile {pile.name}: goes on with {hours_text(pile.credit())} h of credit")
+    }
+  }
 }
 
 fn log_any_reboot(stop: Stop, boot: BootId?) {
@@ -102,37 +144,42 @@ fn log_any_reboot(stop: Stop, boot: BootId?) {
   }
 }
 
-fn log_lapse(lapse: Lapse, yard: Yard) {
+fn log_lapse(lapse: Lapse) {
   match lapse {
     :absence =>
       output.log("the worker was paused or the clock was set forward, and that earns no credit")
     :clock_set_back => output.log("the clock was set back, so every pile starts again")
   }
-
-  log_streaks(yard)
 }
 
 fn probe_at(yard: Yard, address: Address) -> read Probe {
   yard.piles[address.pile_index].probes[address.probe_index]
 }
 
-fn log_streaks(yard: Yard) {
-  for pile in yard.piles {
-    output.log("pile {pile.name}: goes on with {hours_text(pile.credit())} h of credit")
-  }
-}
-
-fn save_and_announce(writer: Writer, entries: [Entry]) {
+// Returns the certifier as the reports leave it.
+fn save_and_announce(
+  writer: Writer,
+  certifier: Certifier,
+  reports: [Report],
+  boot: BootId?,
+) -> Certifier {
   // Nobody is told of a certificate that isn't safely on the disk.
-  claim before announce(_) { Writer.append(_, entries) returned _ }
+  claim before announce(outcome) { Writer.append(_, outcome.entries) returned _ }
 
-  writer.append(entries)
-  for entry in entries {
-    if entry is :slot(slot) { announce(slot) }
+  outcome = outcome_of(reports, certifier, boot)
+  writer.append(outcome.entries)
+  announce(outcome)
+  outcome.certifier
+}
+
+fn announce(outcome: Outcome) {
+  for line in outcome.log { output.log(copy line) }
+  for entry in outcome.entries {
+    if entry is :slot(slot) { announce_slot(slot) }
   }
 }
 
-fn announce(slot: SlotEntry) {
+fn announce_slot(slot: SlotEntry) {
   minimum = slot.finished.terms.minimum
   for pile in slot.finished.piles {
     for probe in pile.probes {
