@@ -4,11 +4,17 @@ import ./certificates { Certificate, are_due }
 import ./pile { Believable, Pile }
 import ./record { History, SlotEntry }
 import ./terms { Terms }
+import ./turning { Turning }
 import ./vigil { Lapse }
 import ./yard { Finished, Stop, Yard, has_accepted, is_judgment, opens_after }
 
 // `held` has every certificate so far, from this run and the earlier ones.
-pub type Certifier { pub readonly yard: Yard, pub readonly held: List<Certificate> }
+// `turnings` are the recorded ones that haven't yet fallen in a finished slot.
+pub type Certifier {
+  pub readonly yard: Yard,
+  pub readonly held: List<Certificate>,
+  pub readonly turnings: List<Turning>,
+}
 
 // Takes up the last run's streaks if it can. Also returns the lapse that `move_on` has to be told
 // of first, so that the time before the start earns nothing.
@@ -26,29 +32,38 @@ pub fn Certifier.start(
 
   // The last run's open slot goes on as it was, and the stop counts as a pause.
   spec taken_up = history.stop?.resumed(terms, piles, now, boot)
-  claim if taken_up is some(resumed) { result.0.yard == resumed and result.1 == :absence }
+  claim if taken_up is some(saved) { result.0.yard == saved and result.1 == :absence }
 
   // Otherwise, as after a crash, every streak starts again.
   claim if taken_up is none {
     result.1 is none and result.0.yard == Yard.new(terms, piles, now)
   }
 
-  claim result.0.held == history.certificates
+  claim result.0.held == history.certificates and result.0.turnings == history.turnings
 
-  held = history.certificates
-  yard = history.stop?.resumed(terms, piles, now, boot)
-    else return (Certifier { yard: Yard.new(terms, piles, now), held }, none)
-  (Certifier { yard, held }, :absence)
+  resumed = history.stop?.resumed(terms, piles, now, boot)
+  lapse: Lapse? = if resumed is none { none } else { :absence }
+  yard = resumed else Yard.new(terms, piles, now)
+  (Certifier { yard, held: history.certificates, turnings: history.turnings }, lapse)
 }
 
 pub fn Certifier.accept(edit self, pile_index: Size, probe_index: Size, reading: Believable) {
-  claim has_accepted(@yard, old @yard, pile_index, probe_index, reading) and @held == old @held
+  claim has_accepted(@yard, old @yard, pile_index, probe_index, reading)
+  claim identical(self, Certifier { ..old self, yard: @yard })
 
   @yard.accept(pile_index, probe_index, reading)
 }
 
+pub fn Certifier.add_turnings(edit self, recorded: [Turning]) {
+  claim @turnings == old @turnings + recorded
+  claim identical(self, Certifier { ..old self, turnings: @turnings })
+
+  @turnings.extend(recorded)
+}
+
 // Catches up with the clock. If that finishes a slot, returns the entry that has to be saved.
-pub fn Certifier.move_on(edit self, now: Moment, lapse: Lapse?) -> SlotEntry? {
+// It has to have been given every turning that was recorded before `saved_at`.
+pub fn Certifier.move_on(edit self, now: Moment, lapse: Lapse?, saved_at: Moment) -> SlotEntry? {
   // Unless the clock was set back, a slot is closed just when it's over, and no reading is lost.
   claim (result is not none) == (now >= old @yard.slot.end and lapse is not some(:clock_set_back))
   claim if result is some(entry) { is_closing(entry, old @yard, @yard, old @held, now) }
@@ -74,17 +89,30 @@ pub fn Certifier.move_on(edit self, now: Moment, lapse: Lapse?) -> SlotEntry? {
   // A certificate is held from when it's returned, so that it isn't given again.
   claim @held == if result is some(entry) { old @held + entry.certificates } else { old @held }
 
-  finished = try advance(edit @yard, now, lapse)
+  // No turning is lost or used twice. Each waits for its slot, and that slot is judged with it.
+  spec slot_before = (old @yard).slot
+  claim match result {
+    none => @turnings == old @turnings
+    some(entry) => entry.finished.turnings
+        == (old @turnings).filter(turning => turning.falls_in(slot_before, saved_at))
+      and @turnings
+        == (old @turnings).filter(turning => not turning.falls_in(slot_before, saved_at))
+  }
+
+  slot = @yard.slot
+  fallen = @turnings.filter(turning => turning.falls_in(slot, saved_at))
+  finished = try advance(edit @yard, now, lapse, fallen)
+  @turnings.retain(turning => not turning.falls_in(slot, saved_at))
   earned = certificates.due(finished, @held)
   @held.extend(earned)
   SlotEntry { finished, certificates: earned }
 }
 
 // Moves a yard on to `now`, and returns its slot if that's over.
-pub fn advance(edit yard: Yard, now: Moment, lapse: Lapse?) -> Finished? {
+pub fn advance(edit yard: Yard, now: Moment, lapse: Lapse?, turnings: [Turning]) -> Finished? {
   match lapse {
-    none => yard.advance(now)
-    some(:absence) => yard.advance_after_absence(now)
+    none => yard.advance(now, turnings)
+    some(:absence) => yard.advance_after_absence(now, turnings)
     some(:clock_set_back) => {
       yard = Yard.new(yard.terms, yard.piles, now)
       none

@@ -8,6 +8,7 @@ import ./certifier { Certifier, is_closing }
 import ./pile { Believable, Pile, Reading }
 import ./record { History, SlotEntry }
 import ./terms { Celsius, Terms }
+import ./turning { Turning }
 import ./vigil { Lapse }
 import ./yard { Finished, Stop, Yard }
 
@@ -19,7 +20,8 @@ pub data Launch { terms: Terms, piles: List<Pile>, at: Moment, boot: BootId? }
 
 pub type Event =
   | answer(pile_index: Size, probe_index: Size, Believable)
-  | look(now: Moment, Lapse?)
+  | turning(Turning)
+  | look(now: Moment, Lapse?, saved_at: Moment)
   | restart(stopped_at: Moment, stopped_in: BootId?, Launch)
   | crash(unsaved_count: Size, Launch)
 
@@ -49,7 +51,11 @@ fn apply(edit certifier: Certifier, event: Event, slots: [SlotEntry]) -> SlotEnt
       certifier.accept(pile_index, probe_index, reading)
       none
     }
-    :look(now, lapse) => look(edit certifier, now, lapse, slots)
+    :turning(turning) => {
+      certifier.add_turnings([turning])
+      none
+    }
+    :look(now, lapse, saved_at) => look(edit certifier, now, lapse, saved_at, slots)
     :restart(stopped_at, stopped_in, launch) =>
       relaunch(edit certifier, certifier.stop(stopped_at, stopped_in), launch, slots)
     :crash(_, launch) => relaunch(edit certifier, none, launch, slots)
@@ -73,18 +79,24 @@ fn relaunch(
   claim if launch.boot is none or stop?.boot != launch.boot { result is none }
 
   held = slots.flat_map(entry => entry.certificates)
-  history = History { has_entries: true, certificates: held, stop }
+  history = History { has_entries: true, certificates: held, turnings: certifier.turnings, stop }
   (next, lapse) = Certifier.start(launch.terms, launch.piles, history, launch.at, launch.boot)
   certifier = next
-  look(edit certifier, launch.at, lapse, slots)
+  look(edit certifier, launch.at, lapse, launch.at, slots)
 }
 
-fn look(edit certifier: Certifier, now: Moment, lapse: Lapse?, slots: [SlotEntry]) -> SlotEntry? {
+fn look(
+  edit certifier: Certifier,
+  now: Moment,
+  lapse: Lapse?,
+  saved_at: Moment,
+  slots: [SlotEntry],
+) -> SlotEntry? {
   proved require is_backed(certifier.yard, slots)
   claim is_sound_step(result, certifier.yard, slots)
 
   spec before = certifier
-  closed = certifier.move_on(now, lapse)
+  closed = certifier.move_on(now, lapse, saved_at)
   proof closing_is_sound(closed, before.yard, certifier.yard, before.held, now, slots)
   closed
 }

@@ -8,6 +8,8 @@ fn launch_at(at: Moment, terms: Terms = usual, boot: Str = "b") -> Launch {
   Launch { terms, piles, at, boot }
 }
 
+fn look_at(now: Moment) -> Event { :look(now, none, now) }
+
 // Returns each of the pile's certificates as its start, its end and its credit.
 fn stretches_of(pile: Str, slots: [SlotEntry]) -> List<(Moment, Moment, Duration)> {
   slots
@@ -25,7 +27,7 @@ test "a certificate's stretch can span a restart, whose slot earns nothing" {
       events.push(:restart(start + 1m, "b", launch_at(start + 2m)))
     }
 
-    events.push(:look(start + 10m, none))
+    events.push(look_at(start + 10m))
   }
 
   slots = record_after(launch_at(noon), events)
@@ -83,7 +85,7 @@ fn play(
   }
 
   match upset.length {
-    none | some(:within_slot) => events.push(:look(start + 10m, none))
+    none | some(:within_slot) => events.push(look_at(start + 10m))
     some(:into_next_slot) => events.push(absence(upset, start + 6m, start + 11m, terms, boot))
     some(:past_next_slot) => {
       events.push(absence(upset, start + 6m, start + 20m, terms, boot))
@@ -95,7 +97,11 @@ fn play(
 }
 
 fn absence(upset: Upset, from: Moment, to: Moment, terms: Terms, boot: Str) -> Event {
-  if upset.is_stop { :restart(from, boot, launch_at(to, terms, boot)) } else { :look(to, :absence) }
+  if upset.is_stop {
+    :restart(from, boot, launch_at(to, terms, boot))
+  } else {
+    :look(to, :absence, to)
+  }
 }
 
 test "through stops, pauses, crashes and reboots, each pile is certified just when the model says" (
@@ -118,4 +124,49 @@ test "through stops, pauses, crashes and reboots, each pile is certified just wh
       none => []
     }
   }
+}
+
+// Returns a slot in which every probe is hot, and which is saved `delay` after its end.
+fn hot_slot(start: Moment, delay: Duration = 0s) -> List<Event> {
+  reading = Reading { celsius: 60, at: start }
+  end = start + 10m
+  [
+    :answer(0, 0, reading),
+    :answer(0, 1, reading),
+    :answer(1, 0, reading),
+    :look(end, none, end + delay),
+  ]
+}
+
+fn north_turned(at: Moment) -> List<Event> { [:turning(Turning { pile: "north", at })] }
+
+// Returns the pile's credit at the end of each slot, in minutes.
+fn credits_of(pile_index: Size, events: [Event]) -> List<Int> {
+  record_after(launch_at(noon), events).map(entry => entry.finished.piles[pile_index].credit() / 1m)
+}
+
+test "a turning costs its own pile its streak, and the slot that it's dated in" {
+  (at, expected) = each(
+    (noon + 10m, [10, 0, 10, 20]),
+    (noon + 20m - 1ms, [10, 0, 10, 20]),
+    (noon + 20m, [10, 20, 0, 10]),
+    (noon + 20m + 30s, [10, 20, 0, 10]),
+
+    // The clock was wrong, and has been put right.
+    (noon - 1h, [10, 0, 10, 20]),
+    (noon + 24h * 365 * 100, [10, 0, 10, 20]),
+  )
+
+  // The second slot is saved late, after the turning.
+  events = hot_slot(noon)
+    + north_turned(at)
+    + hot_slot(noon + 10m, delay: 30s)
+    + hot_slot(noon + 20m)
+    + hot_slot(noon + 30m)
+  expect credits_of(0, events) == expected and credits_of(1, events) == [10, 20, 30, 40]
+}
+
+test "a turning from before the worker started costs no slot" {
+  expect credits_of(0, north_turned(noon - 1ms) + hot_slot(noon)) == [10]
+  expect credits_of(0, north_turned(noon) + hot_slot(noon)) == [0]
 }

@@ -2,6 +2,7 @@
 import json { Json }
 import time
 import ./terms { Celsius, Slot, max_celsius }
+import ./turning { Turning }
 
 pub data Reading is Json { celsius: Celsius, at: Moment }
 
@@ -45,13 +46,27 @@ pub spec fn is_same_pile(a: Pile, b: Pile) -> Bool {
     and every index, probe in a.probes { probe.name == b.probes[index].name }
 }
 
-// Says whether `after` is what a finished slot makes of the pile `before`.
-pub spec fn is_judged(after: Pile, before: Pile, slot: Slot, minimum: Celsius) -> Bool {
+// Says whether `after` is what a finished slot, with these turnings, makes of the pile `before`.
+pub spec fn is_judged(
+  after: Pile,
+  before: Pile,
+  slot: Slot,
+  minimum: Celsius,
+  turnings: [Turning],
+) -> Bool {
   // It keeps the readings that it was judged by.
   if after.name != before.name or after.probes != before.probes { return false }
 
   // One cold or missing reading breaks the streak.
   if not is_all_hot(before, minimum) { return after.streak is none }
+
+  // So does the pile's own turning, and its slot earns nothing. But one from before the slot, when
+  // no worker was running, doesn't keep a streak from beginning.
+  is_turned = any turning in turnings {
+    turning.pile == before.name and (turning.at >= slot.start or before.streak is not none)
+  }
+
+  if is_turned { return after.streak is none }
 
   // A hot slot adds its length if the worker ran throughout, and otherwise changes nothing.
   if not slot.is_watched { return after.streak == before.streak }
@@ -65,12 +80,16 @@ pub spec fn is_blank_copy(blank: Pile, pile: Pile) -> Bool {
   is_same_pile(blank, pile) and every probe in blank.probes { probe.reading is none }
 }
 
-// Returns the pile with its streak extended or broken by the readings of a finished slot.
-pub fn Pile.judged(self, slot: Slot, minimum: Celsius) -> Pile {
-  claim is_judged(result, self, slot, minimum)
+// Returns the pile with its streak extended or broken by a finished slot's readings and turnings.
+pub fn Pile.judged(self, slot: Slot, minimum: Celsius, turnings: [Turning]) -> Pile {
+  claim is_judged(result, self, slot, minimum, turnings)
 
   is_hot = not @probes.is_empty() and @probes.all(probe => probe.is_hot(minimum))
-  if not is_hot { return Pile { ..self, streak: none } }
+  is_turned = turnings.any(turning => {
+    turning.pile == @name and (turning.at >= slot.start or @streak is not none)
+  })
+
+  if is_turned or not is_hot { return Pile { ..self, streak: none } }
   if not slot.is_watched { return self }
   since = @streak?.since else slot.start
   Pile { ..self, streak: Streak { since, credit: @credit() + (slot.end - slot.start) } }

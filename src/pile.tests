@@ -9,7 +9,7 @@ fn streak_after(slot: Slot, readings: [Celsius?]) -> Streak? {
   })
 
   pile = Pile { name: "north", probes, streak: Streak { since: noon - 1h, credit: 1h } }
-  pile.judged(slot, 55).streak
+  pile.judged(slot, 55, []).streak
 }
 
 test "a slot in which every probe is at least at the minimum extends the streak" {

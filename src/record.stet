@@ -4,6 +4,7 @@ import io
 import json { Json }
 import tasks
 import ./certificates { Certificate }
+import ./turning { Turning }
 import ./yard { Finished, Stop }
 
 // A disk that takes longer than this over one save counts as failed. A sync can't be abandoned, so
@@ -27,6 +28,7 @@ pub data History {
   has_entries: Bool = false,
   certificates: List<Certificate> = [],
   last_slot: Finished? = none,
+  turnings: List<Turning> = [],  // These haven't fallen in any slot yet.
 
   // The last line, if that's a stop. After a crash there's none, since a cold reading may be lost.
   // It has only the streaks whose slots are all in the record.

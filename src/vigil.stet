@@ -7,7 +7,7 @@ import tasks
 const check_interval = 1s
 
 // How late a check may be, and how far the two clocks may part between checks.
-const tolerance = 2s
+pub const tolerance = 2s
 
 // A pause, a sleeping machine and a clock that's set forward all count as an absence.
 pub type Lapse = absence | clock_set_back

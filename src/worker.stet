@@ -74,13 +74,13 @@ pub fn run(job: Job, writer: Writer, history: History) {
 }
 
 // `yard` is a copy of the certifier's, which says when a slot ends and who has yet to report in it.
-// Its streaks are never used.
+// Its streaks know nothing of turnings, and are never used.
 fn watch(job: Job, take yard: Yard, edit vigil: Vigil, take round: Round, report: fn(Report)) {
   var failures = Failures()
 
   // A round lasts until the slot's end, a lapse or a stop, which cancels the tries under way.
   loop {
-    if advance(edit yard, round.end, round.lapse) is some(finished) {
+    if advance(edit yard, round.end, round.lapse, []) is some(finished) {
       log_missing(finished, failures)
     }
 
@@ -128,7 +128,10 @@ fn Outcome.add_round(edit self, round: Round) {
     @certifier.accept(address.pile_index, address.probe_index, reading)
   }
 
-  if @certifier.move_on(round.end, round.lapse) is some(entry) { @entries.push(:slot(entry)) }
+  if @certifier.move_on(round.end, round.lapse, round.end) is some(entry) {
+    @entries.push(:slot(entry))
+  }
+
   if round.logs_streaks {
     for pile in @certifier.yard.piles {
       @log.push("pile {pile.name}: goes on with {hours_text(pile.credit())} h of credit")

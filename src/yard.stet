@@ -3,6 +3,7 @@ import json { Json }
 import ./boot { BootId }
 import ./pile { Believable, Pile, Reading, is_blank_copy, is_judged, is_same_pile }
 import ./terms { Slot, Terms }
+import ./turning { Turning }
 
 // The piles' streaks are as they stood when the current slot began.
 pub type Yard { pub readonly terms: Terms, pub readonly slot: Slot, pub readonly piles: List<Pile> }
@@ -22,8 +23,11 @@ pub type Yard { pub readonly terms: Terms, pub readonly slot: Slot, pub readonly
 
 pub Yard is Json
 
-// A slot that's over, with its readings and the streaks that they led to.
-pub data Finished is Json { terms: Terms, slot: Slot, piles: List<Pile> }
+// A slot that's over, with its readings, the turnings that fell in it and the streaks that they led
+// to.
+pub data Finished { terms: Terms, slot: Slot, piles: List<Pile>, turnings: List<Turning> = [] }
+
+pub Finished is Json { omits_defaults = true }
 
 // The yard as it stood when the worker was told to stop. An older release saved no `boot`.
 pub data Stop is Json { at: Moment, boot: BootId? = none, yard: Yard }
@@ -107,7 +111,7 @@ pub fn Yard.accept(edit self, pile_index: Size, probe_index: Size, reading: Beli
 }
 
 // Like `advance`, when the worker hasn't been running until `now`.
-pub fn Yard.advance_after_absence(edit self, now: Moment) -> Finished? {
+pub fn Yard.advance_after_absence(edit self, now: Moment, turnings: [Turning]) -> Finished? {
   claim (result is none) == (now < old @slot.end)
   claim if result is none {
     @terms == old @terms
@@ -118,6 +122,7 @@ pub fn Yard.advance_after_absence(edit self, now: Moment) -> Finished? {
   claim if result is some(finished) {
     is_judgment(finished, old self)
       and finished.slot == Slot { ..old @slot, is_watched: false }
+      and finished.turnings == turnings
       and opens_after(self, finished, now)
   }
 
@@ -130,25 +135,27 @@ pub fn Yard.advance_after_absence(edit self, now: Moment) -> Finished? {
   claim if @slot.is_watched { @slot.start == now }
 
   @slot.is_watched = false
-  finished = @advance(now)
+  finished = @advance(now, turnings)
   if @slot.start < now { @slot.is_watched = false }
   finished
 }
 
 // If the slot is over at `now`, judges each pile, opens the next slot and returns the finished one.
-pub fn Yard.advance(edit self, now: Moment) -> Finished? {
+// `turnings` are those that fall in it.
+pub fn Yard.advance(edit self, now: Moment, turnings: [Turning] = []) -> Finished? {
   claim (result is none) == (now < old @slot.end)
   claim if result is none { identical(self, old self) }
   claim if result is some(finished) {
     is_judgment(finished, old self)
       and finished.slot == old @slot
+      and finished.turnings == turnings
       and opens_after(self, finished, now)
       and @slot.is_watched
   }
 
   if now < @slot.end { return none }
-  judged = @piles.map(pile => pile.judged(@slot, @terms.minimum))
-  finished = Finished { terms: @terms, slot: @slot, piles: judged }
+  judged = @piles.map(pile => pile.judged(@slot, @terms.minimum, turnings))
+  finished = Finished { terms: @terms, slot: @slot, piles: judged, turnings }
 
   next = @terms.slot_at(@slot.end)
   self = if next.contains(now) {
@@ -186,12 +193,13 @@ pub spec fn has_accepted(
     }
 }
 
-// Says whether `finished` has each of the yard's piles, judged by its own readings alone.
+// Says whether `finished` has each of the yard's piles, judged by its own readings and turnings
+// alone.
 pub spec fn is_judgment(finished: Finished, yard: Yard) -> Bool {
   finished.terms == yard.terms
     and finished.piles.size == yard.piles.size
     and every index, pile in finished.piles {
-      is_judged(pile, yard.piles[index], finished.slot, yard.terms.minimum)
+      is_judged(pile, yard.piles[index], finished.slot, yard.terms.minimum, finished.turnings)
     }
 }
 
