@@ -2,8 +2,10 @@
 import cli
 import client
 import io
+import printf
 import settings
 import sockets
+import system
 import tls
 import ./boot
 import ./layout { Layout, Listing }
@@ -25,6 +27,7 @@ const closed_output: u8 = 141
 // Polls compost thermometers, and certifies the piles that stay hot for long enough.
 type Command =
   | run(Run)           // poll the probes until stopped
+  | turned(Turned)     // record that a pile is being turned now
   | certified(Report)  // list the certificates in a record
   | status(Report)     // show how far each pile has come
 
@@ -46,6 +49,16 @@ Run is cli.Cli {
   hours as "--hours HOURS"
   slot as "--slot DURATION"
   timeout as "--timeout DURATION"
+}
+
+data Turned {
+  record: cli.File,  // the folder that has the record
+  pile: Text,        // the pile's name
+}
+
+Turned is cli.Cli {
+  record as "--record FOLDER"
+  pile as "--pile NAME"
 }
 
 data Report {
@@ -114,6 +127,22 @@ fn work_until_signal(job: Job, writer: record.Writer, history: record.History) {
   if failure is some(e) { fail e }
 }
 
+fn record_turning(options: Turned) -> u8 {
+  // Nobody is told that a turning is recorded until it's safely on the disk.
+  claim before Console.print(_) { io.Appender.sync returned _ }
+
+  name = printf.replace_control_chars(options.pile)
+  if not record.add_turning(options.record.path(), options.pile) {
+    return io.report(
+      2,
+      "windrow: {system.unquoted_line(name)} isn't in the record's last finished slot",
+    )
+  }
+
+  Console.print("{name}: turning recorded")
+  0
+}
+
 fn list_certified(options: Report) -> u8 {
   for certificate in record.read(options.record.path()).certificates {
     Console.print(certificate.summary())
@@ -134,6 +163,7 @@ fn main() -> u8 {
   command = cli.read<Command>("windrow") catch e { return cli.report(e) }
   match command {
     :run(options) => run(options)
+    :turned(options) => record_turning(options)
     :certified(options) => list_certified(options)
     :status(options) => show_status(options)
   } catch e {

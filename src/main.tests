@@ -1080,3 +1080,99 @@ test "status needs a record, is empty until a slot ends, and works beside the wo
     expect standings() == ["north: certified", "south: certified"]
   })
 }
+
+fn turn_pile(name: Str) {
+  expect run_command("turned --record yard --pile {name}")
+    == CommandResult { stdout: "{name}: turning recorded\n" }
+}
+
+test "a turning shows at once, and leaves the certificates and the other piles" with scenarios {
+  with_yard(() => {
+    write_file("yard/record.jsonl", old_records.four_piles.join("\n"))
+    turn_pile("north")
+    turn_pile("east")
+    power_loss()
+    expect run_command("status --record yard") == CommandResult {
+      stdout: """
+        as of 2027-01-04T08:40:00.000Z
+        north: stretch 1 of 1, 0 of 0.5 h
+        south: stretch 1 of 1, 0.1666 of 0.5 h
+        east: certified
+        west: stretch 1 of 1, 0 of 0.5 h
+
+        """,
+    }
+  })
+}
+
+test "only a pile in the last finished slot can be turned, and a refusal writes nothing"
+    with scenarios {
+  with_yard(() => {
+    write_file("yard/note.txt", "no record here\n")
+    missing = run_command("turned --record yard --pile north")
+    expect missing.exit_code == 1 and missing.stdout == "" and missing.stderr.contains("record")
+    expect read_file("yard/record.jsonl") is none
+
+    for saved in [old_records.stricter_terms[0] + "\n", old_records.stricter_terms.join("\n")] {
+      write_file("yard/record.jsonl", saved)
+      expect refusal("turned --record yard --pile gone").contains("gone")
+      expect refusal("turned --record yard --pile 'x\ny'").contains("x\u{fffd}y")
+      expect read_file("yard/record.jsonl") == saved
+    }
+
+    // The record ends in half a line.
+    expect run_command("turned --record yard --pile 'a\nb'").stdout
+      == "a\u{fffd}b: turning recorded\n"
+    expect standings()[1] == "a\u{fffd}b: stretch 1 of 1, 0 of 1 h"
+  })
+}
+
+test "a turning just before a slot's end loses that pile its stretch, and no other" with scenarios {
+  with_yard(() => {
+    process = start_command(usual)
+    wait(179s + 900ms)
+    turn_pile("north")
+    wait(2s)
+    expect certified_in(process.stdout()) == "south"
+    expect_north_in(178s, process)
+  })
+}
+
+test "a turning just after it doesn't, though the slot isn't saved yet" with scenarios {
+  with_yard(() => {
+    process = start_command(usual)
+    wait(179s + 500ms)
+    process.signal(:stop)
+    wait(1s)
+    turn_pile("north")
+    expect saved_slot_count() == 2
+    process.signal(:cont)
+    wait(1s)
+    expect certified_in(process.stdout()) == "north south"
+  })
+}
+
+test "a turning during a quick restart costs no other pile its streak" with scenarios {
+  with_yard(() => {
+    run_and_stop(5s)
+    turn_pile("north")
+    wait(5s)
+    process = start_command(usual)
+    wait(82s)
+    expect certified_in(process.stdout()) == "south"
+    expect process.stderr()
+      == "pile north: goes on with 0 h of credit\npile south: goes on with 0.0333 h of credit\n"
+    expect_north_in(118s, process)
+  })
+}
+
+test "a turning that can't be saved isn't reported, and doesn't stop the worker" with scenarios {
+  with_yard(() => {
+    process = well_under_way()
+    set_disk_fault(each(:full, :error), checks_next_run: false)
+    result = run_command("turned --record yard --pile north")
+    expect result.exit_code == 1 and result.stdout == ""
+    set_disk_fault(:ok)
+    expect_north_in(30s, process)
+  })
+}

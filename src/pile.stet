@@ -22,6 +22,11 @@ pub fn Pile.new(name: Str, probe_names: [Text]) -> Pile {
 
 pub fn Pile.credit(self) -> Duration { @streak?.credit else 0s }
 
+// Returns the credit that's left by these turnings, which are since the pile's last slot.
+pub fn Pile.credit_after(self, turnings: [Turning]) -> Duration {
+  if turnings.any(turning => turning.pile == @name) { 0s } else { @credit() }
+}
+
 pub fn Probe.is_hot(self, minimum: Celsius) -> Bool {
   @reading is some(reading) and reading.celsius >= minimum
 }

@@ -1,4 +1,7 @@
 // The record: a file with one line of JSON for each event. Lines are only ever added.
+//
+// The worker and `turned` both add to it, and each reads the clock while it has the file locked. So
+// when a slot is saved, every turning from before its end is already there.
 import cores
 import io
 import json { Json }
@@ -11,7 +14,7 @@ import ./yard { Finished, Stop }
 // if it's that which hangs, the failure is only reported once it returns.
 const save_limit = 1m
 
-pub type Entry = start(Start) | slot(SlotEntry) | stop(Stop)
+pub type Entry = start(Start) | slot(SlotEntry) | stop(Stop) | turning(Turning)
 
 pub Entry is Json {
   tag = :member("type")
@@ -30,8 +33,8 @@ pub data History {
   last_slot: Finished? = none,
   turnings: List<Turning> = [],  // These haven't fallen in any slot yet.
 
-  // The last line, if that's a stop. After a crash there's none, since a cold reading may be lost.
-  // It has only the streaks whose slots are all in the record.
+  // The last line but for turnings, if that's a stop. After a crash there's none, since a cold
+  // reading may be lost. It has only the streaks whose slots are all in the record.
   stop: Stop? = none,
 }
 
@@ -66,20 +69,60 @@ pub fn open(folder: Path) -> (Writer, History) {
   (Writer { path, file }, history)
 }
 
-// Adds the entries, and returns once they'd survive a power cut. Other tasks run meanwhile.
-pub fn Writer.append(self, entries: [Entry]) {
-  lines = entries.map(entry => json.encode(entry) + "\n").join("")
-  tasks.uncanceled(save_limit, () => cores.without_blocking(() => @append_lines(lines)))
+// Adds the entries that `decide` returns, and returns its result once they'd survive a power cut.
+// It's given the time, and the turnings that have been recorded since the last call. Other tasks
+// run meanwhile.
+pub fn Writer.append<R: Owned>(
+  self,
+  decide: concurrent fn([Turning], Moment) -> (List<Entry>, R),
+) -> (List<Entry>, R) {
+  tasks.uncanceled(save_limit, () => cores.without_blocking(() => {
+    @check_name()  // This comes first, since opening a missing file would create it.
+
+    // The bookmark shows whether every byte that the last turn left is still there.
+    turn = io.open_appender(@path, LastSave.take_back())
+    recorded = match turn.change {
+      :same => []
+      :grown(from) => turnings_in(turn.file, from)
+      :other => fail Lost {}
+    }
+
+    decision = decide(recorded, Clock.now())
+    LastSave.keep(@finish(turn, decision.0))
+    decision
+  }))
 }
 
-fn Writer.append_lines(self, lines: Str) {
-  @check_name()  // This comes first, since opening a missing file would create it.
+fn turnings_in(file: io.File, from: Size) -> List<Turning> {
+  var turnings = List<Turning>()
+  file.reader(at: from).each_line(line => {
+    entry = json.decode_saved<Entry>(line) catch _ { return }  // The next start reports it.
+    if entry is :turning(turning) { turnings.push(turning) }
+  })
 
-  // The bookmark shows whether every byte that the last turn left is still there.
-  var turn = io.open_appender(@path, LastSave.take_back())
-  if turn.change is :other { fail Lost {} }
+  turnings
+}
 
-  if not lines.is_empty() {
+// Records that the pile is being turned now, and returns true once that would survive a power cut.
+// Returns false, and writes nothing, if the pile isn't in the last finished slot.
+pub fn add_turning(folder: Path, pile_name: Str) -> Bool {
+  path = file_in(folder)
+  writer = Writer { path, file: io.open(path) }
+
+  // A long record takes seconds to read, so it isn't locked yet, or the worker would have to wait.
+  last = history_in(writer.file.reader()).last_slot else return false
+  if not last.piles.any(pile => pile.name == pile_name) { return false }
+
+  writer.check_name()
+  turn = io.open_appender(path, wait: save_limit)
+  _ = writer.finish(turn, [:turning(Turning { pile: pile_name, at: Clock.now().round_down(1ms) })])
+  true
+}
+
+fn Writer.finish(self, take turn: io.Appender, entries: [Entry]) -> io.Bookmark {
+  if not entries.is_empty() {
+    lines = entries.map(entry => json.encode(entry) + "\n").join("")
+
     // A crash can leave part of a line.
     is_torn = turn.size > 0 and turn.file.read_exact(turn.size - 1, 1)?.first() != '\n'
     turn.add(if is_torn { "\n{lines}" } else { lines })
@@ -87,8 +130,9 @@ fn Writer.append_lines(self, lines: Str) {
   }
 
   // A sync can take long enough for the record to be lost meanwhile.
-  LastSave.keep(turn.into_bookmark() else fail Lost {})
+  bookmark = turn.into_bookmark() else fail Lost {}
   @check_name()
+  bookmark
 }
 
 fn Writer.check_name(self) {
@@ -112,7 +156,7 @@ fn history_in(take reader: io.Reader) -> History {
   var latest: Span? = none
   reader.each_line(line => {
     line_number += 1
-    history.stop = none
+    earlier_stop = history.stop.take()
     entry = json.decode_saved<Entry>(line) catch _ {
       Log.line("line {line_number} of the record is damaged, and is skipped")
       return
@@ -125,10 +169,17 @@ fn history_in(take reader: io.Reader) -> History {
         history.certificates.extend(saved.certificates)
         slot = saved.finished.slot
         latest = Span { from: reach_from(slot.start, latest), to: slot.end }
+        history.turnings.retain(
+          turning => turning.at >= slot.end and not saved.finished.turnings.has(turning)
+        )
         history.last_slot = take saved.finished
       }
       :stop(stop) =>
         history.stop = stop.without_streaks_before(reach_from(stop.yard.slot.start, latest))
+      :turning(turning) => {
+        history.turnings.push(turning)
+        history.stop = earlier_stop
+      }
     }
   })
 

@@ -16,5 +16,6 @@ pub fn lines(history: History) -> List<Text> {
 
 fn standing(pile: Pile, terms: Terms, history: History) -> Text {
   if is_certified(pile, terms, history.certificates) { return "certified" }
-  "stretch 1 of 1, {hours_text(pile.credit())} of {hours_text(terms.required)} h"
+  credit = pile.credit_after(history.turnings)
+  "stretch 1 of 1, {hours_text(credit)} of {hours_text(terms.required)} h"
 }

@@ -12,6 +12,7 @@ import ./pile { Believable, Probe, Reading }
 import ./record { Entry, History, SlotEntry, Start, Writer }
 import ./terms { Terms, hours_text }
 import ./thermometer { Answer, Pacing }
+import ./turning { Turning }
 import ./vigil { Lapse, Vigil }
 import ./yard { Finished, Stop, Yard }
 
@@ -31,11 +32,11 @@ data Round {
 // What the task that polls tells the one that saves.
 type Report = round(Round) | stop(Moment)
 
-// What some reports lead to. Nothing is logged until the entries are saved.
-data Outcome { certifier: Certifier, entries: List<Entry> = [], log: List<LogLine> = [] }
+// What some reports lead to, besides entries. Nothing is logged until those are saved.
+data Outcome { certifier: Certifier, log: List<LogLine> = [] }
 
 // Saving has a task of its own, so that a slow disk takes no time from the probes. That task also
-// makes the decisions, so that they can depend on what's in the record by then.
+// makes the decisions, with the record locked, so that no turning can slip in before a slot's line.
 pub fn run(job: Job, writer: Writer, history: History) {
   // The start is saved first. Otherwise a crash would leave the last stop as the last line, and
   // the next run would resume from it without the readings that this one has seen.
@@ -45,10 +46,11 @@ pub fn run(job: Job, writer: Writer, history: History) {
   claim never uses Log except [io.open_appender, web.send]
   claim never uses Stdout
 
-  writer.append([:start(Start { at: Clock.now() })])
+  (_, recorded) = writer.append((turnings, at) => ([:start(Start { at })], copy turnings))
   var vigil = Vigil.new()
   now = vigil.look().0
-  (certifier, lapse) = Certifier.start(job.terms, job.layout.piles, history, now, job.boot)
+  var (certifier, lapse) = Certifier.start(job.terms, job.layout.piles, history, now, job.boot)
+  certifier.add_turnings(recorded)
   if history.stop is some(stop) { log_any_reboot(stop, job.boot) }
   first = Round { end: now, lapse, logs_streaks: history.has_entries }
 
@@ -111,32 +113,41 @@ fn watch(job: Job, take yard: Yard, edit vigil: Vigil, take round: Round, report
   report(:stop(round.end))
 }
 
-fn outcome_of(reports: [Report], certifier: Certifier, boot: BootId?) -> Outcome {
-  var outcome = Outcome { certifier: copy certifier }
+fn decide(
+  certifier: Certifier,
+  reports: [Report],
+  recorded: [Turning],
+  saved_at: Moment,
+  boot: BootId?,
+) -> (List<Entry>, Outcome) {
+  var outcome = Outcome { certifier: copy certifier }, entries = List<Entry>()
+  outcome.certifier.add_turnings(recorded)
   for report in reports {
     match report {
-      :round(round) => outcome.add_round(round)
-      :stop(now) => outcome.entries.push(:stop(outcome.certifier.stop(now, boot)))
+      :round(round) => if outcome.add_round(round, saved_at) is some(entry) {
+        entries.push(:slot(entry))
+      }
+      :stop(now) => entries.push(:stop(outcome.certifier.stop(now, boot)))
     }
   }
 
-  outcome
+  (entries, outcome)
 }
 
-fn Outcome.add_round(edit self, round: Round) {
+fn Outcome.add_round(edit self, round: Round, saved_at: Moment) -> SlotEntry? {
   for (address, reading) in round.readings {
     @certifier.accept(address.pile_index, address.probe_index, reading)
   }
 
-  if @certifier.move_on(round.end, round.lapse, round.end) is some(entry) {
-    @entries.push(:slot(entry))
-  }
-
+  entry = @certifier.move_on(round.end, round.lapse, saved_at)
   if round.logs_streaks {
     for pile in @certifier.yard.piles {
-      @log.push("pile {pile.name}: goes on with {hours_text(pile.credit())} h of credit")
+      credit = pile.credit_after(@certifier.turnings)
+      @log.push("pile {pile.name}: goes on with {hours_text(credit)} h of credit")
     }
   }
+
+  entry
 }
 
 fn log_any_reboot(stop: Stop, boot: BootId?) {
@@ -167,17 +178,19 @@ fn save_and_announce(
   boot: BootId?,
 ) -> Certifier {
   // Nobody is told of a certificate that isn't safely on the disk.
-  claim before announce(outcome) { Writer.append(_, outcome.entries) returned _ }
+  claim before announce(announced, _) {
+    last Writer.append<Outcome> returned (saved, _) and saved == announced
+  }
 
-  outcome = outcome_of(reports, certifier, boot)
-  writer.append(outcome.entries)
-  announce(outcome)
+  (entries, outcome) =
+    writer.append((recorded, saved_at) => decide(certifier, reports, recorded, saved_at, boot))
+  announce(entries, outcome.log)
   outcome.certifier
 }
 
-fn announce(outcome: Outcome) {
-  for line in outcome.log { output.log(copy line) }
-  for entry in outcome.entries {
+fn announce(entries: [Entry], log: [LogLine]) {
+  for line in log { output.log(copy line) }
+  for entry in entries {
     if entry is :slot(slot) { announce_slot(slot) }
   }
 }
