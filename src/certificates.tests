@@ -11,18 +11,22 @@ fn ending_with(credit: Duration, terms: Terms = usual, probes: [Text] = ["core"]
   Finished { terms, slot: terms.slot_at(noon - 10m), piles: [pile] }
 }
 
+fn due_unturned(finished: Finished, held: [Certificate]) -> List<Certificate> {
+  due(finished, held, Progress.new())
+}
+
 test "a certificate is due at exactly the hours required" {
-  expect due(ending_with(30m - 1ms), []).is_empty()
-  expect due(ending_with(30m), []).map(certificate => certificate.summary()) == [
+  expect due_unturned(ending_with(30m - 1ms), []).is_empty()
+  expect due_unturned(ending_with(30m), []).map(certificate => certificate.summary()) == [
     "north is certified: at least 55 C for 0.5 h, from 2027-01-15T11:30:00.000Z to 2027-01-15T12:00:00.000Z, read every 600 s at core",
   ]
 }
 
 test "a pile is certified once, unless the terms or its probes change" {
-  held = due(ending_with(30m), [])
-  expect due(ending_with(40m), held).is_empty()
-  expect due(ending_with(40m, terms: Terms { ..usual, minimum: 60 }), held).size == 1
-  expect due(ending_with(40m, probes: ["core", "tail"]), held).size == 1
+  held = due_unturned(ending_with(30m), [])
+  expect due_unturned(ending_with(40m), held).is_empty()
+  expect due_unturned(ending_with(40m, terms: Terms { ..usual, minimum: 60 }), held).size == 1
+  expect due_unturned(ending_with(40m, probes: ["core", "tail"]), held).size == 1
 }
 
 // What a probe does in one slot. Most are hot, so that streaks are often long enough.
@@ -50,7 +54,7 @@ test "a pile is certified at the end of its first long enough stretch, and never
     }
 
     finished = yard.advance(start + 10m) else panic("the slot is over")
-    held.append(due(finished, held))
+    held.append(due_unturned(finished, held))
   }
 
   // The model looks at every window of the right length.
@@ -91,7 +95,7 @@ test "an inspector can read back the exact slot length and every probe" (
 ) {
   terms = Terms { ..usual, slot_length: Duration.from_ms(length) }
   probes: List<Text> = names.map(name => copy name.text)
-  summary = due(ending_with(30m, terms, probes), [])[0].summary()
+  summary = due_unturned(ending_with(30m, terms, probes), [])[0].summary()
   (seconds, listed) = (summary.cut_text(", read every ").1 else "").cut_text(" s at ")
   (whole, fraction) = seconds.cut('.')
   expect whole.to_int() == length / 1000

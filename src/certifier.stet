@@ -2,6 +2,7 @@
 import ./boot { BootId }
 import ./certificates { Certificate, are_due }
 import ./pile { Believable, Pile }
+import ./progress { Progress }
 import ./record { History, SlotEntry }
 import ./terms { Terms }
 import ./turning { Turning }
@@ -14,6 +15,7 @@ pub type Certifier {
   pub readonly yard: Yard,
   pub readonly held: List<Certificate>,
   pub readonly turnings: List<Turning>,
+  pub readonly progress: Progress,
 }
 
 // Takes up the last run's streaks if it can. Also returns the lapse that `move_on` has to be told
@@ -40,11 +42,20 @@ pub fn Certifier.start(
   }
 
   claim result.0.held == history.certificates and result.0.turnings == history.turnings
+  claim identical(result.0.progress, history.progress)
 
   resumed = history.stop?.resumed(terms, piles, now, boot)
   lapse: Lapse? = if resumed is none { none } else { :absence }
   yard = resumed else Yard.new(terms, piles, now)
-  (Certifier { yard, held: history.certificates, turnings: history.turnings }, lapse)
+  (
+    Certifier {
+      yard,
+      held: history.certificates,
+      turnings: history.turnings,
+      progress: history.progress,
+    },
+    lapse,
+  )
 }
 
 pub fn Certifier.accept(edit self, pile_index: Size, probe_index: Size, reading: Believable) {
@@ -66,7 +77,10 @@ pub fn Certifier.add_turnings(edit self, recorded: [Turning]) {
 pub fn Certifier.move_on(edit self, now: Moment, lapse: Lapse?, saved_at: Moment) -> SlotEntry? {
   // Unless the clock was set back, a slot is closed just when it's over, and no reading is lost.
   claim (result is not none) == (now >= old @yard.slot.end and lapse is not some(:clock_set_back))
-  claim if result is some(entry) { is_closing(entry, old @yard, @yard, old @held, now) }
+  claim if result is some(entry) {
+    is_closing(entry, old @yard, @yard, old @held, @progress, now)
+  }
+
   claim if result is none and lapse is not some(:clock_set_back) { @yard.piles == old @yard.piles }
 
   // With no lapse, no credit is withheld.
@@ -103,7 +117,8 @@ pub fn Certifier.move_on(edit self, now: Moment, lapse: Lapse?, saved_at: Moment
   fallen = @turnings.filter(turning => turning.falls_in(slot, saved_at))
   finished = try advance(edit @yard, now, lapse, fallen)
   @turnings.retain(turning => not turning.falls_in(slot, saved_at))
-  earned = certificates.due(finished, @held)
+  @progress.add(finished)
+  earned = certificates.due(finished, @held, @progress)
   @held.extend(earned)
   SlotEntry { finished, certificates: earned }
 }
@@ -133,11 +148,12 @@ pub spec fn is_closing(
   before: Yard,
   after: Yard,
   held: [Certificate],
+  progress: Progress,
   now: Moment,
 ) -> Bool {
   entry.finished.slot.start == before.slot.start
     and entry.finished.slot.end == before.slot.end
     and is_judgment(entry.finished, before)
     and opens_after(after, entry.finished, now)
-    and are_due(entry.certificates, entry.finished, held)
+    and are_due(entry.certificates, entry.finished, held, progress)
 }

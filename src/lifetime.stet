@@ -6,6 +6,7 @@ import ./boot { BootId }
 import ./certificates { Certificate }
 import ./certifier { Certifier, is_closing }
 import ./pile { Believable, Pile, Reading }
+import ./progress { Progress }
 import ./record { History, SlotEntry }
 import ./terms { Celsius, Terms }
 import ./turning { Turning }
@@ -79,7 +80,16 @@ fn relaunch(
   claim if launch.boot is none or stop?.boot != launch.boot { result is none }
 
   held = slots.flat_map(entry => entry.certificates)
-  history = History { has_entries: true, certificates: held, turnings: certifier.turnings, stop }
+  var progress = Progress.new()
+  for entry in slots { progress.add(entry.finished) }
+  history = History {
+    has_entries: true,
+    certificates: held,
+    progress,
+    turnings: certifier.turnings,
+    stop,
+  }
+
   (next, lapse) = Certifier.start(launch.terms, launch.piles, history, launch.at, launch.boot)
   certifier = next
   look(edit certifier, launch.at, lapse, launch.at, slots)
@@ -97,7 +107,9 @@ fn look(
 
   spec before = certifier
   closed = certifier.move_on(now, lapse, saved_at)
-  proof closing_is_sound(closed, before.yard, certifier.yard, before.held, now, slots)
+  proof closing_is_sound(
+    closed, before.yard, certifier.yard, before.held, certifier.progress, now, slots,
+  )
   closed
 }
 

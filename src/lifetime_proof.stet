@@ -39,11 +39,12 @@ proof fn closing_is_sound(
   before: Yard,
   after: Yard,
   held: [Certificate],
+  progress: Progress,
   now: Moment,
   slots: [SlotEntry],
 ) {
   require is_backed(before, slots)
-  require if closed is some(entry) { is_closing(entry, before, after, held, now) }
+  require if closed is some(entry) { is_closing(entry, before, after, held, progress, now) }
   claim if closed is not none { is_sound_step(closed, after, slots) }
 }
 

@@ -13,7 +13,7 @@ import ./open_files
 import ./output { Outbox }
 import ./record
 import ./status
-import ./terms { Celsius, Hours, SlotLength, Terms, hours_unit, max_celsius }
+import ./terms { Celsius, Hours, SlotLength, Terms, TurnCount, hours_unit, max_celsius }
 import ./thermometer { Pacing }
 import ./worker { Job }
 
@@ -39,6 +39,7 @@ data Run {
   minimum: Minimum,      // the lowest reading that counts as hot, at most 100
   hours: RequiredHours,  // how long a pile has to stay hot
   slot: SlotLength,      // every probe has to report once in this time, such as 10m
+  turns: TurnCount = 0,  // how often a pile has to be turned, and stay hot for the hours again
   timeout: Timeout?,     // the limit for one try (default: a fifth of the slot, at most 10s)
 }
 
@@ -48,6 +49,7 @@ Run is cli.Cli {
   minimum as "--minimum CELSIUS"
   hours as "--hours HOURS"
   slot as "--slot DURATION"
+  turns as "--turns N"
   timeout as "--timeout DURATION"
 }
 
@@ -73,7 +75,7 @@ type Timeout = Duration where it > 0s, "must be above 0"
 
 fn Run.terms(self) -> Terms {
   required = hours_unit * @hours.units
-  Terms { minimum: @minimum, required, slot_length: @slot }
+  Terms { minimum: @minimum, required, slot_length: @slot, turns: @turns }
 }
 
 fn load_layout() -> Layout {

@@ -1176,3 +1176,62 @@ test "a turning that can't be saved isn't reported, and doesn't stop the worker"
     expect_north_in(30s, process)
   })
 }
+
+test "--turns takes a whole number from 0 to 99" with scenarios {
+  with_yard(() => {
+    for turns in ["100", "-1", "1.5", "two", "''"] {
+      expect refusal("{usual} --turns {turns}").contains("--turns")
+    }
+
+    expect read_file("yard/record.jsonl") is none
+    _ = start_command("{usual} --turns 99")
+    wait(61s)
+    expect standings()[0] == "north: stretch 1 of 100, 0.0166 of 0.05 h"
+  })
+}
+
+// Returns the text with each time in it replaced by the whole seconds since `began`.
+fn in_seconds(text: Str, began: Moment) -> Text {
+  words = text.words().map(word => match time.parse(word.trim_suffix(",")) {
+    some(at) => "{(at - began).seconds()}" + (word.cut('Z').1 else "")
+    none => copy word
+  })
+
+  words.join(" ")
+}
+
+test "a pile is certified through its turnings, and more heat or more turnings add nothing"
+    with scenarios {
+  with_yard(() => {
+    began = Clock.now().round_down(1ms)
+    Peers.script("tail", [reads("60"), reads("60"), reads("60"), reads("20")])
+    process = start_command("{usual} --turns 2")
+    wait(450s)
+    expect standings()[0] == "north: stretch 1 of 3 done, ready to turn"
+    turn_pile("north")
+    expect standings()[0] == "north: stretch 2 of 3, 0 of 0.05 h"
+    wait(2m)
+    expect standings()[0] == "north: stretch 2 of 3, 0.0166 of 0.05 h"
+
+    // This one is too early.
+    turn_pile("north")
+    wait(4m)
+    turn_pile("north")
+    wait(10s)
+    turn_pile("north")
+    expect_north_in(200s, process)
+    expect in_seconds(process.stdout(), began)
+      == "north is certified: at least 55 C for 0.05 h, "
+        + "from 0 to 180, turned 450, from 600 to 780, turned 810, from 840 to 1020, "
+        + "read every 60 s at head, tail"
+    expect run_command("certified --record yard").stdout == process.stdout()
+    expect standings() == ["north: certified", "south: stretch 1 of 3 done, ready to turn"]
+    expect process.stderr() == """
+      pile north: stretch 1 of 3 done, ready to turn
+      pile south: stretch 1 of 3 done, ready to turn
+      pile north: tail is cold, at 20.000 C
+      pile north: stretch 2 of 3 done, ready to turn
+
+      """
+  })
+}

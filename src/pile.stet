@@ -104,6 +104,10 @@ pub fn Pile.without_readings(self) -> Pile {
   Pile { ..self, probes: @probes.map(probe => Probe { name: probe.name }) }
 }
 
+pub fn Pile.drop_streak_before(edit self, moment: Moment) {
+  if @streak is some(streak) and streak.since < moment { @streak = none }
+}
+
 pub fn Pile.at_zero(self) -> Pile { Pile { ..@without_readings(), streak: none } }
 
 pub fn Pile.probe_names(self) -> List<Text> {

@@ -7,6 +7,7 @@ import io
 import json { Json }
 import tasks
 import ./certificates { Certificate }
+import ./progress { Progress }
 import ./turning { Turning }
 import ./yard { Finished, Stop }
 
@@ -30,6 +31,7 @@ pub data SlotEntry { finished: Finished, certificates: List<Certificate> }
 pub data History {
   has_entries: Bool = false,
   certificates: List<Certificate> = [],
+  progress: Progress = Progress.new(),
   last_slot: Finished? = none,
   turnings: List<Turning> = [],  // These haven't fallen in any slot yet.
 
@@ -168,11 +170,9 @@ fn history_in(take reader: io.Reader) -> History {
       :slot(saved) => {
         history.certificates.extend(saved.certificates)
         slot = saved.finished.slot
-        latest = Span { from: reach_from(slot.start, latest), to: slot.end }
-        history.turnings.retain(
-          turning => turning.at >= slot.end and not saved.finished.turnings.has(turning)
-        )
-        history.last_slot = take saved.finished
+        since = reach_from(slot.start, latest)
+        latest = Span { from: since, to: slot.end }
+        history.add_slot(take saved.finished, since)
       }
       :stop(stop) =>
         history.stop = stop.without_streaks_before(reach_from(stop.yard.slot.start, latest))
@@ -184,4 +184,22 @@ fn history_in(take reader: io.Reader) -> History {
   })
 
   history
+}
+
+// Takes in a slot with only the streaks and the turnings that the earlier lines bear out. The slots
+// that lead up to it without a gap begin at `since`.
+fn History.add_slot(edit self, take finished: Finished, since: Moment) {
+  for edit pile in finished.piles { pile.drop_streak_before(since) }
+
+  fallen = @turnings.filter(turning => has_fallen(turning, finished))
+  @turnings.retain(turning => not has_fallen(turning, finished))
+  finished.turnings = fallen
+
+  @progress.add(finished)
+  @last_slot = finished
+}
+
+// The slot's own list tells of a turning that fell in it although it's dated later.
+fn has_fallen(turning: Turning, finished: Finished) -> Bool {
+  turning.at < finished.slot.end or finished.turnings.has(turning)
 }

@@ -16,6 +16,10 @@ pub fn lines(history: History) -> List<Text> {
 
 fn standing(pile: Pile, terms: Terms, history: History) -> Text {
   if is_certified(pile, terms, history.certificates) { return "certified" }
+  var stretches = history.progress.of(pile, terms)
+  stretches.turn(pile.name, history.turnings)
+  stretch = "stretch {stretches.turned.size + 1} of {terms.turns + 1}"
+  if stretches.unturned is not none { return "{stretch} done, ready to turn" }
   credit = pile.credit_after(history.turnings)
-  "stretch 1 of 1, {hours_text(credit)} of {hours_text(terms.required)} h"
+  "{stretch}, {hours_text(credit)} of {hours_text(terms.required)} h"
 }

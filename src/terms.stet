@@ -16,7 +16,17 @@ pub type SlotLength = Duration
 
 type PositiveSeconds = time.Seconds where it > 0s
 
-pub data Terms is Json { minimum: Celsius, required: PositiveSeconds, slot_length: PositiveSeconds }
+// How often a pile has to be turned. It needs one stretch more than that.
+pub type TurnCount = Int where 0 <= it <= 99
+
+pub data Terms {
+  minimum: Celsius,
+  required: PositiveSeconds,
+  slot_length: PositiveSeconds,
+  turns: TurnCount = 0,
+}
+
+pub Terms is Json { omits_defaults = true }
 
 // The interval in which every probe has to report once. It includes `start`, and not `end`.
 pub data Slot is Json {

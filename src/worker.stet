@@ -5,6 +5,7 @@ import system
 import tasks
 import web
 import ./boot { BootId }
+import ./certificates { is_certified }
 import ./certifier { Certifier, advance }
 import ./layout { Address, Layout }
 import ./output
@@ -147,7 +148,20 @@ fn Outcome.add_round(edit self, round: Round, saved_at: Moment) -> SlotEntry? {
     }
   }
 
+  if entry is some(closed) { @log_ready_piles(closed.finished) }
   entry
+}
+
+fn Outcome.log_ready_piles(edit self, finished: Finished) {
+  terms = finished.terms
+  for pile in finished.piles {
+    stretches = @certifier.progress.of(pile, terms)
+    if stretches.unturned?.to == finished.slot.end
+        and not is_certified(pile, terms, @certifier.held) {
+      number = stretches.turned.size + 1
+      @log.push("pile {pile.name}: stretch {number} of {terms.turns + 1} done, ready to turn")
+    }
+  }
 }
 
 fn log_any_reboot(stop: Stop, boot: BootId?) {

@@ -85,14 +85,8 @@ pub fn Stop.resumed(self, terms: Terms, piles: [Pile], now: Moment, boot: BootId
 
 // Sends each pile whose streak began before `moment` back to zero, and keeps its readings.
 pub fn Stop.without_streaks_before(self, moment: Moment) -> Stop {
-  piles = @yard.piles.map(pile => {
-    if pile.streak is some(streak) and streak.since < moment {
-      Pile { ..pile, streak: none }
-    } else {
-      pile
-    }
-  })
-
+  var piles = @yard.piles
+  for edit pile in piles { pile.drop_streak_before(moment) }
   Stop { ..self, yard: Yard { ..@yard, piles } }
 }
 
