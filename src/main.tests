@@ -1235,3 +1235,109 @@ test "a pile is certified through its turnings, and more heat or more turnings a
       """
   })
 }
+
+const once_turned = usual + " --turns 1"
+
+// Leaves the worker stopped, with a stretch of three slots for each pile, and a slot to spare.
+fn finish_first_stretch() {
+  process = start_command(once_turned)
+  wait(250s)
+  stop(process)
+}
+
+test "a stretch and its turning outlast a crash and a restart of the machine" with scenarios {
+  with_yard(() => {
+    _ = start_command(once_turned)
+    wait(190s)
+    is_turned_first = each(true, false)
+    if is_turned_first { turn_pile("north") }
+    restart_machine()
+    if not is_turned_first { turn_pile("north") }
+    wait(each(1s, 48h))
+    process = start_command(once_turned)
+    expect_north_in(3m, process)
+    expect certified_on_record() == "north" and not process.stderr().contains("ready to turn")
+  })
+}
+
+test "stretches add up only under the same terms and probes, and come back with them"
+    with scenarios {
+  set_time_limit(120s)
+  with_yard(() => {
+    finish_first_stretch()
+    piles = read_file("piles.json") else panic("the scene made it")
+    (from, to) =
+      each(("55", "56"), ("0.05", "0.04"), ("1m", "90s"), ("turns 1", "turns 2"), ("", ""))
+    if from == "" {
+      write_file("piles.json", piles.replace(`"tail"`, `"middle"`))
+    }
+
+    other = start_command(if from == "" { once_turned } else { once_turned.replace(from, to) })
+    wait(10s)
+    turn_pile("north")
+    wait(5m)
+    stop(other)
+    expect other.stdout() == "" and standings()[0].starts_with("north: stretch 1 of ")
+
+    // A streak would carry over to the first terms, so it's broken here.
+    write_file("piles.json", piles)
+    restart_machine()
+    expect_north_in(3m, start_command(once_turned))
+  })
+}
+
+test "a streak carries over to other turns, under which it's a first stretch" with scenarios {
+  with_yard(() => {
+    run_and_stop(10s)
+    process = start_command(once_turned)
+    wait(82s)
+    expect process.stdout() == "" and standings()[0] == "north: stretch 1 of 2 done, ready to turn"
+    stop(process)
+    expect_north_in(58s, start_command(usual))
+  })
+}
+
+test "a stretch counts just while its slots are on record, and a turning while its line is"
+    with scenarios {
+  set_time_limit(120s)
+  with_yard(() => {
+    finish_first_stretch()
+    turn_pile("north")
+
+    // The record has a start, four slots, a stop and the turning.
+    (lost, in_place) = (each(0..7), each("", "\{\"type\":\"sl\n"))
+    var edited = ""
+    for index, line in (read_file("yard/record.jsonl") else "").lines() {
+      edited += if index == lost { in_place } else { "{line}\n" }
+    }
+
+    write_file("yard/record.jsonl", edited)
+    expect standings()[0] == match lost {
+      1..=3 => "north: stretch 1 of 2, 0 of 0.05 h"
+      6 => "north: stretch 1 of 2 done, ready to turn"
+      else => "north: stretch 2 of 2, 0 of 0.05 h"
+    }
+
+    expect standings()[1].ends_with("ready to turn") == (lost is not 1..=3)
+    wait(1h)
+    _ = start_command(once_turned)
+    wait(10m)
+    expect certified_on_record() == if lost is 1..=3 | 6 { "" } else { "north" }
+  })
+}
+
+test "a turning that's dated far ahead counts once, and holds nothing up" with scenarios {
+  with_yard(() => {
+    finish_first_stretch()
+    move_clock(24h * 365)
+    turn_pile("north")
+    move_clock(-24h * 365 + 1h)
+
+    // It falls in the next slot to be saved, which is the one that the stop left open.
+    first = start_command(once_turned)
+    wait(130s)
+    stop(first)
+    expect standings()[0] == "north: stretch 2 of 2, 0.0333 of 0.05 h"
+    expect_north_in(110s, start_command(once_turned))
+  })
+}
