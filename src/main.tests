@@ -1341,3 +1341,23 @@ test "a turning that's dated far ahead counts once, and holds nothing up" with s
     expect_north_in(110s, start_command(once_turned))
   })
 }
+
+test "a streak that an older worker carried past a turning finishes no stretch" with scenarios {
+  with_yard(() => {
+    first = start_command(usual.replace("0.05", "1"))
+    wait(90s)
+    line = "\{\"type\":\"turning\",\"pile\":\"north\",\"at\":\"{Clock.now()}\"\}"
+    wait(2m)
+    stop(first)
+
+    // This is the record as it would be if the worker had ignored the line.
+    var lines = (read_file("yard/record.jsonl") else "").lines().map(saved => copy saved)
+    lines.insert(2, line)
+    write_file("yard/record.jsonl", lines.join("\n") + "\n")
+    expect standings() == ["north: stretch 1 of 1, 0 of 1 h", "south: stretch 1 of 1, 0.05 of 1 h"]
+    process = start_command(usual)
+    wait(32s)
+    expect certified_in(process.stdout()) == "south"
+    expect_north_in(178s, process)
+  })
+}

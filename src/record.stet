@@ -7,6 +7,7 @@ import io
 import json { Json }
 import tasks
 import ./certificates { Certificate }
+import ./pile { Pile }
 import ./progress { Progress }
 import ./turning { Turning }
 import ./yard { Finished, Stop }
@@ -144,13 +145,26 @@ fn Writer.check_name(self) {
 
 pub fn read(folder: Path) -> History { history_in(io.reader(file_in(folder))) }
 
-// The time that some slots cover, back to back.
-data Span { from: Moment, to: Moment }
+// Some slots that run back to back, which are all that a streak can rest on.
+data Span {
+  from: Moment,
+  to: Moment,
 
-// Returns how far back from `moment` the span reaches without a gap.
-fn reach_from(moment: Moment, span: Span?) -> Moment {
-  if span is some(covered) and covered.to == moment { covered.from } else { moment }
+  // A worker from before there were turnings carries a streak on past one. This has the earliest
+  // true start for each pile that it has done that to.
+  restarts: Map<Text, Moment> = Map(),
 }
+
+// Returns the span that reaches `moment` without a gap, which may be empty.
+fn span_until(moment: Moment, take latest: Span?) -> Span {
+  if take latest is some(span) and span.to == moment {
+    span
+  } else {
+    Span { from: moment, to: moment }
+  }
+}
+
+fn Span.start_for(self, pile: Pile) -> Moment { @restarts.get(pile.name) else @from }
 
 // Part of a line is reported and skipped, and stays in the file.
 fn history_in(take reader: io.Reader) -> History {
@@ -169,13 +183,13 @@ fn history_in(take reader: io.Reader) -> History {
       :start(_) => {}
       :slot(saved) => {
         history.certificates.extend(saved.certificates)
-        slot = saved.finished.slot
-        since = reach_from(slot.start, latest)
-        latest = Span { from: since, to: slot.end }
-        history.add_slot(take saved.finished, since)
+        span = span_until(saved.finished.slot.start, latest.take())
+        latest = history.add_slot(take saved.finished, span)
       }
-      :stop(stop) =>
-        history.stop = stop.without_streaks_before(reach_from(stop.yard.slot.start, latest))
+      :stop(stop) => {
+        span = span_until(stop.yard.slot.start, latest)
+        history.stop = stop.without_streaks_before(pile => span.start_for(pile))
+      }
       :turning(turning) => {
         history.turnings.push(turning)
         history.stop = earlier_stop
@@ -186,17 +200,28 @@ fn history_in(take reader: io.Reader) -> History {
   history
 }
 
-// Takes in a slot with only the streaks and the turnings that the earlier lines bear out. The slots
-// that lead up to it without a gap begin at `since`.
-fn History.add_slot(edit self, take finished: Finished, since: Moment) {
-  for edit pile in finished.piles { pile.drop_streak_before(since) }
-
+// Takes in a slot with only the turnings and the streaks that the earlier lines bear out. Returns
+// the span that leads up to it, with the slot added.
+fn History.add_slot(edit self, take finished: Finished, take span: Span) -> Span {
   fallen = @turnings.filter(turning => has_fallen(turning, finished))
   @turnings.retain(turning => not has_fallen(turning, finished))
   finished.turnings = fallen
 
+  span.to = finished.slot.end
+  for edit pile in finished.piles {
+    if pile.streak is some(streak)
+        and finished.turnings.any(
+          turning => turning.pile == pile.name and turning.at >= streak.since
+        ) {
+      span.restarts[pile.name] = span.to
+    }
+
+    pile.drop_streak_before(span.start_for(pile))
+  }
+
   @progress.add(finished)
   @last_slot = finished
+  span
 }
 
 // The slot's own list tells of a turning that fell in it although it's dated later.

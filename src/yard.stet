@@ -83,10 +83,10 @@ pub fn Stop.resumed(self, terms: Terms, piles: [Pile], now: Moment, boot: BootId
   Yard { terms, slot: Slot { ..@yard.slot, is_watched: false }, piles: carried }
 }
 
-// Sends each pile whose streak began before `moment` back to zero, and keeps its readings.
-pub fn Stop.without_streaks_before(self, moment: Moment) -> Stop {
+// Sends each pile whose streak began before its `earliest` back to zero, and keeps its readings.
+pub fn Stop.without_streaks_before(self, earliest: fn(Pile) -> Moment) -> Stop {
   var piles = @yard.piles
-  for edit pile in piles { pile.drop_streak_before(moment) }
+  for edit pile in piles { pile.drop_streak_before(earliest(pile)) }
   Stop { ..self, yard: Yard { ..@yard, piles } }
 }
 
