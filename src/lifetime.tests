@@ -1,4 +1,4 @@
-import ./model { PlayedSlot, Upset, first_stretch }
+import ./model { Phase, PlayedSlot, Upset, first_stretch, milestones }
 
 const noon = Moment.from_seconds(1_800_014_400)
 const usual = Terms { minimum: 55, required: 20m, slot_length: 10m }
@@ -169,4 +169,44 @@ test "a turning costs its own pile its streak, and the slot that it's dated in" 
 test "a turning from before the worker started costs no slot" {
   expect credits_of(0, north_turned(noon - 1ms) + hot_slot(noon)) == [10]
   expect credits_of(0, north_turned(noon) + hot_slot(noon)) == [0]
+}
+
+type FewTurns = Int where 0 <= it <= 3
+
+test "with turnings too, a certificate has just the times that the model gives" (
+  phases: List<Phase>,
+  turns: FewTurns,
+) {
+  terms = Terms { ..usual, turns }
+  var events = List<Event>(), north = List<PlayedSlot>(), start = noon, boot = "b"
+  for phase in phases {
+    turned_at = if phase.is_turned { some(start + 1m) } else { none }
+    if turned_at is some(at) { events.append(north_turned(at)) }
+    north.push(PlayedSlot { start, is_hot: phase.is_hot, upset: phase.upset, turned_at })
+    start = play(
+      edit events,
+      edit boot,
+      start,
+      if phase.is_hot { :hot } else { :silent },
+      phase.upset,
+      terms,
+    )
+  }
+
+  held = record_after(launch_at(noon, terms), events).flat_map(entry => entry.certificates)
+  south = north.map(slot => PlayedSlot { ..slot, is_hot: true, turned_at: none })
+  for (pile, played) in [("north", north), ("south", south)] {
+    times = milestones(played, 2, 10m, turns)
+    given = held.filter(certificate => certificate.pile == pile).map(times_in)
+    expect given == if times.size == 3 * turns + 2 { [times] } else { [] }
+  }
+}
+
+fn times_in(certificate: Certificate) -> List<Moment> {
+  var times = List<Moment>()
+  for earlier in certificate.earlier {
+    times.extend([earlier.stretch.from, earlier.stretch.to, earlier.turned_at])
+  }
+
+  times + [certificate.from, certificate.to]
 }

@@ -7,7 +7,7 @@ import server/scenarios {
   power_loss, read_file, remove_file, run_command, set_disk_fault, set_peer, start_command, wait,
   write_file,
 }
-import ./model { PlayedSlot, Upset, first_stretch }
+import ./model { Phase, PlayedSlot, Upset, first_stretch, milestones }
 import ./old_records
 
 // Each probe is a peer, which reports 60 C at once unless a test has scripted its next answers.
@@ -861,10 +861,10 @@ fn interrupt(process: HostProcess, upset: Upset) {
 }
 
 // Adds the log of a process that has ended to `earlier_log`.
-fn bring_back(edit process: HostProcess, edit earlier_log: Text, upset: Upset) {
+fn bring_back(edit process: HostProcess, edit earlier_log: Text, upset: Upset, command: Str) {
   if upset is :crash or upset.is_stop {
     earlier_log += process.stderr()
-    process = start_command(roomy)
+    process = start_command(command)
   } else if upset.length is not none {
     process.signal(:cont)
   }
@@ -893,44 +893,58 @@ fn expect_each_break_logged(log: Str) {
   }
 }
 
+// Plays a slot for each step, whose Bool says whether north is turned during the upset. Returns the
+// slots as north went through them, and the log.
+fn play(command: Str, steps: [(Turn, Upset, Bool)], began: Moment) -> (List<PlayedSlot>, Text) {
+  var process = start_command(command), start = began, north = List<PlayedSlot>()
+  var earlier_log = ""
+  for (turn, upset, is_turned) in steps {
+    // A silent probe is tried every 2 s. The worker comes back on an odd second, so that no try
+    // falls between this change of script and the end of the last slot.
+    Peers.forget_scripts()
+    Peers.script("tail", turn.answers())
+    if north.last() is some(previous) and previous.upset.length != :within_slot {
+      wait_until(if previous.upset.length == :into_next_slot { start + 3s } else { start })
+      bring_back(edit process, edit earlier_log, previous.upset, command)
+    }
+
+    wait_until(start + 7500ms)
+    interrupt(process, upset)
+    var turned_at: Moment? = none
+    if is_turned and saved_slot_count() > 0 {
+      wait_until(start + 8s)
+      turned_at = start + 8s
+      turn_pile("north")
+    }
+
+    north.push(PlayedSlot { start, is_hot: turn.is_hot, upset, turned_at })
+    if upset.length == :within_slot {
+      wait_until(start + 13s)
+      bring_back(edit process, edit earlier_log, upset, command)
+    }
+
+    start += if upset.ends_slot() {
+      9s
+    } else if upset.length == :past_next_slot {
+      41s
+    } else {
+      20s
+    }
+
+    wait_until(start - 500ms)
+  }
+
+  wait(1s)
+  (north, earlier_log + process.stderr())
+}
+
 test "through stops, pauses, crashes and reboots, the worker agrees with the model" (steps: Steps)
     with scenarios {
   set_time_limit(120s)
   sim.set_max_delay(0ms)
   with_yard(() => {
     began = Clock.now().round_down(1ms)
-    var process = start_command(roomy), start = began, north = List<PlayedSlot>()
-    var earlier_log = ""
-    for (turn, upset) in steps {
-      // A silent probe is tried every 2 s. The worker comes back on an odd second, so that no try
-      // falls between this change of script and the end of the last slot.
-      Peers.forget_scripts()
-      Peers.script("tail", turn.answers())
-      if north.last() is some(previous) and previous.upset.length != :within_slot {
-        wait_until(if previous.upset.length == :into_next_slot { start + 3s } else { start })
-        bring_back(edit process, edit earlier_log, previous.upset)
-      }
-
-      north.push(PlayedSlot { start, is_hot: turn.is_hot, upset })
-      wait_until(start + 7500ms)
-      interrupt(process, upset)
-      if upset.length == :within_slot {
-        wait_until(start + 13s)
-        bring_back(edit process, edit earlier_log, upset)
-      }
-
-      start += if upset.ends_slot() {
-        9s
-      } else if upset.length == :past_next_slot {
-        41s
-      } else {
-        20s
-      }
-
-      wait_until(start - 500ms)
-    }
-
-    wait(1s)
+    (north, log) = play(roomy, steps.map(((turn, upset)) => (turn, upset, false)), began)
     south = north.map(slot => PlayedSlot { ..slot, is_hot: true })
     for (pile, played) in [("north", north), ("south", south)] {
       expect stretches_on_record(pile, began) == match first_stretch(played, 2, 20s) {
@@ -939,7 +953,7 @@ test "through stops, pauses, crashes and reboots, the worker agrees with the mod
       }
     }
 
-    expect_each_break_logged(earlier_log + process.stderr())
+    expect_each_break_logged(log)
   })
 }
 
@@ -1359,5 +1373,45 @@ test "a streak that an older worker carried past a turning finishes no stretch" 
     wait(32s)
     expect certified_in(process.stdout()) == "south"
     expect_north_in(178s, process)
+  })
+}
+
+type Phases = List<Phase> where it.size <= 8
+
+test "through turnings, the certificates, the log and the status agree with the model" (
+  phases: Phases,
+  is_turned_twice: Bool,
+) with scenarios {
+  set_time_limit(120s)
+  sim.set_max_delay(0ms)
+  with_yard(() => {
+    // The first stretch is a given, and the last is likely, so that many runs reach a certificate.
+    whole = List.filled(2, Phase.hot) + phases + List.filled(2, Phase.hot)
+    steps = whole.map(
+      phase => (if phase.is_hot { Turn.hot } else { Turn.cold }, phase.upset, phase.is_turned)
+    )
+    (turns, began) = (if is_turned_twice { 2 } else { 1 }, Clock.now().round_down(1ms))
+    (north, log) = play("{roomy} --turns {turns}", steps, began)
+
+    times = milestones(north, 2, 20s, turns)
+    is_certified = times.size == 3 * turns + 2
+    listed = in_seconds(run_command("certified --record yard").stdout, began)
+    stated = listed.cut_text(" h, ").1?.cut_text(", read every").0 else ""
+    expect stated.words().filter_map(word => word.trim_suffix(",").to_int())
+      == if is_certified { times.map(at => (at - began).seconds()) } else { [] }
+
+    stretch = "north: stretch {times.size / 3 + 1} of {turns + 1}"
+    expect standings()[0].starts_with(
+      if is_certified {
+        "north: certified"
+      } else if times.size % 3 == 2 {
+        "{stretch} done, ready to turn"
+      } else {
+        "{stretch}, "
+      }
+    )
+
+    expect log.count("pile north: stretch") == min((times.size + 1) / 3, turns)
+    expect log.count("pile south: stretch") == 1
   })
 }

@@ -1,4 +1,5 @@
-// A plain reading of SPEC.md and NOTES.md, which shares no code with the program.
+// A plain reading of SPEC.md, NOTES.md and the ticket for turnings, which shares no code with the
+// program.
 
 // What happens to the worker partway through a slot. Two cases do nothing, so that streaks grow.
 pub table Upset  | is_stop: Bool | length: Length? {
@@ -20,16 +21,42 @@ pub fn Upset.ends_slot(self) -> Bool { self is :crash | :reboot }
 pub type Length = within_slot | into_next_slot | past_next_slot
 
 // One slot as one pile went through it.
-pub data PlayedSlot { start: Moment, is_hot: Bool, upset: Upset }
+pub data PlayedSlot { start: Moment, is_hot: Bool, upset: Upset, turned_at: Moment? = none }
 
-// Returns the start and the end of the first stretch that has `needed` slots' worth of credit.
-pub fn first_stretch(slots: [PlayedSlot], needed: Int, slot_length: Duration) -> (Moment, Moment)? {
-  for last in 0..slots.size {
+// Returns the times that the pile's certificate gives, or as many as it has so far: a stretch's
+// start and end, the first turning after it, the next stretch's start and end, and so on.
+pub fn milestones(
+  slots: [PlayedSlot],
+  needed: Int,
+  slot_length: Duration,
+  turns: Int,
+) -> List<Moment> {
+  var times = List<Moment>(), next = 0
+  while first_stretch(slots, needed, slot_length, next) is some((from, to)) {
+    times.extend([from, to])
+    if times.size == 3 * turns + 2 { break }
+    next = slots.find_where(slot => slot.turned_at is some(at) and at >= to) else break
+    times.push(slots[next].turned_at else panic("that's what was found"))
+  }
+
+  times
+}
+
+// Returns the start and the end of the first stretch that has `needed` slots' worth of credit, and
+// doesn't end before the slot at `earliest`.
+pub fn first_stretch(
+  slots: [PlayedSlot],
+  needed: Int,
+  slot_length: Duration,
+  earliest: Int = 0,
+) -> (Moment, Moment)? {
+  for last in earliest..slots.size {
     // Looks back from the last slot, for as long as nothing breaks the stretch.
     var watched_count = 0
     for first in reverse 0..=last {
       slot = slots[first]
       if not slot.is_hot or slot.upset.ends_slot() or slot.upset.length == :past_next_slot { break }
+      if slot.turned_at is not none { break }
       if is_watched(slots, first) { watched_count += 1 }
       if watched_count == needed { return (slot.start, slots[last].start + slot_length) }
     }
@@ -40,4 +67,22 @@ pub fn first_stretch(slots: [PlayedSlot], needed: Int, slot_length: Duration) ->
 
 fn is_watched(slots: [PlayedSlot], index: Int) -> Bool {
   slots[index].upset.length is none and slots.get(index - 1)?.upset.length != :into_next_slot
+}
+
+// One slot in the life of a pile that's being turned. Most are plain, so that stretches add up.
+pub table Phase       | is_hot: Bool | is_turned: Bool | upset: Upset {
+  heating             | true         | false           | :calm
+  hot                 | true         | false           | :calm
+  still_hot           | true         | false           | :calm
+  hotter              | true         | false           | :calm
+  hottest             | true         | false           | :calm
+  cold                | false        | false           | :calm
+  turned              | true         | true            | :calm
+  turned_cold         | false        | true            | :calm
+  turned_in_stop      | true         | true            | :short_stop
+  turned_in_pause     | true         | true            | :pause_past_end
+  turned_in_long_stop | true         | true            | :long_stop
+  turned_after_crash  | true         | true            | :crash
+  stopped             | true         | false           | :stop_past_end
+  rebooted            | true         | false           | :reboot
 }
