@@ -1415,3 +1415,82 @@ test "through turnings, the certificates, the log and the status agree with the 
     expect log.count("pile south: stretch") == 1
   })
 }
+
+fn turnings_on_record() -> List<Moment> {
+  lines = (read_file("yard/record.jsonl") else "").lines()
+  lines.filter_map(line => {
+    at = try line.strip_prefix(`{"type":"turning","pile":"north","at":"`)
+    time.parse(try at.strip_suffix(`"}`))
+  })
+}
+
+// Checks north's certificate, which has one turn, against the turnings' own lines.
+fn expect_turned_just_between_stretches() {
+  listed = run_command("certified --record yard").stdout
+  line = listed.lines().first_where(line => line.starts_with("north")) else ""
+  times = line.words().filter_map(word => time.parse(word.trim_suffix(",")))
+  [a, b, turned_at, c, d] = times else panic("north has no certificate with one turn")
+  turnings = turnings_on_record()
+  expect turnings.first_where(at => at >= b) == turned_at and turned_at < c
+  expect not turnings.any(at => a <= at < b or c <= at < d)
+}
+
+type Offset = Int where 0 <= it <= 60
+
+test "turnings that race each other and a slot's save all count, and cost south nothing" (
+  offset: Offset,
+  is_disk_slow: Bool,
+) with scenarios {
+  set_time_limit(120s)
+  with_yard(() => {
+    process = start_command("{brief} --turns 1")
+    wait(4500ms)
+    turn_pile("south")
+    if is_disk_slow { set_disk_fault(:slow(100ms)) }
+
+    // North's first stretch has ended at 8 s, and its second would at 20 s.
+    wait(5s)
+    turn_pile("north")
+    wait(10s + Duration.from_ms(offset * 10))
+    racing = [0, 1, 2].map(_ => start_command("turned --record yard --pile north"))
+    wait(20s)
+    expect racing.all(turned => turned.exit_code() == 0) and turnings_on_record().size == 4
+    expect_turned_just_between_stretches()
+    stop(process)
+
+    // South has every slot since its own turning, which was in the second.
+    saved_stop = (read_file("yard/record.jsonl") else "").lines().last() else ""
+    expect saved_stop.ends_with("\"credit\":{4 * (saved_slot_count() - 2)}" + `}}]}}`)
+  })
+}
+
+test "whatever fails, no reported turning is lost, or lies inside a stretch" with scenarios {
+  set_time_limit(120s)
+  with_yard(() => {
+    _ = start_command("{brief} --turns 1")
+    wait(5s)
+    var reported_count = 0
+    simulate(
+      () => for delay in [2950ms, 4s] {
+        wait(delay)
+        both = [0, 1].map(_ => start_command("turned --record yard --pile north"))
+        for turned in both {
+          _ = turned.wait_for_exit(2m)
+          reported_count += turned.stdout().count("turning recorded")
+        }
+      }
+    )
+
+    power_loss()
+    expect turnings_on_record().size >= reported_count
+
+    // Once the faults are over, the pile can still be certified.
+    _ = start_command("{brief} --turns 1")
+    wait(13s)
+
+    // This also warns of any part of a line that a failed write left.
+    expect run_command("turned --record yard --pile north").stdout == "north: turning recorded\n"
+    wait(13s)
+    expect_turned_just_between_stretches()
+  })
+}

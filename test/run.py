@@ -4,10 +4,12 @@ import asyncio
 import contextlib
 import json
 import os
+import re
 import resource
 import signal
 import subprocess
 import time
+from datetime import datetime
 
 PROGRAM = os.environ["PROGRAM"]
 asked = {}
@@ -205,6 +207,37 @@ async def a_lost_record_is_a_failed_save(port, name, command):
     assert "moved, removed, replaced or cut short" in said and "certified" not in said
 
 
+async def command(*arguments):
+    """Returns what a command prints, without holding up the thermometers meanwhile."""
+    return await asyncio.to_thread(subprocess.check_output, [PROGRAM, *arguments], text=True)
+
+
+async def a_pile_is_certified_through_a_turning(port):
+    piles = {"turned": ["hot"], "left": ["hot"]}
+    options = ["--hours", "0.001", "--slot", "2s", "--timeout", "1m", "--turns", "1"]
+    worker = asyncio.create_task(run_until("turning", piles, port, options, has_certificate))
+    while len(slots(entries("turning"))) < 2:
+        assert not worker.done()
+        await asyncio.sleep(0.2)
+    assert (await command("status", "--record", "turning")).count("ready to turn") == 2
+
+    turn = ["turned", "--record", "turning", "--pile", "turned"]
+    said = await asyncio.gather(*[command(*turn) for _ in range(8)])
+    assert said == ["turned: turning recorded\n"] * 8
+    record = await worker
+
+    turnings = [datetime.fromisoformat(e["at"]) for e in record if e["type"] == "turning"]
+    line = await command("certified", "--record", "turning")
+    a, b, turned, c, d = map(datetime.fromisoformat, re.findall(r"\S+Z", line))
+    assert len(turnings) == 8 and a < b <= turned == turnings[0] and turnings[-1] < c < d
+    left = slots(record)[-1]["finished"]["piles"][1]
+    assert left["streak"]["credit"] == 2 * len(slots(record))
+    assert (await command("status", "--record", "turning")).splitlines()[1:] == [
+        "turned: certified",
+        "left: stretch 1 of 2 done, ready to turn",
+    ]
+
+
 async def main():
     hard = resource.getrlimit(resource.RLIMIT_NOFILE)[1]
     resource.setrlimit(resource.RLIMIT_NOFILE, (min(hard, 16384), hard))
@@ -212,6 +245,7 @@ async def main():
     port = server.sockets[0].getsockname()[1]
     await asyncio.gather(
         a_small_yard_with_a_restart(port),
+        a_pile_is_certified_through_a_turning(port),
         an_unread_stream_holds_up_no_probe_and_no_stop(port, "stdout", 101, "p0 is cold"),
         an_unread_stream_holds_up_no_probe_and_no_stop(port, "stderr", 0, "good is certified"),
         a_reader_that_catches_up_gets_every_line(port),
