@@ -71,7 +71,8 @@
   reopen its standard error, a log that isn't read does hold it up, which counts as a stop.
 - A stop that can't save within 10 s ends the worker as a crash does.
 - A damaged line in the record is reported and skipped, along with any certificate or turning in it.
-  It's only a warning, so `certified`, `status` and `turned` go on.
+  It's only a warning, so `certified`, `status` and `turned` go on. After a stop, it breaks every
+  streak as a crash does, unless it's plainly a turning that was cut off as it was written.
 - A running worker counts even an exact copy of its record as a replacement. Lines that another
   program adds between saves don't stop it.
 - A control character in a pile's or a probe's name is printed as � in a certificate. The record has

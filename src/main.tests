@@ -1494,3 +1494,22 @@ test "whatever fails, no reported turning is lost, or lies inside a stretch" wit
     expect_turned_just_between_stretches()
   })
 }
+
+test "half a turning after a stop breaks no streak, but a whole one that's garbled breaks all"
+    with scenarios {
+  with_yard(() => {
+    run_and_stop(10s)
+    turn_pile("north")
+    saved = read_file("yard/record.jsonl") else panic("the worker made it")
+    is_cut_off = each(true, false)
+    write_file(
+      "yard/record.jsonl",
+      if is_cut_off {
+        saved.first_bytes(saved.size - 20)
+      } else {
+        saved.replace(`"pile":"north"`, "####")
+      },
+    )
+    expect_north_in(if is_cut_off { 80s } else { 3m }, start_command(usual))
+  })
+}

@@ -175,6 +175,7 @@ fn history_in(take reader: io.Reader) -> History {
     earlier_stop = history.stop.take()
     entry = json.decode_saved<Entry>(line) catch _ {
       Log.line("line {line_number} of the record is damaged, and is skipped")
+      if is_cut_off_turning(line) { history.stop = earlier_stop }
       return
     }
 
@@ -198,6 +199,11 @@ fn history_in(take reader: io.Reader) -> History {
   })
 
   history
+}
+
+// A `turned` that died as it wrote has reported nothing, and hides no run of the worker.
+fn is_cut_off_turning(line: [u8]) -> Bool {
+  line.starts_with(`{"type":"t`) and not line.ends_with(`Z"}`)
 }
 
 // Takes in a slot with only the turnings and the streaks that the earlier lines bear out. Returns
