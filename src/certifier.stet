@@ -2,7 +2,7 @@
 import ./boot { BootId }
 import ./certificates { Certificate, are_due }
 import ./pile { Believable, Pile }
-import ./progress { Progress }
+import ./progress { Progress, has_added }
 import ./record { History, SlotEntry }
 import ./terms { Terms }
 import ./turning { Turning }
@@ -102,6 +102,12 @@ pub fn Certifier.move_on(edit self, now: Moment, lapse: Lapse?, saved_at: Moment
 
   // A certificate is held from when it's returned, so that it isn't given again.
   claim @held == if result is some(entry) { old @held + entry.certificates } else { old @held }
+
+  // Only a finished slot adds a stretch or a turning to a pile's progress.
+  claim match result {
+    none => identical(@progress, old @progress)
+    some(entry) => has_added(@progress, old @progress, entry.finished)
+  }
 
   // No turning is lost or used twice. Each waits for its slot, and that slot is judged with it.
   spec slot_before = (old @yard).slot

@@ -92,6 +92,7 @@ fn relaunch(
 
   (next, lapse) = Certifier.start(launch.terms, launch.piles, history, launch.at, launch.boot)
   certifier = next
+  if lapse is none { return none }
   look(edit certifier, launch.at, lapse, launch.at, slots)
 }
 

@@ -35,17 +35,67 @@ pub fn Progress.of(self, pile: Pile, terms: Terms) -> Stretches {
 
 // Takes in the record's next slot.
 pub fn Progress.add(edit self, finished: Finished) {
-  // A turning counts under any terms, since the pile may go back to them.
-  if not finished.turnings.is_empty() {
-    for course, edit stretches in @by_course { stretches.turn(course.pile, finished.turnings) }
+  claim has_added(self, old self, finished)
+
+  if not finished.turnings.is_empty() { @add_turnings(finished.turnings) }
+  if finished.terms.turns > 0 { @add_stretches(finished) }
+}
+
+// A turning counts under any terms, since the pile may go back to them.
+fn Progress.add_turnings(edit self, turnings: [Turning]) {
+  claim every course: Course {
+    is_after_turnings(
+      stretches_in(self, course),
+      stretches_in(old self, course),
+      course.pile,
+      turnings,
+    )
   }
 
-  if finished.terms.turns == 0 { return }
-  for pile in finished.piles { @add_any_stretch(pile, finished) }
+  for course, edit stretches in @by_course {
+    invariant every key: Course { @by_course.has(key) == (old @by_course).has(key) }
+    invariant every key, now in @by_course {
+      if _rest.has(key) {
+        now == stretches_in(old self, key)
+      } else {
+        is_after_turnings(now, stretches_in(old self, key), key.pile, turnings)
+      }
+    }
+
+    stretches.turn(course.pile, turnings)
+  }
+}
+
+fn Progress.add_stretches(edit self, finished: Finished) {
+  claim every course: Course {
+    is_after_heat(
+      stretches_in(self, course),
+      stretches_in(old self, course),
+      course,
+      finished.piles,
+      finished,
+    )
+  }
+
+  for index, pile in finished.piles {
+    invariant every course: Course {
+      is_after_heat(
+        stretches_in(self, course),
+        stretches_in(old self, course),
+        course,
+        finished.piles[..index],
+        finished,
+      )
+    }
+
+    @add_any_stretch(pile, finished)
+  }
 }
 
 // Follows the latest stretch with the first of these turnings that's the pile's, if it needs one.
 pub fn Stretches.turn(edit self, pile_name: Str, turnings: [Turning]) {
+  claim is_after_turnings(self, old self, pile_name, turnings)
+
   stretch = @unturned else return
   turning = turnings.first_where(turning => turning.pile == pile_name) else return
   @turned.push(TurnedStretch { stretch, turned_at: turning.at })
@@ -63,4 +113,93 @@ fn Progress.add_any_stretch(edit self, pile: Pile, finished: Finished) {
       credit: streak.credit,
     }
   }
+}
+
+pub spec fn stretches_in(progress: Progress, course: Course) -> Stretches {
+  progress.by_course.get(course) else Stretches {}
+}
+
+// Says whether `after` is what one more slot makes of the progress `before`.
+pub spec fn has_added(after: Progress, before: Progress, finished: Finished) -> Bool {
+  every course: Course {
+    is_after_slot(stretches_in(after, course), stretches_in(before, course), course, finished)
+  }
+}
+
+pub spec fn is_after_slot(
+  after: Stretches,
+  before: Stretches,
+  course: Course,
+  finished: Finished,
+) -> Bool {
+  // Only the pile's own turning follows a stretch, and several count as one.
+  first = finished.turnings.first_where(turning => turning.pile == course.pile)
+  is_turned = before.unturned is not none and first is not none
+  turned = if before.unturned is some(stretch) and first is some(turning) {
+    before.turned + [TurnedStretch { stretch, turned_at: turning.at }]
+  } else {
+    before.turned
+  }
+
+  // Nothing finished is forgotten, and more heat adds nothing until then.
+  after.turned == turned
+    and if before.unturned is not none and not is_turned {
+      after.unturned == before.unturned
+    } else {
+      is_any_new_stretch(after, course, finished.piles, finished)
+    }
+}
+
+spec fn is_after_turnings(
+  after: Stretches,
+  before: Stretches,
+  pile_name: Str,
+  turnings: [Turning],
+) -> Bool {
+  if before.unturned is some(stretch)
+      and turnings.first_where(turning => turning.pile == pile_name) is some(first) {
+    after.unturned is none
+      and after.turned == before.turned + [TurnedStretch { stretch, turned_at: first.at }]
+  } else {
+    after == before
+  }
+}
+
+spec fn is_after_heat(
+  after: Stretches,
+  before: Stretches,
+  course: Course,
+  piles: [Pile],
+  finished: Finished,
+) -> Bool {
+  after.turned == before.turned
+    and if before.unturned is not none {
+      after.unturned == before.unturned
+    } else {
+      is_any_new_stretch(after, course, piles, finished)
+    }
+}
+
+// Says whether a stretch has been finished just if one's needed and the pile's streak has the
+// hours.
+pub spec fn is_any_new_stretch(
+  after: Stretches,
+  course: Course,
+  piles: [Pile],
+  finished: Finished,
+) -> Bool {
+  is_needed = after.turned.size < course.terms.turns
+  match after.unturned {
+    some(stretch) => is_needed and stretch.to == finished.slot.end and any pile in piles {
+      has_the_hours(pile, course, finished.terms)
+        and pile.streak is some(streak)
+        and stretch.from == streak.since
+        and stretch.credit == streak.credit
+    }
+    none => not is_needed or every pile in piles { not has_the_hours(pile, course, finished.terms) }
+  }
+}
+
+pub spec fn has_the_hours(pile: Pile, course: Course, terms: Terms) -> Bool {
+  course_of(pile, terms) == course and pile.credit() >= terms.required
 }
