@@ -1,4 +1,5 @@
-// Proves that every certificate in a record is backed by an unbroken stretch of hot slots.
+// Proves that every certificate in a record is backed by unbroken stretches of hot slots, with a
+// turning between each and the next.
 //
 // The program doesn't call this module. It stands in for the polling loop and the disk, and puts
 // the worker's own Certifier through any list of events, at any times.
@@ -6,7 +7,9 @@ import ./boot { BootId }
 import ./certificates { Certificate }
 import ./certifier { Certifier, is_closing }
 import ./pile { Believable, Pile, Reading }
-import ./progress { Progress }
+import ./progress {
+  Course, Progress, Stretch, Stretches, TurnedStretch, has_added, is_after_slot, stretches_in,
+}
 import ./record { History, SlotEntry }
 import ./terms { Celsius, Terms }
 import ./turning { Turning }
@@ -35,6 +38,7 @@ pub fn record_after(first: Launch, events: [Event]) -> List<SlotEntry> {
   for event in events {
     // Each live streak is a stretch of the slots so far, so a certificate that states it is earned.
     invariant are_all_earned(slots) and is_backed(certifier.yard, slots)
+    invariant are_all_streaks_backed(slots) and is_progress_backed(certifier.progress, slots)
 
     if event is :crash(unsaved_count, _) { slots.truncate(max(slots.size - unsaved_count, 0)) }
     if apply(edit certifier, event, slots) is some(entry) { slots.push(entry) }
@@ -44,8 +48,10 @@ pub fn record_after(first: Launch, events: [Event]) -> List<SlotEntry> {
 }
 
 fn apply(edit certifier: Certifier, event: Event, slots: [SlotEntry]) -> SlotEntry? {
-  proved require event is :crash(_, _) or is_backed(certifier.yard, slots)
-  claim is_sound_step(result, certifier.yard, slots)
+  proved require are_all_streaks_backed(slots)
+  proved require event is :crash(_, _)
+    or (is_backed(certifier.yard, slots) and is_progress_backed(certifier.progress, slots))
+  claim is_sound_step(result, certifier, slots)
 
   match event {
     :answer(pile_index, probe_index, reading) => {
@@ -70,7 +76,8 @@ fn relaunch(
   slots: [SlotEntry],
 ) -> SlotEntry? {
   proved require if stop is some(saved) { is_backed(saved.yard, slots) }
-  claim is_sound_step(result, certifier.yard, slots)
+  proved require are_all_streaks_backed(slots)
+  claim is_sound_step(result, certifier, slots)
 
   // The time before the start earns nothing, whether its slot is over or still open.
   claim if result is some(entry) { not entry.finished.slot.is_watched }
@@ -80,8 +87,7 @@ fn relaunch(
   claim if launch.boot is none or stop?.boot != launch.boot { result is none }
 
   held = slots.flat_map(entry => entry.certificates)
-  var progress = Progress.new()
-  for entry in slots { progress.add(entry.finished) }
+  progress = progress_in(slots)
   history = History {
     has_entries: true,
     certificates: held,
@@ -96,6 +102,24 @@ fn relaunch(
   look(edit certifier, launch.at, lapse, launch.at, slots)
 }
 
+// Works out the stretches from the slots, as a start does.
+fn progress_in(slots: [SlotEntry]) -> Progress {
+  proved require are_all_streaks_backed(slots)
+  claim is_progress_backed(result, slots)
+
+  var progress = Progress.new()
+  for index, entry in slots {
+    invariant is_progress_backed(progress, slots[..index])
+
+    spec before = progress
+    progress.add(entry.finished)
+    proof adding_is_sound(before, progress, slots[..index], entry)
+    prove slots[..index + 1] == slots[..index] + [entry]
+  }
+
+  progress
+}
+
 fn look(
   edit certifier: Certifier,
   now: Moment,
@@ -103,14 +127,12 @@ fn look(
   saved_at: Moment,
   slots: [SlotEntry],
 ) -> SlotEntry? {
-  proved require is_backed(certifier.yard, slots)
-  claim is_sound_step(result, certifier.yard, slots)
+  proved require is_backed(certifier.yard, slots) and is_progress_backed(certifier.progress, slots)
+  claim is_sound_step(result, certifier, slots)
 
   spec before = certifier
   closed = certifier.move_on(now, lapse, saved_at)
-  proof closing_is_sound(
-    closed, before.yard, certifier.yard, before.held, certifier.progress, now, slots,
-  )
+  proof closing_is_sound(closed, before, certifier, now, slots)
   closed
 }
 
@@ -122,30 +144,62 @@ pub spec fn are_all_earned(slots: [SlotEntry]) -> Bool {
 }
 
 pub spec fn is_earned(certificate: Certificate, slots: [SlotEntry]) -> Bool {
-  certificate.credit >= certificate.terms.required
-    and ends_in_stretch(
-      slots,
-      subject_of(certificate),
-      certificate.from,
-      certificate.to,
-      certificate.credit,
-    )
+  course = Course { pile: certificate.pile, probes: certificate.probes, terms: certificate.terms }
+  last = Stretch { from: certificate.from, to: certificate.to, credit: certificate.credit }
+  certificate.earlier.size == certificate.terms.turns
+    and just_finished(slots, course, last)
+    and has_turned(slots, course, certificate.earlier)
 }
 
-// What stays the same throughout a stretch. The hours required may change in the middle of one.
+// Says whether the last of `slots` finishes this stretch, under the course's terms.
+pub spec fn just_finished(slots: [SlotEntry], course: Course, stretch: Stretch) -> Bool {
+  slots.last() is some(last)
+    and last.finished.terms == course.terms
+    and stretch.credit >= course.terms.required
+    and ends_in_stretch(slots, subject_of(course), stretch.from, stretch.to, stretch.credit)
+}
+
+// Says whether the slots have these stretches in order, and each one's turning in a later slot than
+// its end, and no later than the next one's. As no stretch has a turning inside, it's between them.
+pub spec fn has_turned(slots: [SlotEntry], course: Course, stretches: [TurnedStretch]) -> Bool {
+  decreases 2 * slots.size
+
+  latest = stretches.last() else return true
+  last = slots.last() else return false
+  before = slots[..slots.size - 1]
+  has_turned(before, course, stretches)
+    or (last.finished.turnings.has(Turning { pile: course.pile, at: latest.turned_at })
+      and has_finished(before, course, latest.stretch, stretches[..stretches.size - 1]))
+}
+
+// Says whether the slots have this stretch, after the `earlier` ones and their turnings.
+pub spec fn has_finished(
+  slots: [SlotEntry],
+  course: Course,
+  stretch: Stretch,
+  earlier: [TurnedStretch],
+) -> Bool {
+  decreases 2 * slots.size + 1
+
+  slots.size > 0
+    and (has_finished(slots[..slots.size - 1], course, stretch, earlier)
+      or (just_finished(slots, course, stretch) and has_turned(slots, course, earlier)))
+}
+
+// What stays the same throughout a stretch. The hours and the turns may change during one.
 pub spec data Subject { pile: Text, probes: List<Text>, minimum: Celsius, slot_length: Duration }
 
-pub spec fn subject_of(certificate: Certificate) -> Subject {
+pub spec fn subject_of(course: Course) -> Subject {
   Subject {
-    pile: certificate.pile,
-    probes: certificate.probes,
-    minimum: certificate.terms.minimum,
-    slot_length: certificate.terms.slot_length,
+    pile: course.pile,
+    probes: course.probes,
+    minimum: course.terms.minimum,
+    slot_length: course.terms.slot_length,
   }
 }
 
-// Says whether the last of `slots` run back to back from `from` to `to`, are all hot, and were
-// watched for `credit` in all.
+// Says whether the last of `slots` run back to back from `from` to `to`, are all hot, were
+// watched for `credit` in all, and have no turning of the pile but ones from before they began.
 pub spec fn ends_in_stretch(
   slots: [SlotEntry],
   subject: Subject,
@@ -156,9 +210,13 @@ pub spec fn ends_in_stretch(
   last = slots.last() else return false
   slot = last.finished.slot
   earlier_credit = if slot.is_watched { credit - (slot.end - slot.start) } else { credit }
+  is_first = slot.start == from and earlier_credit == 0s
   slot.end == to
     and was_hot(last.finished, subject)
-    and ((slot.start == from and earlier_credit == 0s)
+    and (every turning in last.finished.turnings {
+      if turning.pile == subject.pile { is_first and turning.at < from }
+    })
+    and (is_first
       or ends_in_stretch(slots[..slots.size - 1], subject, from, slot.start, earlier_credit))
 }
 
@@ -182,7 +240,8 @@ pub spec fn was_hot(finished: Finished, subject: Subject) -> Bool {
 
 pub spec fn names_of(pile: Pile) -> [Text] { pile.probes.map(probe => probe.name) }
 
-// The harm would be compost that's sold as safe, and wasn't hot for the time that's stated.
+// The harm would be compost that's sold as safe, and wasn't hot and undisturbed for each of the
+// times that are stated.
 pub proof fn no_certificate_overstates(
   certificate: Certificate,
   slots: [SlotEntry],
@@ -190,20 +249,48 @@ pub proof fn no_certificate_overstates(
 ) {
   require is_earned(certificate, slots)
 
-  claim certificate.to - certificate.from >= certificate.terms.required
-  claim if certificate.from <= moment < certificate.to {
-    any entry in slots {
-      entry.finished.slot.start <= moment < entry.finished.slot.end
-        and was_hot(entry.finished, subject_of(certificate))
-    }
+  spec course = Course {
+    pile: certificate.pile,
+    probes: certificate.probes,
+    terms: certificate.terms,
+  }
+
+  claim is_true_at(moment, certificate.from, certificate.to, course, slots)
+  claim every earlier in certificate.earlier {
+    is_true_at(moment, earlier.stretch.from, earlier.stretch.to, course, slots)
   }
 
   stretch_has_no_gap(
     slots,
-    subject_of(certificate),
+    subject_of(course),
     certificate.from,
     certificate.to,
     certificate.credit,
     moment,
   )
+
+  turned_have_no_gap(slots, course, certificate.earlier, moment)
+}
+
+// Says whether the period is long enough, and if it includes `moment`, a hot slot on record does
+// too.
+pub spec fn is_true_at(
+  moment: Moment,
+  from: Moment,
+  to: Moment,
+  course: Course,
+  slots: [SlotEntry],
+) -> Bool {
+  to - from >= course.terms.required
+    and if from <= moment < to { is_covered(moment, subject_of(course), slots) }
+}
+
+pub spec fn is_covered(moment: Moment, subject: Subject, slots: [SlotEntry]) -> Bool {
+  any entry in slots {
+    entry.finished.slot.start <= moment < entry.finished.slot.end
+      and was_hot(entry.finished, subject)
+      and every turning in entry.finished.turnings {
+        if turning.pile == subject.pile { turning.at < entry.finished.slot.start }
+      }
+  }
 }

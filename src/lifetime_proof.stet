@@ -27,25 +27,81 @@ spec fn subject_under(terms: Terms, pile: Pile) -> Subject {
   }
 }
 
-// Says whether the yard and any new certificates are backed, once `closed` is added to the slots.
-spec fn is_sound_step(closed: SlotEntry?, yard: Yard, slots: [SlotEntry]) -> Bool {
-  entry = closed else return is_backed(yard, slots)
-  is_backed(yard, slots + [entry])
+// Says whether each streak in the slot is a stretch of `slots`, which end with it.
+spec fn are_streaks_backed(finished: Finished, slots: [SlotEntry]) -> Bool {
+  every pile in finished.piles { has_stretch(pile, finished.terms, finished.slot.end, slots) }
+}
+
+spec fn are_all_streaks_backed(slots: [SlotEntry]) -> Bool {
+  every index, entry in slots { are_streaks_backed(entry.finished, slots[..index + 1]) }
+}
+
+spec fn is_progress_backed(progress: Progress, slots: [SlotEntry]) -> Bool {
+  every course: Course { are_backed(stretches_in(progress, course), course, slots) }
+}
+
+spec fn are_backed(stretches: Stretches, course: Course, slots: [SlotEntry]) -> Bool {
+  has_turned(slots, course, stretches.turned)
+    and if stretches.unturned is some(stretch) {
+      has_finished(slots, course, stretch, stretches.turned)
+    }
+}
+
+// Says whether the certifier and any new certificates are backed, once `closed` is added to the
+// slots.
+spec fn is_sound_step(closed: SlotEntry?, certifier: Certifier, slots: [SlotEntry]) -> Bool {
+  entry = closed
+    else return is_backed(certifier.yard, slots) and is_progress_backed(certifier.progress, slots)
+  is_backed(certifier.yard, slots + [entry])
+    and is_progress_backed(certifier.progress, slots + [entry])
+    and are_streaks_backed(entry.finished, slots + [entry])
     and every certificate in entry.certificates { is_earned(certificate, slots + [entry]) }
 }
 
 proof fn closing_is_sound(
   closed: SlotEntry?,
-  before: Yard,
-  after: Yard,
-  held: [Certificate],
-  progress: Progress,
+  before: Certifier,
+  after: Certifier,
   now: Moment,
   slots: [SlotEntry],
 ) {
-  require is_backed(before, slots)
-  require if closed is some(entry) { is_closing(entry, before, after, held, progress, now) }
+  require is_backed(before.yard, slots) and is_progress_backed(before.progress, slots)
+  require if closed is some(entry) {
+    is_closing(entry, before.yard, after.yard, before.held, after.progress, now)
+      and has_added(after.progress, before.progress, entry.finished)
+  }
+
   claim if closed is not none { is_sound_step(closed, after, slots) }
+
+  entry = closed else return
+  prove are_streaks_backed(entry.finished, slots + [entry])
+  adding_is_sound(before.progress, after.progress, slots, entry)
+}
+
+proof fn adding_is_sound(before: Progress, after: Progress, slots: [SlotEntry], entry: SlotEntry) {
+  require is_progress_backed(before, slots) and are_streaks_backed(entry.finished, slots + [entry])
+  require has_added(after, before, entry.finished)
+  claim is_progress_backed(after, slots + [entry])
+
+  prove every course: Course {
+    are_backed(stretches_in(after, course), course, slots + [entry])
+  } by {
+    slot_is_sound(stretches_in(before, course), stretches_in(after, course), course, slots, entry)
+  }
+}
+
+proof fn slot_is_sound(
+  before: Stretches,
+  after: Stretches,
+  course: Course,
+  slots: [SlotEntry],
+  entry: SlotEntry,
+) {
+  require are_backed(before, course, slots) and are_streaks_backed(entry.finished, slots + [entry])
+  require is_after_slot(after, before, course, entry.finished)
+  claim are_backed(after, course, slots + [entry])
+
+  prove has_turned(slots + [entry], course, after.turned)
 }
 
 proof fn stretch_has_no_gap(
@@ -58,14 +114,51 @@ proof fn stretch_has_no_gap(
 ) {
   claim if ends_in_stretch(slots, subject, from, to, credit) { 0s <= credit <= to - from }
   claim if ends_in_stretch(slots, subject, from, to, credit) and from <= moment < to {
-    any entry in slots {
-      entry.finished.slot.start <= moment < entry.finished.slot.end
-        and was_hot(entry.finished, subject)
-    }
+    is_covered(moment, subject, slots)
   }
 
   last = slots.last() else return
   slot = last.finished.slot
   earlier_credit = if slot.is_watched { credit - (slot.end - slot.start) } else { credit }
   stretch_has_no_gap(slots[..slots.size - 1], subject, from, slot.start, earlier_credit, moment)
+}
+
+proof fn turned_have_no_gap(
+  slots: [SlotEntry],
+  course: Course,
+  stretches: [TurnedStretch],
+  moment: Moment,
+) {
+  decreases 2 * slots.size
+  claim if has_turned(slots, course, stretches) {
+    every each in stretches {
+      is_true_at(moment, each.stretch.from, each.stretch.to, course, slots)
+    }
+  }
+
+  latest = stretches.last() else return
+  if slots.is_empty() { return }
+  before = slots[..slots.size - 1]
+  turned_have_no_gap(before, course, stretches, moment)
+  finished_has_no_gap(before, course, latest.stretch, stretches[..stretches.size - 1], moment)
+}
+
+proof fn finished_has_no_gap(
+  slots: [SlotEntry],
+  course: Course,
+  stretch: Stretch,
+  earlier: [TurnedStretch],
+  moment: Moment,
+) {
+  decreases 2 * slots.size + 1
+  claim if has_finished(slots, course, stretch, earlier) {
+    is_true_at(moment, stretch.from, stretch.to, course, slots) and every each in earlier {
+      is_true_at(moment, each.stretch.from, each.stretch.to, course, slots)
+    }
+  }
+
+  if slots.is_empty() { return }
+  finished_has_no_gap(slots[..slots.size - 1], course, stretch, earlier, moment)
+  turned_have_no_gap(slots, course, earlier, moment)
+  stretch_has_no_gap(slots, subject_of(course), stretch.from, stretch.to, stretch.credit, moment)
 }
