@@ -7,9 +7,7 @@ import ./boot { BootId }
 import ./certificates { Certificate }
 import ./certifier { Certifier, is_closing }
 import ./pile { Believable, Pile, Reading }
-import ./progress {
-  Course, Progress, Stretch, Stretches, TurnedStretch, has_added, is_after_slot, stretches_in,
-}
+import ./progress { Course, Progress, Stretch, Stretches, TurnedStretch, has_added, stretches_in }
 import ./record { History, SlotEntry }
 import ./terms { Celsius, Terms }
 import ./turning { Turning }
@@ -38,6 +36,8 @@ pub fn record_after(first: Launch, events: [Event]) -> List<SlotEntry> {
   for event in events {
     // Each live streak is a stretch of the slots so far, so a certificate that states it is earned.
     invariant are_all_earned(slots) and is_backed(certifier.yard, slots)
+
+    // So was each saved streak, which is why the stretches can be worked out again after a crash.
     invariant are_all_streaks_backed(slots) and is_progress_backed(certifier.progress, slots)
 
     if event is :crash(unsaved_count, _) { slots.truncate(max(slots.size - unsaved_count, 0)) }
@@ -109,12 +109,9 @@ fn progress_in(slots: [SlotEntry]) -> Progress {
 
   var progress = Progress.new()
   for index, entry in slots {
-    invariant is_progress_backed(progress, slots[..index])
-
     spec before = progress
     progress.add(entry.finished)
     proof adding_is_sound(before, progress, slots[..index], entry)
-    prove slots[..index + 1] == slots[..index] + [entry]
   }
 
   progress

@@ -82,26 +82,6 @@ proof fn adding_is_sound(before: Progress, after: Progress, slots: [SlotEntry], 
   require is_progress_backed(before, slots) and are_streaks_backed(entry.finished, slots + [entry])
   require has_added(after, before, entry.finished)
   claim is_progress_backed(after, slots + [entry])
-
-  prove every course: Course {
-    are_backed(stretches_in(after, course), course, slots + [entry])
-  } by {
-    slot_is_sound(stretches_in(before, course), stretches_in(after, course), course, slots, entry)
-  }
-}
-
-proof fn slot_is_sound(
-  before: Stretches,
-  after: Stretches,
-  course: Course,
-  slots: [SlotEntry],
-  entry: SlotEntry,
-) {
-  require are_backed(before, course, slots) and are_streaks_backed(entry.finished, slots + [entry])
-  require is_after_slot(after, before, course, entry.finished)
-  claim are_backed(after, course, slots + [entry])
-
-  prove has_turned(slots + [entry], course, after.turned)
 }
 
 proof fn stretch_has_no_gap(

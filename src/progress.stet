@@ -25,7 +25,7 @@ pub type Progress { pub readonly by_course: Map<Course, Stretches> = Map() }
 
 pub fn Progress.new() -> Progress { Progress {} }
 
-pub fn course_of(pile: Pile, terms: Terms) -> Course {
+fn course_of(pile: Pile, terms: Terms) -> Course {
   Course { pile: pile.name, probes: pile.probe_names(), terms }
 }
 
@@ -126,7 +126,7 @@ pub spec fn has_added(after: Progress, before: Progress, finished: Finished) -> 
   }
 }
 
-pub spec fn is_after_slot(
+spec fn is_after_slot(
   after: Stretches,
   before: Stretches,
   course: Course,
@@ -182,7 +182,7 @@ spec fn is_after_heat(
 
 // Says whether a stretch has been finished just if one's needed and the pile's streak has the
 // hours.
-pub spec fn is_any_new_stretch(
+spec fn is_any_new_stretch(
   after: Stretches,
   course: Course,
   piles: [Pile],
@@ -200,6 +200,6 @@ pub spec fn is_any_new_stretch(
   }
 }
 
-pub spec fn has_the_hours(pile: Pile, course: Course, terms: Terms) -> Bool {
+spec fn has_the_hours(pile: Pile, course: Course, terms: Terms) -> Bool {
   course_of(pile, terms) == course and pile.credit() >= terms.required
 }
