@@ -1513,3 +1513,55 @@ test "half a turning after a stop breaks no streak, but a whole one that's garbl
     expect_north_in(if is_cut_off { 80s } else { 3m }, start_command(usual))
   })
 }
+
+test "a turning counts wherever it falls in the worker's startup" with scenarios {
+  set_time_limit(120s)
+  with_yard(() => {
+    run_and_stop(5s)
+
+    // Either one may be held up before any of its operations on files.
+    var both = List<HostProcess>()
+    simulate(only: [], () => {
+      both = [start_command(usual), start_command("turned --record yard --pile north")]
+      wait(10s)
+    })
+
+    wait(77s)
+    expect both[1].exit_code() == 0 and certified_in(both[0].stdout()) == "south"
+  })
+}
+
+test "so does one that comes after the worker has read the record, and before its start line"
+    with scenarios {
+  with_yard(() => {
+    run_and_stop(5s)
+
+    // The worker reads the boot ID between the two.
+    set_disk_fault(:stalled("/proc"))
+    process = start_command(usual)
+    wait(1s)
+    turn_pile("north")
+    expect (read_file("yard/record.jsonl") else "").count(`"type":"start"`) == 1
+    set_disk_fault(:ok)
+    wait(86s)
+    expect certified_in(process.stdout()) == "south"
+  })
+}
+
+test "a certified pile isn't called ready to turn, even once its first stretch is lost"
+    with scenarios {
+  with_yard(() => {
+    first = start_command(once_turned)
+    wait(190s)
+    turn_pile("north")
+    expect_north_in(230s, first)
+    stop(first)
+    saved = read_file("yard/record.jsonl") else panic("the worker made it")
+    write_file("yard/record.jsonl", saved.lines().last_items(2).join("\n") + "\n")
+
+    process = start_command(once_turned)
+    wait(5m)
+    expect process.stdout() == "" and not process.stderr().contains("pile north: stretch")
+    expect standings() == ["north: certified", "south: stretch 1 of 2 done, ready to turn"]
+  })
+}
