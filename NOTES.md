@@ -1,11 +1,10 @@
 # Notes
 
 ## Open questions
-- **What should a certificate show if the clock was set back between its stretches?** Here the order
-  of the record's lines says which came first, and each time is printed as the clock gave it. So the
-  times can be out of order, though the events weren't.
-- **Should a turning that was recorded by mistake be undone?** Here it can't be, since one is never
-  lost.
+- **What should `--at` do with a TIME inside a finished stretch, or one that a certificate gives?**
+  Recording it would break rule 1, so here it's refused, and the message gives the stretch. The
+  stretch still counts, though the operator has just said that the pile was turned during it. One
+  that isn't certified yet could be taken away instead, but then a typo would cost it for good.
 
 ## Rules that must always hold
 1. A certificate with N turns rests on N + 1 unbroken stretches of hot slots on record, each of which
@@ -21,6 +20,7 @@
 8. No answer above 100 C ever helps to earn a certificate.
 9. A certificate is printed only when the record still holds the slots behind it.
 10. A turning that was reported as recorded is never lost, and affects no other pile.
+11. Entering a turning late takes no credit from a streak that began after it.
 
 ## Other rules
 - A reading equal to the minimum is hot. Readings are read as 64-bit floats, which have about 16
@@ -51,8 +51,21 @@
   terms keep theirs, and a turning counts for those too, whatever terms were in force.
 - A turning sends its pile's streak to zero, even with `--turns 0`, and the slot that it falls in
   earns that pile nothing. One that's made between slots, while the worker is stopped, costs no slot.
-- A turning's time is when `turned` gets to write it. If that's over 2 s ahead of the clock when a
-  slot is saved, the clock has been set back, and the turning falls in that slot.
+- A turning that's entered with `--at` falls in the open slot, unless it's dated later. It costs
+  nothing if the streak began after it, or if there's no streak and it's from before that slot. A
+  kept streak that has the hours finishes its stretch at the end of that slot, if that's hot.
+- Such a turning follows a stretch only if that had ended by TIME. One from before a finished stretch
+  is recorded, and brings the pile no further, so the same heat never counts twice.
+- A stretch includes its start and not its end, so TIME may be its very end. The stretches of every
+  set of terms and probes count when a TIME is refused, since the pile may go back to them.
+- TIME may be any RFC 3339 time, and is rounded down to the millisecond. It's refused if it's ahead
+  of the clock by any amount. It may be from before the record began.
+- Without `--at`, a turning's time is when `turned` gets to write it. If any turning is over 2 s ahead
+  of the clock when a slot is saved, the clock has been set back, and the turning falls in that slot.
+- Of several turnings between two stretches, a certificate gives the one that was recorded first,
+  whatever their dates. A recorded turning can't be undone.
+- If the clock has been set back, a certificate prints each time as the clock gave it, so they can be
+  out of order. The record's order says what came first, except that a TIME goes by its date.
 - `turned` and the worker take turns at the record. If either is kept waiting for a minute, its save
   has failed.
 - `status` shows a streak whose slots are lost or damaged as 0 h, since it can't finish a stretch.
