@@ -11,51 +11,49 @@ import ./yard { Finished, Stop, Yard, has_accepted, is_judgment, opens_after }
 
 // `held` has every certificate so far, from this run and the earlier ones.
 // `turnings` are the recorded ones that haven't yet fallen in a finished slot.
+// `running_since` is when this run started, or when it last found that the clock had been set back.
 pub type Certifier {
   pub readonly yard: Yard,
   pub readonly held: List<Certificate>,
   pub readonly turnings: List<Turning>,
   pub readonly progress: Progress,
+  pub readonly running_since: Moment,
 }
+  // Time spent stopped earns no credit, whatever the polling loop goes on to report.
+  claim if @yard.slot.is_watched { @yard.slot.start >= @running_since }
 
-// Takes up the last run's streaks if it can. Also returns the lapse that `move_on` has to be told
-// of first, so that the time before the start earns nothing.
+// Takes up the last run's streaks if it can.
 pub fn Certifier.start(
   terms: Terms,
   piles: [Pile],
   history: History,
   now: Moment,
   boot: BootId?,
-) -> (Certifier, Lapse?) {
+) -> Certifier {
+  claim result.running_since == now
+
   // Nothing is carried over unless the machine is known not to have restarted.
   claim if boot is none or history.stop?.boot != boot {
-    every pile in result.0.yard.piles { pile.streak is none }
+    every pile in result.yard.piles { pile.streak is none }
   }
 
-  // The last run's open slot goes on as it was, and the stop counts as a pause.
+  // The last run's open slot goes on as it was.
   spec taken_up = history.stop?.resumed(terms, piles, now, boot)
-  claim if taken_up is some(saved) { result.0.yard == saved and result.1 == :absence }
+  claim if taken_up is some(saved) { result.yard == saved }
 
   // Otherwise, as after a crash, every streak starts again.
-  claim if taken_up is none {
-    result.1 is none and result.0.yard == Yard.new(terms, piles, now)
+  claim if taken_up is none { result.yard == Yard.new(terms, piles, now) }
+
+  claim result.held == history.certificates and result.turnings == history.turnings
+  claim identical(result.progress, history.progress)
+
+  Certifier {
+    yard: history.stop?.resumed(terms, piles, now, boot) else Yard.new(terms, piles, now),
+    held: history.certificates,
+    turnings: history.turnings,
+    progress: history.progress,
+    running_since: now,
   }
-
-  claim result.0.held == history.certificates and result.0.turnings == history.turnings
-  claim identical(result.0.progress, history.progress)
-
-  resumed = history.stop?.resumed(terms, piles, now, boot)
-  lapse: Lapse? = if resumed is none { none } else { :absence }
-  yard = resumed else Yard.new(terms, piles, now)
-  (
-    Certifier {
-      yard,
-      held: history.certificates,
-      turnings: history.turnings,
-      progress: history.progress,
-    },
-    lapse,
-  )
 }
 
 pub fn Certifier.accept(edit self, pile_index: Size, probe_index: Size, reading: Believable) {
@@ -83,11 +81,20 @@ pub fn Certifier.move_on(edit self, now: Moment, lapse: Lapse?, saved_at: Moment
 
   claim if result is none and lapse is not some(:clock_set_back) { @yard.piles == old @yard.piles }
 
-  // With no lapse, no credit is withheld.
+  // A slot that began before this run did gives no pile any credit.
+  claim @running_since == if lapse is some(:clock_set_back) { now } else { old @running_since }
+  claim if result is some(entry) and entry.finished.slot.start < old @running_since {
+    not entry.finished.slot.is_watched and every index, before in old @yard.piles {
+      entry.finished.piles[index].credit() <= before.credit()
+    }
+  }
+
+  // With no lapse, no other credit is withheld.
   claim if lapse is none {
     match result {
       none => @yard == old @yard
-      some(entry) => entry.finished.slot == old @yard.slot and @yard.slot.is_watched
+      some(entry) => entry.finished.slot == old @yard.slot
+        and @yard.slot.is_watched == (@yard.slot.start >= @running_since)
     }
   }
 
@@ -121,7 +128,9 @@ pub fn Certifier.move_on(edit self, now: Moment, lapse: Lapse?, saved_at: Moment
 
   slot = @yard.slot
   fallen = @turnings.filter(turning => turning.falls_in(slot, saved_at))
+  if lapse is some(:clock_set_back) { @running_since = now }
   finished = try advance(edit @yard, now, lapse, fallen)
+  if @yard.slot.start < @running_since { @yard.interrupt_slot() }
   @turnings.retain(turning => not turning.falls_in(slot, saved_at))
   @progress.add(finished)
   earned = certificates.due(finished, @held, @progress)

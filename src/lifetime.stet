@@ -31,7 +31,7 @@ pub type Event =
 pub fn record_after(first: Launch, events: [Event]) -> List<SlotEntry> {
   claim are_all_earned(result)
 
-  var (certifier, _) = Certifier.start(first.terms, first.piles, History {}, first.at, first.boot)
+  var certifier = Certifier.start(first.terms, first.piles, History {}, first.at, first.boot)
   var slots = List<SlotEntry>()
   for event in events {
     // Each live streak is a stretch of the slots so far, so a certificate that states it is earned.
@@ -96,10 +96,9 @@ fn relaunch(
     stop,
   }
 
-  (next, lapse) = Certifier.start(launch.terms, launch.piles, history, launch.at, launch.boot)
-  certifier = next
-  if lapse is none { return none }
-  look(edit certifier, launch.at, lapse, launch.at, slots)
+  certifier = Certifier.start(launch.terms, launch.piles, history, launch.at, launch.boot)
+  if certifier.yard.slot.is_watched { return none }  // It's a new slot, and not the last run's.
+  look(edit certifier, launch.at, none, launch.at, slots)
 }
 
 // Works out the stretches from the slots, as a start does.

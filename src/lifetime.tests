@@ -35,6 +35,17 @@ test "a certificate's stretch can span a restart, whose slot earns nothing" {
   expect stretches_of("north", slots).is_empty()
 }
 
+test "a slot that began during a stop earns nothing, though no lapse is reported" {
+  yard = Yard.new(usual, [Pile.new("south", ["core"])], noon)
+  history = History { stop: Stop { at: noon + 9m, boot: "b", yard } }
+  var certifier = Certifier.start(usual, yard.piles, history, noon + 15m, "b")
+  for now in [noon + each(10m, 15m), noon + 20m] {
+    expect certifier.move_on(now, none, now) is some(entry) and not entry.finished.slot.is_watched
+  }
+
+  expect certifier.yard.slot.is_watched
+}
+
 // What the probe `tail` answers before a slot's upset, and after it.
 table Answers   | early: Celsius? | late: Celsius? | is_hot: Bool {
   hot           | 70              | none           | true

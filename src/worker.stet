@@ -43,6 +43,11 @@ pub fn run(job: Job, writer: Writer, history: History) {
   // the next run would resume from it without the readings that this one has seen.
   claim before watch(_, _, _, _, _) { Writer.append returned _ }
 
+  // The run is dated by the clock, so the certifier knows which time was spent stopped.
+  claim before Certifier.start(_, _, _, started_at, _) {
+    last Vigil.look returned (seen, _) and seen == started_at
+  }
+
   // A write to a standard stream can block every task, for as long as its reader likes.
   claim never uses Log except [io.open_appender, web.send]
   claim never uses Stdout
@@ -50,10 +55,10 @@ pub fn run(job: Job, writer: Writer, history: History) {
   (_, recorded) = writer.append((turnings, at) => ([:start(Start { at })], copy turnings))
   var vigil = Vigil.new()
   now = vigil.look().0
-  var (certifier, lapse) = Certifier.start(job.terms, job.layout.piles, history, now, job.boot)
+  var certifier = Certifier.start(job.terms, job.layout.piles, history, now, job.boot)
   certifier.add_turnings(recorded)
   if history.stop is some(stop) { log_any_reboot(stop, job.boot) }
-  first = Round { end: now, lapse, logs_streaks: history.has_entries }
+  first = Round { end: now, lapse: none, logs_streaks: history.has_entries }
 
   queue.Queue<Report>.new(system.no_limit).with_handle(unsaved => {
     _ = tasks.all(
@@ -77,7 +82,7 @@ pub fn run(job: Job, writer: Writer, history: History) {
 }
 
 // `yard` is a copy of the certifier's, which says when a slot ends and who has yet to report in it.
-// Its streaks know nothing of turnings, and are never used.
+// Its streaks know nothing of turnings or of the stop, and are never used.
 fn watch(job: Job, take yard: Yard, edit vigil: Vigil, take round: Round, report: fn(Report)) {
   var failures = Failures()
 

@@ -104,6 +104,9 @@ pub fn Yard.accept(edit self, pile_index: Size, probe_index: Size, reading: Beli
   if probe.reading is none and @slot.contains(reading.at) { probe.reading = reading }
 }
 
+// Keeps the open slot from earning anything.
+pub fn Yard.interrupt_slot(edit self) { @slot.is_watched = false }
+
 // Like `advance`, when the worker hasn't been running until `now`.
 pub fn Yard.advance_after_absence(edit self, now: Moment, turnings: [Turning]) -> Finished? {
   claim (result is none) == (now < old @slot.end)
@@ -128,9 +131,9 @@ pub fn Yard.advance_after_absence(edit self, now: Moment, turnings: [Turning]) -
   claim every index, before in old @piles { @piles[index].credit() <= before.credit() }
   claim if @slot.is_watched { @slot.start == now }
 
-  @slot.is_watched = false
+  @interrupt_slot()
   finished = @advance(now, turnings)
-  if @slot.start < now { @slot.is_watched = false }
+  if @slot.start < now { @interrupt_slot() }
   finished
 }
 
