@@ -1,4 +1,4 @@
-import ./model { Phase, PlayedSlot, Upset, first_stretch, milestones }
+import ./model { Lateness, Phase, PlayedSlot, Upset, first_stretch, is_in_stretch, milestones }
 
 const noon = Moment.from_seconds(1_800_014_400)
 const usual = Terms { minimum: 55, required: 20m, slot_length: 10m }
@@ -182,17 +182,60 @@ test "a turning from before the worker started costs no slot" {
   expect credits_of(0, north_turned(noon) + hot_slot(noon)) == [0]
 }
 
+fn north_turned_late(at: Moment, entered_at: Moment) -> List<Event> {
+  [:turning(Turning { pile: "north", at, entered_at })]
+}
+
+test "a turning that's entered late costs a streak and the open slot only if that began by then" {
+  (at, expected) = each(
+    (noon - 1h, [10, 20, 30, 40]),
+    (noon - 1ms, [10, 20, 30, 40]),
+    (noon, [10, 20, 0, 10]),
+    (noon + 20m - 1ms, [10, 20, 0, 10]),
+    (noon + 25m, [10, 20, 0, 10]),
+  )
+
+  events = hot_slot(noon)
+    + hot_slot(noon + 10m)
+    + north_turned_late(at, noon + 25m)
+    + hot_slot(noon + 20m)
+    + hot_slot(noon + 30m)
+  expect credits_of(0, events) == expected and credits_of(1, events) == [10, 20, 30, 40]
+}
+
+test "with no streak, it costs the open slot only if it's dated in it" {
+  expect credits_of(0, north_turned_late(noon - 1ms, noon + 1m) + hot_slot(noon)) == [10]
+  expect credits_of(0, north_turned_late(noon, noon + 1m) + hot_slot(noon)) == [0]
+}
+
 type FewTurns = Int where 0 <= it <= 3
 
 test "with turnings too, a certificate has just the times that the model gives" (
   phases: List<Phase>,
   turns: FewTurns,
 ) {
+  compare_with_model(phases.map(phase => (phase, none)), turns)
+}
+
+test "so it has when some are entered late" (steps: List<(Phase, Lateness?)>, turns: FewTurns) {
+  compare_with_model(steps, turns)
+}
+
+// A step's lateness is that of a turning that's entered in its slot, if the phase has none.
+fn compare_with_model(steps: [(Phase, Lateness?)], turns: FewTurns) {
   terms = Terms { ..usual, turns }
   var events = List<Event>(), north = List<PlayedSlot>(), start = noon, boot = "b"
-  for phase in phases {
-    turned_at = if phase.is_turned { some(start + 1m) } else { none }
-    if turned_at is some(at) { events.append(north_turned(at)) }
+  for (phase, lateness) in steps {
+    var turned_at: Moment? = none
+    if phase.is_turned {
+      turned_at = start + 1m
+      events.append(north_turned(start + 1m))
+    } else if lateness.map(halves => start - 5m * halves) is some(at)
+        and not is_in_stretch(at, milestones(north, 2, 10m, turns)) {
+      turned_at = at
+      events.append(north_turned_late(at, start + 1m))
+    }
+
     north.push(PlayedSlot { start, is_hot: phase.is_hot, upset: phase.upset, turned_at })
     start = play(
       edit events,

@@ -1,4 +1,4 @@
-// A plain reading of SPEC.md, NOTES.md and the ticket for turnings, which shares no code with the
+// A plain reading of SPEC.md, NOTES.md and the tickets for turnings, which shares no code with the
 // program.
 
 // What happens to the worker partway through a slot. Two cases do nothing, so that streaks grow.
@@ -20,7 +20,8 @@ pub fn Upset.ends_slot(self) -> Bool { self is :crash | :reboot }
 
 pub type Length = within_slot | into_next_slot | past_next_slot
 
-// One slot as one pile went through it.
+// One slot as one pile went through it. `turned_at` is the time of a turning that was recorded
+// during it, which is before its start if that was entered late.
 pub data PlayedSlot { start: Moment, is_hot: Bool, upset: Upset, turned_at: Moment? = none }
 
 // Returns the times that the pile's certificate gives, or as many as it has so far: a stretch's
@@ -51,18 +52,33 @@ pub fn first_stretch(
   earliest: Int = 0,
 ) -> (Moment, Moment)? {
   for last in earliest..slots.size {
-    // Looks back from the last slot, for as long as nothing breaks the stretch.
-    var watched_count = 0
-    for first in reverse 0..=last {
-      slot = slots[first]
-      if not slot.is_hot or slot.upset.ends_slot() or slot.upset.length == :past_next_slot { break }
-      if slot.turned_at is not none { break }
-      if is_watched(slots, first) { watched_count += 1 }
-      if watched_count == needed { return (slot.start, slots[last].start + slot_length) }
-    }
+    earning = streak_after(slots[..last + 1])
+    if earning.size >= needed { return (earning[0], slots[last].start + slot_length) }
   }
 
   none
+}
+
+// Returns the start of each slot that has earned credit in the streak that these slots leave.
+fn streak_after(slots: [PlayedSlot]) -> List<Moment> {
+  var earning = List<Moment>()
+  for index, slot in slots {
+    if slots.get(index - 1)?.upset.length == :past_next_slot { earning.clear() }
+    began = earning.first() else slot.start
+    is_turned = slot.turned_at is some(at) and began <= at
+    if not slot.is_hot or slot.upset.ends_slot() or is_turned {
+      earning.clear()
+    } else if is_watched(slots, index) {
+      earning.push(slot.start)
+    }
+  }
+
+  earning
+}
+
+// Says whether a turning at this time would lie inside one of the stretches among the milestones.
+pub fn is_in_stretch(at: Moment, times: [Moment]) -> Bool {
+  times.chunks(3).any(stretch => stretch[0] <= at < stretch[1])
 }
 
 fn is_watched(slots: [PlayedSlot], index: Int) -> Bool {
@@ -86,3 +102,6 @@ pub table Phase       | is_hot: Bool | is_turned: Bool | upset: Upset {
   stopped             | true         | false           | :stop_past_end
   rebooted            | true         | false           | :reboot
 }
+
+// How long before the start of the slot in which it's entered a turning was made, in half slots.
+pub type Lateness = Int where 0 <= it <= 9

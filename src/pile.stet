@@ -24,7 +24,11 @@ pub fn Pile.credit(self) -> Duration { @streak?.credit else 0s }
 
 // Returns the credit that's left by these turnings, which are since the pile's last slot.
 pub fn Pile.credit_after(self, turnings: [Turning]) -> Duration {
-  if turnings.any(turning => turning.pile == @name) { 0s } else { @credit() }
+  if turnings.any(turning => @loses_streak_to(turning)) { 0s } else { @credit() }
+}
+
+fn Pile.loses_streak_to(self, turning: Turning) -> Bool {
+  turning.pile == @name and @streak is some(streak) and turning.is_since(streak.since)
 }
 
 pub fn Probe.is_hot(self, minimum: Celsius) -> Bool {
@@ -66,9 +70,12 @@ pub spec fn is_judged(
   if not is_all_hot(before, minimum) { return after.streak is none }
 
   // So does the pile's own turning, and its slot earns nothing. But one from before the slot, when
-  // no worker was running, doesn't keep a streak from beginning.
+  // no worker was running, doesn't keep a streak from beginning. And one that was entered late
+  // spares a streak that began after it.
   is_turned = any turning in turnings {
-    turning.pile == before.name and (turning.at >= slot.start or before.streak is not none)
+    is_in_streak =
+      before.streak is some(streak) and (turning.entered_at is none or streak.since <= turning.at)
+    turning.pile == before.name and (turning.at >= slot.start or is_in_streak)
   }
 
   if is_turned { return after.streak is none }
@@ -91,7 +98,7 @@ pub fn Pile.judged(self, slot: Slot, minimum: Celsius, turnings: [Turning]) -> P
 
   is_hot = not @probes.is_empty() and @probes.all(probe => probe.is_hot(minimum))
   is_turned = turnings.any(turning => {
-    turning.pile == @name and (turning.at >= slot.start or @streak is not none)
+    (turning.pile == @name and turning.at >= slot.start) or @loses_streak_to(turning)
   })
 
   if is_turned or not is_hot { return Pile { ..self, streak: none } }

@@ -92,12 +92,15 @@ fn Progress.add_stretches(edit self, finished: Finished) {
   }
 }
 
-// Follows the latest stretch with the first of these turnings that's the pile's, if it needs one.
+// Follows the latest stretch with the first of these turnings that's the pile's and comes after
+// it, if it needs one.
 pub fn Stretches.turn(edit self, pile_name: Str, turnings: [Turning]) {
   claim is_after_turnings(self, old self, pile_name, turnings)
 
   stretch = @unturned else return
-  turning = turnings.first_where(turning => turning.pile == pile_name) else return
+  turning = turnings.first_where(
+    turning => turning.pile == pile_name and turning.is_since(stretch.to)
+  ) else return
   @turned.push(TurnedStretch { stretch, turned_at: turning.at })
   @unturned = none
 }
@@ -133,8 +136,8 @@ spec fn is_after_slot(
   finished: Finished,
 ) -> Bool {
   // Only the pile's own turning follows a stretch, and several count as one.
-  first = finished.turnings.first_where(turning => turning.pile == course.pile)
-  is_turned = before.unturned is not none and first is not none
+  first = first_after(before.unturned, course.pile, finished.turnings)
+  is_turned = first is not none
   turned = if before.unturned is some(stretch) and first is some(turning) {
     before.turned + [TurnedStretch { stretch, turned_at: turning.at }]
   } else {
@@ -150,14 +153,21 @@ spec fn is_after_slot(
     }
 }
 
+// A turning that was entered late follows only a stretch that had ended by its time.
+spec fn first_after(unturned: Stretch?, pile_name: Str, turnings: [Turning]) -> Turning? {
+  stretch = try unturned
+  turnings.first_where(turning => {
+    turning.pile == pile_name and (turning.entered_at is none or stretch.to <= turning.at)
+  })
+}
+
 spec fn is_after_turnings(
   after: Stretches,
   before: Stretches,
   pile_name: Str,
   turnings: [Turning],
 ) -> Bool {
-  if before.unturned is some(stretch)
-      and turnings.first_where(turning => turning.pile == pile_name) is some(first) {
+  if before.unturned is some(stretch) and first_after(stretch, pile_name, turnings) is some(first) {
     after.unturned is none
       and after.turned == before.turned + [TurnedStretch { stretch, turned_at: first.at }]
   } else {

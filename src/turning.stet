@@ -3,7 +3,18 @@ import json { Json }
 import ./terms { Slot }
 import ./vigil
 
-pub data Turning is Json { pile: Text, at: Moment }
+// `entered_at` is for one that was entered late, with its time given. What that one came before and
+// after goes by its date. Any other comes after all that's on record, whatever the clock said.
+pub data Turning { pile: Text, at: Moment, entered_at: Moment? = none }
+
+pub Turning is Json { omits_defaults = true }
+
+// Says whether the pile was turned at `moment` or later, given that `moment` is already on record.
+pub fn Turning.is_since(self, moment: Moment) -> Bool {
+  claim result == (@entered_at is none or @at >= moment)
+
+  @entered_at is none or @at >= moment
+}
 
 // Says whether a turning that's in no earlier slot falls in this one, which is being saved. One
 // that's dated after the save was made before the clock was set back, and can't wait for its date.
