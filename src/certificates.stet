@@ -3,7 +3,7 @@ import json { Json }
 import printf
 import time
 import ./pile { Pile, has_probes }
-import ./progress { Progress, TurnedStretch }
+import ./progress { Progress, Stretch, Stretches, TurnedStretch }
 import ./terms { Terms, hours_text, seconds_text }
 import ./yard { Finished }
 
@@ -20,6 +20,10 @@ pub data Certificate {
 }
 
 pub Certificate is Json { omits_defaults = true }
+
+pub fn Certificate.stretches(self) -> Stretches {
+  Stretches { turned: @earlier, unturned: Stretch { from: @from, to: @to, credit: @credit } }
+}
 
 // Says whether the certificate is for this pile, with just these probes, under these terms.
 pub spec fn is_for(certificate: Certificate, pile: Pile, terms: Terms) -> Bool {

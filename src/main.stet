@@ -6,8 +6,10 @@ import printf
 import settings
 import sockets
 import system
+import time
 import tls
 import ./boot
+import ./late_entry { UnusableTime }
 import ./layout { Layout, Listing }
 import ./open_files
 import ./output { Outbox }
@@ -27,7 +29,7 @@ const closed_output: u8 = 141
 // Polls compost thermometers, and certifies the piles that stay hot for long enough.
 type Command =
   | run(Run)           // poll the probes until stopped
-  | turned(Turned)     // record that a pile is being turned now
+  | turned(Turned)     // record that a pile is being turned now, or was earlier
   | certified(Report)  // list the certificates in a record
   | status(Report)     // show how far each pile has come
 
@@ -56,11 +58,13 @@ Run is cli.Cli {
 data Turned {
   record: cli.File,  // the folder that has the record
   pile: Text,        // the pile's name
+  at: Text?,         // when it was turned, such as 2026-11-02T08:35:00Z (default: now)
 }
 
 Turned is cli.Cli {
   record as "--record FOLDER"
   pile as "--pile NAME"
+  at as "--at TIME"
 }
 
 data Report {
@@ -133,8 +137,22 @@ fn record_turning(options: Turned) -> u8 {
   // Nobody is told that a turning is recorded until it's safely on the disk.
   claim before Console.print(_) { io.Appender.sync returned _ }
 
+  folder = options.record.path()
+  is_recorded = match options.at {
+    none => record.add_turning(folder, options.pile)
+    some(text) => {
+      at = time.parse(text) else return refuse_time(
+        "must be a date and a time that ends in Z or an offset, such as 2026-11-02T09:35:00+01:00"
+      )
+
+      record.add_late_turning(folder, options.pile, at.round_down(1ms)) catch UnusableTime(why) {
+        return refuse_time("{why}")
+      }
+    }
+  }
+
   name = printf.replace_control_chars(options.pile)
-  if not record.add_turning(options.record.path(), options.pile) {
+  if not is_recorded {
     return io.report(
       2,
       "windrow: {system.unquoted_line(name)} isn't in the record's last finished slot",
@@ -144,6 +162,8 @@ fn record_turning(options: Turned) -> u8 {
   Console.print("{name}: turning recorded")
   0
 }
+
+fn refuse_time(why: LogLine) -> u8 { cli.report(cli.invalid("windrow", "--at: {why}")) }
 
 fn list_certified(options: Report) -> u8 {
   for certificate in record.read(options.record.path()).certificates {

@@ -1565,3 +1565,111 @@ test "a certified pile isn't called ready to turn, even once its first stretch i
     expect standings() == ["north: certified", "south: stretch 1 of 2 done, ready to turn"]
   })
 }
+
+fn turn_pile_at(name: Str, at: Str) {
+  expect run_command("turned --record yard --pile {name} --at {at}")
+    == CommandResult { stdout: "{name}: turning recorded\n" }
+}
+
+// Returns why the time is refused, and checks that nothing is written.
+fn refusal_of_time(name: Str, at: Str) -> Text {
+  saved = read_file("yard/record.jsonl")
+  message = refusal("turned --record yard --pile {name} --at {at}")
+  expect read_file("yard/record.jsonl") == saved and message.contains("--at: ")
+  message
+}
+
+// The clock shows 2026-11-03T07:00:00Z, which is the morning after the record's last slot.
+fn with_reheated_yard(scene: fn()) {
+  with_yard(() => {
+    move_clock(Moment.from_seconds(1_793_689_200) - Clock.now())
+    write_file("yard/record.jsonl", old_records.reheated.join("\n"))
+    scene()
+  })
+}
+
+test "a turning that's entered late keeps just a streak that began after it" with scenarios {
+  with_reheated_yard(() => {
+    turn_pile_at("north", "2026-11-02T09:35:00+01:00")
+    turn_pile_at("south", "2026-11-02T08:45:30.250Z")
+    turn_pile_at("east", "2026-11-02T08:40:00Z")
+    expect refusal_of_time("west", "2099-11-02T08:35:00Z").contains("in the future")
+    expect refusal_of_time("west", "2026-11-02T08:35:00").contains("Z or an offset")
+    power_loss()
+    expected = """
+      as of 2026-11-02T09:00:00.000Z
+      north: stretch 2 of 2, 0.3333 of 0.5 h
+      south: stretch 2 of 2, 0 of 0.5 h
+      east: stretch 1 of 2, 0 of 0.5 h
+      west: stretch 1 of 2 done, ready to turn
+
+      """
+    expect run_command("status --record yard") == CommandResult { stdout: expected }
+    turn_pile("north")
+    expect run_command("status --record yard")
+      == CommandResult { stdout: expected.replace("0.3333", "0") }
+  })
+}
+
+test "a time that can't be read or has yet to come is refused, and so is an unknown pile"
+    with scenarios {
+  with_reheated_yard(() => {
+    for at in ["''", "now", "2026-11-02", "2026-02-30T08:35:00Z", "0000-01-01T00:00:00+01:00"] {
+      expect refusal_of_time("west", at).contains("must be a date and a time")
+    }
+
+    for at in ["2026-11-03T07:00:01Z", "2026-11-03T06:30:00-01:00"] {
+      expect refusal_of_time("west", at).contains("in the future")
+    }
+
+    expect refusal("turned --record yard --pile gone --at 2026-11-02T08:35:00Z").contains("gone")
+    expect read_file("yard/record.jsonl") == old_records.reheated.join("\n")
+    expect run_command("turned --record yrad --pile west --at 2026-11-02T08:35:00Z").exit_code == 1
+    turn_pile_at("west", "2026-11-03T08:00:00+01:00")
+  })
+}
+
+test "a time is refused inside a finished stretch, and follows it only from its end"
+    with scenarios {
+  with_reheated_yard(() => {
+    for at in ["2026-11-02T08:00:00Z", "2026-11-02T08:29:59.9999Z"] {
+      expect refusal_of_time("south", at)
+        .contains("stretch from 2026-11-02T08:00:00.000Z to 2026-11-02T08:30:00.000Z")
+    }
+
+    // South's streak began after these, but it has already made a stretch.
+    turn_pile_at("south", "2026-11-02T07:59:59.999Z")
+    turn_pile_at("south", "0000-01-01T00:00:00Z")
+    turn_pile_at("west", "2026-11-02T08:30:00Z")
+    turn_pile_at("east", "2026-11-02T08:15:00Z")
+    expect standings()[1..] == [
+      "south: stretch 1 of 2 done, ready to turn",
+      "east: stretch 1 of 2, 0.3333 of 0.5 h",
+      "west: stretch 2 of 2, 0.3333 of 0.5 h",
+    ]
+  })
+}
+
+test "a kept streak that has the hours finishes its stretch with the open slot, if that's hot"
+    with scenarios {
+  with_yard(() => {
+    began = Clock.now().round_down(1ms)
+    (is_hot, is_stopped) = (each(true, false), each(false, true))
+    cycle = [reads("60"), reads("60"), reads("60"), reads("20"), reads("60"), reads("60")]
+    Peers.script(
+      "tail",
+      cycle + [reads("60"), reads("60"), reads(if is_hot { "60" } else { "20" })],
+    )
+    var process = start_command(once_turned)
+    wait(500s)
+    if is_stopped { stop(process) }
+    turn_pile_at("north", "{began + 200s}")
+    expect standings()[0] == "north: stretch 2 of 2, 0.0666 of 0.05 h"
+    if is_stopped { process = start_command(once_turned) }
+    expect_north_in(if is_hot { 40s } else { 220s }, process)
+    last = if is_hot { "from 240 to 540" } else { "from 540 to 720" }
+    expect in_seconds(process.stdout(), began).contains("from 0 to 180, turned 200, {last}, read")
+    expect process.stdout().contains("turned {began + 200s}, ")
+    expect run_command("certified --record yard").stdout == process.stdout()
+  })
+}

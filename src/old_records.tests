@@ -51,3 +51,16 @@ pub const stricter_terms: List<Text> = [
   `{"type":"slot","finished":{"terms":{"minimum":60,"required":3600,"slot_length":600},"slot":{"start":"2027-01-04T09:20:00Z","end":"2027-01-04T09:30:00Z","is_watched":true},"piles":[{"name":"east","probes":[{"name":"core","reading":{"celsius":62,"at":"2027-01-04T09:20:00Z"}}],"streak":{"since":"2027-01-04T09:00:00Z","credit":1800}},{"name":"a\nb","probes":[{"name":"core","reading":{"celsius":60,"at":"2027-01-04T09:20:00Z"}}],"streak":{"since":"2027-01-04T09:20:00Z","credit":600}}]},"certificates":[]}`,
   `{"type":"slot","fini`,
 ]
+
+// North, south and west have a stretch from 8:00 to 8:30. South has stayed hot since, and the other
+// three have streaks from 8:40.
+pub const reheated: List<Text> = [
+  `{"type":"start","at":"2026-11-02T08:00:00Z"}`,
+  `{"type":"slot","finished":{"terms":{"minimum":55,"required":1800,"slot_length":600,"turns":1},"slot":{"start":"2026-11-02T08:00:00Z","end":"2026-11-02T08:10:00Z","is_watched":true},"piles":[{"name":"north","probes":[{"name":"core","reading":{"celsius":61,"at":"2026-11-02T08:00:00Z"}}],"streak":{"since":"2026-11-02T08:00:00Z","credit":600}},{"name":"south","probes":[{"name":"core","reading":{"celsius":63,"at":"2026-11-02T08:00:00Z"}}],"streak":{"since":"2026-11-02T08:00:00Z","credit":600}},{"name":"east","probes":[{"name":"core","reading":{"celsius":40,"at":"2026-11-02T08:00:00Z"}}]},{"name":"west","probes":[{"name":"core","reading":{"celsius":60,"at":"2026-11-02T08:00:00Z"}}],"streak":{"since":"2026-11-02T08:00:00Z","credit":600}}]},"certificates":[]}`,
+  `{"type":"slot","finished":{"terms":{"minimum":55,"required":1800,"slot_length":600,"turns":1},"slot":{"start":"2026-11-02T08:10:00Z","end":"2026-11-02T08:20:00Z","is_watched":true},"piles":[{"name":"north","probes":[{"name":"core","reading":{"celsius":62,"at":"2026-11-02T08:10:00Z"}}],"streak":{"since":"2026-11-02T08:00:00Z","credit":1200}},{"name":"south","probes":[{"name":"core","reading":{"celsius":63,"at":"2026-11-02T08:10:00Z"}}],"streak":{"since":"2026-11-02T08:00:00Z","credit":1200}},{"name":"east","probes":[{"name":"core","reading":{"celsius":44,"at":"2026-11-02T08:10:00Z"}}]},{"name":"west","probes":[{"name":"core","reading":{"celsius":60,"at":"2026-11-02T08:10:00Z"}}],"streak":{"since":"2026-11-02T08:00:00Z","credit":1200}}]},"certificates":[]}`,
+  `{"type":"slot","finished":{"terms":{"minimum":55,"required":1800,"slot_length":600,"turns":1},"slot":{"start":"2026-11-02T08:20:00Z","end":"2026-11-02T08:30:00Z","is_watched":true},"piles":[{"name":"north","probes":[{"name":"core","reading":{"celsius":62,"at":"2026-11-02T08:20:00Z"}}],"streak":{"since":"2026-11-02T08:00:00Z","credit":1800}},{"name":"south","probes":[{"name":"core","reading":{"celsius":64,"at":"2026-11-02T08:20:00Z"}}],"streak":{"since":"2026-11-02T08:00:00Z","credit":1800}},{"name":"east","probes":[{"name":"core","reading":{"celsius":48,"at":"2026-11-02T08:20:00Z"}}]},{"name":"west","probes":[{"name":"core","reading":{"celsius":61,"at":"2026-11-02T08:20:00Z"}}],"streak":{"since":"2026-11-02T08:00:00Z","credit":1800}}]},"certificates":[]}`,
+  `{"type":"slot","finished":{"terms":{"minimum":55,"required":1800,"slot_length":600,"turns":1},"slot":{"start":"2026-11-02T08:30:00Z","end":"2026-11-02T08:40:00Z","is_watched":true},"piles":[{"name":"north","probes":[{"name":"core","reading":{"celsius":38,"at":"2026-11-02T08:30:00Z"}}]},{"name":"south","probes":[{"name":"core","reading":{"celsius":64,"at":"2026-11-02T08:30:00Z"}}],"streak":{"since":"2026-11-02T08:00:00Z","credit":2400}},{"name":"east","probes":[{"name":"core","reading":{"celsius":52,"at":"2026-11-02T08:30:00Z"}}]},{"name":"west","probes":[{"name":"core","reading":{"celsius":35,"at":"2026-11-02T08:30:00Z"}}]}]},"certificates":[]}`,
+  `{"type":"slot","finished":{"terms":{"minimum":55,"required":1800,"slot_length":600,"turns":1},"slot":{"start":"2026-11-02T08:40:00Z","end":"2026-11-02T08:50:00Z","is_watched":true},"piles":[{"name":"north","probes":[{"name":"core","reading":{"celsius":56,"at":"2026-11-02T08:40:00Z"}}],"streak":{"since":"2026-11-02T08:40:00Z","credit":600}},{"name":"south","probes":[{"name":"core","reading":{"celsius":58,"at":"2026-11-02T08:40:00Z"}}],"streak":{"since":"2026-11-02T08:00:00Z","credit":3000}},{"name":"east","probes":[{"name":"core","reading":{"celsius":56,"at":"2026-11-02T08:40:00Z"}}],"streak":{"since":"2026-11-02T08:40:00Z","credit":600}},{"name":"west","probes":[{"name":"core","reading":{"celsius":57,"at":"2026-11-02T08:40:00Z"}}],"streak":{"since":"2026-11-02T08:40:00Z","credit":600}}]},"certificates":[]}`,
+  `{"type":"slot","finished":{"terms":{"minimum":55,"required":1800,"slot_length":600,"turns":1},"slot":{"start":"2026-11-02T08:50:00Z","end":"2026-11-02T09:00:00Z","is_watched":true},"piles":[{"name":"north","probes":[{"name":"core","reading":{"celsius":59,"at":"2026-11-02T08:50:00Z"}}],"streak":{"since":"2026-11-02T08:40:00Z","credit":1200}},{"name":"south","probes":[{"name":"core","reading":{"celsius":60,"at":"2026-11-02T08:50:00Z"}}],"streak":{"since":"2026-11-02T08:00:00Z","credit":3600}},{"name":"east","probes":[{"name":"core","reading":{"celsius":58,"at":"2026-11-02T08:50:00Z"}}],"streak":{"since":"2026-11-02T08:40:00Z","credit":1200}},{"name":"west","probes":[{"name":"core","reading":{"celsius":58,"at":"2026-11-02T08:50:00Z"}}],"streak":{"since":"2026-11-02T08:40:00Z","credit":1200}}]},"certificates":[]}`,
+  "",
+]

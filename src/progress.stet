@@ -18,6 +18,12 @@ pub data TurnedStretch is Json { stretch: Stretch, turned_at: Moment }
 // A pile's finished stretches. Its last one is never here, since that's a certificate.
 pub data Stretches { turned: List<TurnedStretch> = [], unturned: Stretch? = none }
 
+// Returns the stretch that includes this moment. Like a slot, one doesn't include its end.
+pub fn Stretches.around(self, moment: Moment) -> Stretch? {
+  if @unturned is some(stretch) and stretch.from <= moment < stretch.to { return stretch }
+  @turned.first_where(each => each.stretch.from <= moment < each.stretch.to)?.stretch
+}
+
 // What has to be the same for stretches to add up.
 pub data Course { pile: Text, probes: List<Text>, terms: Terms }
 

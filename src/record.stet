@@ -7,6 +7,7 @@ import io
 import json { Json }
 import tasks
 import ./certificates { Certificate }
+import ./late_entry
 import ./pile { Pile }
 import ./progress { Progress }
 import ./turning { Turning }
@@ -39,6 +40,10 @@ pub data History {
   // The last line but for turnings, if that's a stop. After a crash there's none, since a cold
   // reading may be lost. It has only the streaks whose slots are all in the record.
   stop: Stop? = none,
+}
+
+fn History.has_pile(self, name: Str) -> Bool {
+  @last_slot is some(last) and last.piles.any(pile => pile.name == name)
 }
 
 fn file_in(folder: Path) -> Path { "{folder}/record.jsonl" }
@@ -113,8 +118,7 @@ pub fn add_turning(folder: Path, pile_name: Str) -> Bool {
   writer = Writer { path, file: io.open(path) }
 
   // A long record takes seconds to read, so it isn't locked yet, or the worker would have to wait.
-  last = history_in(writer.file.reader()).last_slot else return false
-  if not last.piles.any(pile => pile.name == pile_name) { return false }
+  if not history_in(writer.file.reader()).has_pile(pile_name) { return false }
 
   writer.check_name()
   turn = io.open_appender(path, wait: save_limit)
@@ -122,13 +126,46 @@ pub fn add_turning(folder: Path, pile_name: Str) -> Bool {
   true
 }
 
+// Like `add_turning`, for a pile that was turned at `at`. Fails, and writes nothing, if that time
+// can't be used.
+pub fn add_late_turning(folder: Path, pile_name: Str, at: Moment) -> Bool {
+  claim before Writer.finish(_, _, entries) {
+    last late_entry.turning_at returned turning and entries == [Entry.turning(turning)]
+  }
+
+  path = file_in(folder)
+  writer = Writer { path, file: io.open(path) }
+
+  // This is where the record ends between two saves. Up to there, it's read without the lock.
+  writer.file.lock(wait: save_limit, shared: true)
+  size = writer.file.size()
+  writer.file.unlock()
+  var replay = Replay {}
+  replay.read_on(writer.file.reader(max_bytes: size))
+  if not replay.history.has_pile(pile_name) { return false }
+
+  // The worker may have finished a stretch around that time meanwhile.
+  writer.check_name()
+  turn = io.open_appender(path, wait: save_limit)
+  if turn.size < size { fail Lost {} }
+  if turn.size > size {
+    replay.read_on(turn.file.reader(at: if is_torn(turn.file, size) { size + 1 } else { size }))
+  }
+
+  turning = late_entry.turning_at(at, pile_name, Clock.now().round_down(1ms), replay.history)
+  _ = writer.finish(turn, [:turning(turning)])
+  true
+}
+
+// A crash can leave part of a line, which the next save begins by ending.
+fn is_torn(file: io.File, size: Size) -> Bool {
+  size > 0 and file.read_exact(size - 1, 1)?.first() != '\n'
+}
+
 fn Writer.finish(self, take turn: io.Appender, entries: [Entry]) -> io.Bookmark {
   if not entries.is_empty() {
     lines = entries.map(entry => json.encode(entry) + "\n").join("")
-
-    // A crash can leave part of a line.
-    is_torn = turn.size > 0 and turn.file.read_exact(turn.size - 1, 1)?.first() != '\n'
-    turn.add(if is_torn { "\n{lines}" } else { lines })
+    turn.add(if is_torn(turn.file, turn.size) { "\n{lines}" } else { lines })
     turn.sync()
   }
 
@@ -166,39 +203,44 @@ fn span_until(moment: Moment, take latest: Span?) -> Span {
 
 fn Span.start_for(self, pile: Pile) -> Moment { @restarts.get(pile.name) else @from }
 
-// Part of a line is reported and skipped, and stays in the file.
 fn history_in(take reader: io.Reader) -> History {
-  var history = History {}, line_number = 0
-  var latest: Span? = none
+  var replay = Replay {}
+  replay.read_on(reader)
+  replay.history
+}
+
+// What the lines that have been read so far add up to.
+data Replay { history: History = History {}, line_count: Int = 0, latest: Span? = none }
+
+// Part of a line is reported and skipped, and stays in the file.
+fn Replay.read_on(edit self, take reader: io.Reader) {
   reader.each_line(line => {
-    line_number += 1
-    earlier_stop = history.stop.take()
+    @line_count += 1
+    earlier_stop = @history.stop.take()
     entry = json.decode_saved<Entry>(line) catch _ {
-      Log.line("line {line_number} of the record is damaged, and is skipped")
-      if is_cut_off_turning(line) { history.stop = earlier_stop }
+      Log.line("line {@line_count} of the record is damaged, and is skipped")
+      if is_cut_off_turning(line) { @history.stop = earlier_stop }
       return
     }
 
-    history.has_entries = true
+    @history.has_entries = true
     match take entry {
       :start(_) => {}
       :slot(saved) => {
-        history.certificates.extend(saved.certificates)
-        span = span_until(saved.finished.slot.start, latest.take())
-        latest = history.add_slot(take saved.finished, span)
+        @history.certificates.extend(saved.certificates)
+        span = span_until(saved.finished.slot.start, @latest.take())
+        @latest = @history.add_slot(take saved.finished, span)
       }
       :stop(stop) => {
-        span = span_until(stop.yard.slot.start, latest)
-        history.stop = stop.without_streaks_before(pile => span.start_for(pile))
+        span = span_until(stop.yard.slot.start, @latest)
+        @history.stop = stop.without_streaks_before(pile => span.start_for(pile))
       }
       :turning(turning) => {
-        history.turnings.push(turning)
-        history.stop = earlier_stop
+        @history.turnings.push(turning)
+        @history.stop = earlier_stop
       }
     }
   })
-
-  history
 }
 
 // A `turned` that died as it wrote has reported nothing, and hides no run of the worker.
