@@ -63,7 +63,8 @@
 - Without `--at`, a turning's time is when `turned` gets to write it. If any turning is over 2 s ahead
   of the clock when a slot is saved, the clock has been set back, and the turning falls in that slot.
 - Of several turnings between two stretches, a certificate gives the one that was recorded first,
-  whatever their dates. A recorded turning can't be undone.
+  whatever their dates. If that one's line is lost, another can't take its place if it's dated no
+  later, and was entered before the first one's slot was saved. A recorded turning can't be undone.
 - If the clock has been set back, a certificate prints each time as the clock gave it, so they can be
   out of order. The record's order says what came first, except that a TIME goes by its date.
 - `turned` and the worker take turns at the record. If either is kept waiting for a minute, its save

@@ -22,9 +22,15 @@ pub fn turning_at(at: Moment, pile: Str, now: Moment, history: History) -> Turni
     result.pile == pile and result.at == at and result.entered_at == now
   }
 
+  // It only gives way to a turning that can follow any stretch that it could.
+  claim if succeeds {
+    result.is_extra == any other in history.turnings { other.pile == pile and other.at >= at }
+  }
+
   if at > now { fail UnusableTime.in_future }
   if stretch_around(at, pile, history) is some(stretch) { fail UnusableTime.in_stretch(stretch) }
-  Turning { pile, at, entered_at: now }
+  is_extra = history.turnings.any(other => other.pile == pile and other.at >= at)
+  Turning { pile, at, is_extra, entered_at: now }
 }
 
 // Any terms count, since the pile may go back to them. A certificate's stretches are looked at too,

@@ -1673,3 +1673,22 @@ test "a kept streak that has the hours finishes its stretch with the open slot, 
     expect run_command("certified --record yard").stdout == process.stdout()
   })
 }
+
+test "a certificate gives the turning that was recorded first, whichever slots they fall in"
+    with scenarios {
+  with_yard(() => {
+    began = Clock.now().round_down(1ms)
+    finish_first_stretch()
+    wait(1h)
+
+    // The stop left a slot open until 300 s. A later turning has to wait for the one after it.
+    (first, second) = each((200s, 190s), (200s, 1000s), (1000s, 200s), (3850s, 200s))
+    if first == 3850s { turn_pile("north") } else { turn_pile_at("north", "{began + first}") }
+    turn_pile_at("north", "{began + second}")
+    expect standings()[0] == "north: stretch 2 of 2, 0 of 0.05 h"
+    wait(1s)
+    process = start_command(once_turned)
+    expect_north_in(3m, process)
+    expect in_seconds(process.stdout(), began).contains("to 180, turned {first.seconds()}, from")
+  })
+}

@@ -105,7 +105,7 @@ pub fn Stretches.turn(edit self, pile_name: Str, turnings: [Turning]) {
 
   stretch = @unturned else return
   turning = turnings.first_where(
-    turning => turning.pile == pile_name and turning.is_since(stretch.to)
+    turning => turning.pile == pile_name and turning.is_since(stretch.to) and not turning.is_extra
   ) else return
   @turned.push(TurnedStretch { stretch, turned_at: turning.at })
   @unturned = none
@@ -163,7 +163,9 @@ spec fn is_after_slot(
 spec fn first_after(unturned: Stretch?, pile_name: Str, turnings: [Turning]) -> Turning? {
   stretch = try unturned
   turnings.first_where(turning => {
-    turning.pile == pile_name and (turning.entered_at is none or stretch.to <= turning.at)
+    turning.pile == pile_name
+      and (turning.entered_at is none or stretch.to <= turning.at)
+      and not turning.is_extra
   })
 }
 

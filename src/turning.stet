@@ -5,7 +5,10 @@ import ./vigil
 
 // `entered_at` is for one that was entered late, with its time given. What that one came before and
 // after goes by its date. Any other comes after all that's on record, whatever the clock said.
-pub data Turning { pile: Text, at: Moment, entered_at: Moment? = none }
+//
+// A late one `is_extra` if the pile had a turning with no earlier date that was still waiting for
+// its slot. A certificate has to give that one, though this one may fall in an earlier slot.
+pub data Turning { pile: Text, at: Moment, is_extra: Bool = false, entered_at: Moment? = none }
 
 pub Turning is Json { omits_defaults = true }
 
