@@ -7,7 +7,7 @@ import server/scenarios {
   power_loss, read_file, remove_file, run_command, set_disk_fault, set_peer, start_command, wait,
   write_file,
 }
-import ./model { Phase, PlayedSlot, Upset, first_stretch, milestones }
+import ./model { Lateness, Phase, PlayedSlot, Upset, first_stretch, is_in_stretch, milestones }
 import ./old_records
 
 // Each probe is a peer, which reports 60 C at once unless a test has scripted its next answers.
@@ -893,12 +893,17 @@ fn expect_each_break_logged(log: Str) {
   }
 }
 
-// Plays a slot for each step, whose Bool says whether north is turned during the upset. Returns the
-// slots as north went through them, and the log.
-fn play(command: Str, steps: [(Turn, Upset, Bool)], began: Moment) -> (List<PlayedSlot>, Text) {
+// One slot of a run. During the upset, north may be turned, or else have a turning entered late.
+data Step { turn: Turn, upset: Upset, is_turned: Bool = false, lateness: Lateness? = none }
+
+// Plays a slot for each step. Returns the slots as north went through them, and the log.
+fn play(turns: Int, steps: [Step], began: Moment) -> (List<PlayedSlot>, Text) {
+  command = "{roomy} --turns {turns}"
   var process = start_command(command), start = began, north = List<PlayedSlot>()
   var earlier_log = ""
-  for (turn, upset, is_turned) in steps {
+  for step in steps {
+    (turn, upset) = (step.turn, step.upset)
+
     // A silent probe is tried every 2 s. The worker comes back on an odd second, so that no try
     // falls between this change of script and the end of the last slot.
     Peers.forget_scripts()
@@ -911,10 +916,19 @@ fn play(command: Str, steps: [(Turn, Upset, Bool)], began: Moment) -> (List<Play
     wait_until(start + 7500ms)
     interrupt(process, upset)
     var turned_at: Moment? = none
-    if is_turned and saved_slot_count() > 0 {
+    if step.is_turned and saved_slot_count() > 0 {
       wait_until(start + 8s)
       turned_at = start + 8s
       turn_pile("north")
+    } else if step.lateness is some(halves) {
+      // The half second allows for the time that a worker takes to start.
+      at = start + 500ms - 10s * halves
+      if is_in_stretch(at, milestones(north, 2, 20s, turns)) {
+        expect refusal_of_time("north", "{at}").contains("finished stretch")
+      } else {
+        turned_at = at
+        turn_pile_at("north", "{at}")
+      }
     }
 
     north.push(PlayedSlot { start, is_hot: turn.is_hot, upset, turned_at })
@@ -944,7 +958,7 @@ test "through stops, pauses, crashes and reboots, the worker agrees with the mod
   sim.set_max_delay(0ms)
   with_yard(() => {
     began = Clock.now().round_down(1ms)
-    (north, log) = play(roomy, steps.map(((turn, upset)) => (turn, upset, false)), began)
+    (north, log) = play(0, steps.map(((turn, upset)) => Step { turn, upset }), began)
     south = north.map(slot => PlayedSlot { ..slot, is_hot: true })
     for (pile, played) in [("north", north), ("south", south)] {
       expect stretches_on_record(pile, began) == match first_stretch(played, 2, 20s) {
@@ -1383,15 +1397,34 @@ test "through turnings, the certificates, the log and the status agree with the 
   is_turned_twice: Bool,
 ) with scenarios {
   set_time_limit(120s)
+  compare_with_model(phases.map(phase => (phase, none)), is_turned_twice)
+}
+
+type LatePhases = List<(Phase, Lateness?)> where it.size <= 8
+
+test "so they do when some are entered late, and just those inside a stretch are refused" (
+  phases: LatePhases,
+  is_turned_twice: Bool,
+) with scenarios {
+  set_time_limit(120s)
+  compare_with_model(phases, is_turned_twice)
+}
+
+fn compare_with_model(phases: [(Phase, Lateness?)], is_turned_twice: Bool) {
   sim.set_max_delay(0ms)
   with_yard(() => {
+    middle = phases.map(((phase, lateness)) => Step {
+      turn: if phase.is_hot { :hot } else { :cold },
+      upset: phase.upset,
+      is_turned: phase.is_turned,
+      lateness,
+    })
+
     // The first stretch is a given, and the last is likely, so that many runs reach a certificate.
-    whole = List.filled(2, Phase.hot) + phases + List.filled(2, Phase.hot)
-    steps = whole.map(
-      phase => (if phase.is_hot { Turn.hot } else { Turn.cold }, phase.upset, phase.is_turned)
-    )
+    stretch_of_heat = List.filled(2, Step { turn: :hot, upset: :calm })
+    steps = stretch_of_heat + middle + stretch_of_heat
     (turns, began) = (if is_turned_twice { 2 } else { 1 }, Clock.now().round_down(1ms))
-    (north, log) = play("{roomy} --turns {turns}", steps, began)
+    (north, log) = play(turns, steps, began)
 
     times = milestones(north, 2, 20s, turns)
     is_certified = times.size == 3 * turns + 2
@@ -1690,5 +1723,78 @@ test "a certificate gives the turning that was recorded first, whichever slots t
     process = start_command(once_turned)
     expect_north_in(3m, process)
     expect in_seconds(process.stdout(), began).contains("to 180, turned {first.seconds()}, from")
+  })
+}
+
+test "a time is refused inside a stretch of other terms, or a certificate whose slots are lost"
+    with scenarios {
+  with_yard(() => {
+    began = Clock.now()
+    first = start_command(once_turned)
+    wait(190s)
+    turn_pile("north")
+    expect_north_in(230s, first)
+    stop(first)
+    _ = start_command(usual.replace("0.05", "1"))
+    wait(1m)
+    expect standings()[1].starts_with("south: stretch 1 of 1, ")
+    expect refusal_of_time("south", "{began + 1m}").contains("finished stretch")
+
+    saved = (read_file("yard/record.jsonl") else "").lines().map(line => copy line)
+    power_loss()
+    write_file("yard/record.jsonl", saved.filter(line => line.contains(`"earlier"`)).join(""))
+    for at in [began + 1m, began + 5m] {
+      expect refusal_of_time("north", "{at}").contains("finished stretch")
+    }
+
+    turn_pile_at("north", "{began + 200s}")
+  })
+}
+
+test "late turnings that race the save of a stretch either prevent it or are refused" (
+  offset: Offset,
+) with scenarios {
+  set_time_limit(120s)
+  with_yard(() => {
+    began = Clock.now()
+    process = start_command("{brief} --turns 1")
+
+    // Each pile's first stretch ends at 8 s. The record ends in half a line until then.
+    wait(5s)
+    meddle(:added_to)
+    set_disk_fault(:slow(100ms))
+    wait(2200ms + Duration.from_ms(offset * 20))
+    racing = [("north", 2s), ("north", 3s), ("south", -1s)].map(((pile, after)) => {
+      start_command("turned --record yard --pile {pile} --at {began + after}")
+    })
+
+    wait_until(began + 11s)
+    expect racing[2].exit_code() == 0
+    accepted_count = racing[..2].count(turned => turned.exit_code() == 0)
+    expect racing[..2].count(turned => turned.exit_code() == 2) == 2 - accepted_count
+    expect racing.all(turned => turned.stderr().count("damaged") == 1)
+    expect process.stderr().contains("pile north: stretch 1 of 2 done") == (accepted_count == 0)
+    expect process.stderr().contains("pile south: stretch 1 of 2 done")
+    expect (read_file("yard/record.jsonl") else "").count(`{"type":"turning"`) == accepted_count + 1
+  })
+}
+
+test "half a late turning after a stop breaks no streak, and nor does one that can't be saved"
+    with scenarios {
+  with_yard(() => {
+    began = Clock.now()
+    run_and_stop(10s)
+    if each(true, false) {
+      turn_pile_at("north", "{began + 1m}")
+      saved = read_file("yard/record.jsonl") else panic("the worker made it")
+      write_file("yard/record.jsonl", saved.first_bytes(saved.size - each(2, 20, 42)))
+    } else {
+      set_disk_fault(each(:full, :error), checks_next_run: false)
+      result = run_command("turned --record yard --pile north --at {began + 1m}")
+      expect result.exit_code == 1 and result.stdout == ""
+      set_disk_fault(:ok)
+    }
+
+    expect_north_in(80s, start_command(usual))
   })
 }

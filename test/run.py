@@ -9,7 +9,7 @@ import resource
 import signal
 import subprocess
 import time
-from datetime import datetime
+from datetime import datetime, timedelta, timezone
 
 PROGRAM = os.environ["PROGRAM"]
 asked = {}
@@ -24,7 +24,8 @@ async def thermometer(reader, writer):
         if kind == "stuck" or (kind == "flaky" and asked[path] % 2 == 1):
             await reader.read()
         else:
-            celsius = 31 if kind == "cold" else 62.5
+            is_cold = kind == "cold" or (kind == "dips" and asked[path] == 3)
+            celsius = 31 if is_cold else 62.5
             writer.write(b'HTTP/1.0 200 OK\r\n\r\n{"celsius": %a}' % celsius)
     except (asyncio.IncompleteReadError, asyncio.CancelledError, ConnectionError):
         pass  # The worker gave up on this try, or the test is over.
@@ -238,6 +239,24 @@ async def a_pile_is_certified_through_a_turning(port):
     ]
 
 
+async def a_turning_is_entered_after_the_pile_has_heated_up_again(port):
+    options = ["--hours", "0.001", "--slot", "2s", "--timeout", "1m", "--turns", "1"]
+    piles = {"late": ["dips"]}
+    worker = asyncio.create_task(run_until("late", piles, port, options, has_certificate))
+    while len(slots(entries("late"))) < 6:
+        assert not worker.done()
+        await asyncio.sleep(0.2)
+
+    # The third slot was the cold one.
+    starts = [slot["finished"]["slot"]["start"] for slot in slots(entries("late"))]
+    at = datetime.fromisoformat(starts[2]).astimezone(timezone(timedelta(hours=1)))
+    said = await command("turned", "--record", "late", "--pile", "late", "--at", at.isoformat())
+    assert said == "late: turning recorded\n"
+    await worker
+    line = await command("certified", "--record", "late")
+    assert f"from {starts[0]} to {starts[2]}, turned {starts[2]}, from {starts[3]} to" in line, line
+
+
 async def main():
     hard = resource.getrlimit(resource.RLIMIT_NOFILE)[1]
     resource.setrlimit(resource.RLIMIT_NOFILE, (min(hard, 16384), hard))
@@ -246,6 +265,7 @@ async def main():
     await asyncio.gather(
         a_small_yard_with_a_restart(port),
         a_pile_is_certified_through_a_turning(port),
+        a_turning_is_entered_after_the_pile_has_heated_up_again(port),
         an_unread_stream_holds_up_no_probe_and_no_stop(port, "stdout", 101, "p0 is cold"),
         an_unread_stream_holds_up_no_probe_and_no_stop(port, "stderr", 0, "good is certified"),
         a_reader_that_catches_up_gets_every_line(port),
