@@ -156,7 +156,8 @@ pub spec fn just_finished(slots: [SlotEntry], course: Course, stretch: Stretch) 
 }
 
 // Says whether the slots have these stretches in order, and each one's turning in a later slot than
-// its end, and no later than the next one's. As no stretch has a turning inside, it's between them.
+// its end, and no later than the next one's. One that was entered late is also dated no earlier
+// than that end. As no stretch has a turning inside, it's between them.
 pub spec fn has_turned(slots: [SlotEntry], course: Course, stretches: [TurnedStretch]) -> Bool {
   decreases 2 * slots.size
 
@@ -164,8 +165,16 @@ pub spec fn has_turned(slots: [SlotEntry], course: Course, stretches: [TurnedStr
   last = slots.last() else return false
   before = slots[..slots.size - 1]
   has_turned(before, course, stretches)
-    or (last.finished.turnings.has(Turning { pile: course.pile, at: latest.turned_at })
+    or (lists_turning(last.finished, course.pile, latest)
       and has_finished(before, course, latest.stretch, stretches[..stretches.size - 1]))
+}
+
+pub spec fn lists_turning(finished: Finished, pile: Text, turned: TurnedStretch) -> Bool {
+  any turning in finished.turnings {
+    turning.pile == pile
+      and turning.at == turned.turned_at
+      and (turning.entered_at is none or turned.stretch.to <= turning.at)
+  }
 }
 
 // Says whether the slots have this stretch, after the `earlier` ones and their turnings.
@@ -196,6 +205,7 @@ pub spec fn subject_of(course: Course) -> Subject {
 
 // Says whether the last of `slots` run back to back from `from` to `to`, are all hot, were
 // watched for `credit` in all, and have no turning of the pile but ones from before they began.
+// Only the first may list one that wasn't entered late.
 pub spec fn ends_in_stretch(
   slots: [SlotEntry],
   subject: Subject,
@@ -210,7 +220,9 @@ pub spec fn ends_in_stretch(
   slot.end == to
     and was_hot(last.finished, subject)
     and (every turning in last.finished.turnings {
-      if turning.pile == subject.pile { is_first and turning.at < from }
+      if turning.pile == subject.pile {
+        turning.at < from and (is_first or turning.entered_at is not none)
+      }
     })
     and (is_first
       or ends_in_stretch(slots[..slots.size - 1], subject, from, slot.start, earlier_credit))
