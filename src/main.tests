@@ -1779,6 +1779,27 @@ test "late turnings that race the save of a stretch either prevent it or are ref
   })
 }
 
+test "wherever a late turning is held up, no stretch is finished around it" with scenarios {
+  set_time_limit(120s)
+  with_yard(() => {
+    command = "turned --record yard --pile north --at {Clock.now() + 2s}"
+    _ = start_command("{brief} --turns 1")
+    wait(5s)
+    meddle(:added_to)
+    wait(2950ms)
+
+    // It may be held up before any of its operations on files, while the stretch is saved at 8 s.
+    sim.set_max_delay(1s)
+    var first = CommandResult {}
+    simulate(only: [], () => { first = run_command(command) })
+    wait(10s)
+    expect first.exit_code is 0 | 2 and first.stderr.count("damaged") == 1
+
+    // The same time is refused now just if it lies in a stretch.
+    expect run_command(command).exit_code == first.exit_code
+  })
+}
+
 test "half a late turning after a stop breaks no streak, and nor does one that can't be saved"
     with scenarios {
   with_yard(() => {
