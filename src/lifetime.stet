@@ -280,6 +280,36 @@ pub proof fn no_certificate_overstates(
   turned_have_no_gap(slots, course, certificate.earlier, moment)
 }
 
+// A turning that's entered late could make one spell of heat pass for two stretches. But wherever a
+// stretch is finished, the one before it was finished in a slot before its first.
+pub proof fn no_heat_counts_twice(
+  slots: [SlotEntry],
+  course: Course,
+  stretch: Stretch,
+  earlier: [TurnedStretch],
+) {
+  require just_finished(slots, course, stretch) and has_turned(slots, course, earlier)
+  claim has_all_finished(slots_before(stretch.from, slots), course, earlier)
+
+  turned_before_stretch(slots, course, stretch.from, stretch.to, stretch.credit, earlier)
+}
+
+pub spec fn has_all_finished(
+  slots: [SlotEntry],
+  course: Course,
+  stretches: [TurnedStretch],
+) -> Bool {
+  latest = stretches.last() else return true
+  has_finished(slots, course, latest.stretch, stretches[..stretches.size - 1])
+}
+
+// Returns the slots that come before the latest one that starts at `start`.
+pub spec fn slots_before(start: Moment, slots: [SlotEntry]) -> [SlotEntry] {
+  last = slots.last() else return []
+  before = slots[..slots.size - 1]
+  if last.finished.slot.start == start { before } else { slots_before(start, before) }
+}
+
 // Says whether the period is long enough, and if it includes `moment`, a hot slot on record does
 // too.
 pub spec fn is_true_at(

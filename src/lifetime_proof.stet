@@ -142,3 +142,64 @@ proof fn finished_has_no_gap(
   turned_have_no_gap(slots, course, earlier, moment)
   stretch_has_no_gap(slots, subject_of(course), stretch.from, stretch.to, stretch.credit, moment)
 }
+
+proof fn turned_after_finishing(slots: [SlotEntry], course: Course, stretches: [TurnedStretch]) {
+  require slots.size > 0 and has_turned(slots, course, stretches)
+  claim has_all_finished(slots[..slots.size - 1], course, stretches)
+
+  before = slots[..slots.size - 1]
+  if before.size > 0 and has_turned(before, course, stretches) {
+    turned_after_finishing(before, course, stretches)
+  }
+}
+
+proof fn turned_before_stretch(
+  slots: [SlotEntry],
+  course: Course,
+  from: Moment,
+  to: Moment,
+  credit: Duration,
+  earlier: [TurnedStretch],
+) {
+  require ends_in_stretch(slots, subject_of(course), from, to, credit)
+  require has_turned(slots, course, earlier)
+  claim has_all_finished(slots_before(from, slots), course, earlier)
+
+  last = slots.last() else return
+  latest = earlier.last() else return
+  slot = last.finished.slot
+  before = slots[..slots.size - 1]
+  earlier_credit = if slot.is_watched { credit - (slot.end - slot.start) } else { credit }
+  if slot.start == from {
+    turned_after_finishing(slots, course, earlier)
+  } else if has_turned(before, course, earlier) {
+    turned_before_stretch(before, course, from, slot.start, earlier_credit, earlier)
+  } else {
+    // The turning is listed in mid-stretch, so it was entered late, and is dated between the two.
+    prove latest.stretch.to < from
+    finished_before_stretch(before, course, from, slot.start, earlier_credit, earlier)
+  }
+}
+
+proof fn finished_before_stretch(
+  slots: [SlotEntry],
+  course: Course,
+  from: Moment,
+  to: Moment,
+  credit: Duration,
+  earlier: [TurnedStretch],
+) {
+  require ends_in_stretch(slots, subject_of(course), from, to, credit)
+  require has_all_finished(slots, course, earlier)
+  require earlier.last() is some(latest) and latest.stretch.to < from
+  claim has_all_finished(slots_before(from, slots), course, earlier)
+
+  last = slots.last() else return
+  slot = last.finished.slot
+  before = slots[..slots.size - 1]
+  earlier_credit = if slot.is_watched { credit - (slot.end - slot.start) } else { credit }
+  stretch_has_no_gap(slots, subject_of(course), from, to, credit, from)
+  if slot.start != from {
+    finished_before_stretch(before, course, from, slot.start, earlier_credit, earlier)
+  }
+}

@@ -96,6 +96,15 @@ pub spec fn is_blank_copy(blank: Pile, pile: Pile) -> Bool {
 pub fn Pile.judged(self, slot: Slot, minimum: Celsius, turnings: [Turning]) -> Pile {
   claim is_judged(result, self, slot, minimum, turnings)
 
+  // Late entries take nothing from a streak that began after them, and nor do other piles'
+  // turnings.
+  spec began = min(@streak?.since else slot.start, slot.start)
+  spec are_harmless = every turning in turnings {
+    turning.pile != @name or (turning.entered_at is not none and turning.at < began)
+  }
+
+  claim if are_harmless { is_judged(result, self, slot, minimum, []) }
+
   is_hot = not @probes.is_empty() and @probes.all(probe => probe.is_hot(minimum))
   is_turned = turnings.any(turning => {
     (turning.pile == @name and turning.at >= slot.start) or @loses_streak_to(turning)

@@ -13,11 +13,7 @@ pub data Turning { pile: Text, at: Moment, is_extra: Bool = false, entered_at: M
 pub Turning is Json { omits_defaults = true }
 
 // Says whether the pile was turned at `moment` or later, given that `moment` is already on record.
-pub fn Turning.is_since(self, moment: Moment) -> Bool {
-  claim result == (@entered_at is none or @at >= moment)
-
-  @entered_at is none or @at >= moment
-}
+pub fn Turning.is_since(self, moment: Moment) -> Bool { @entered_at is none or @at >= moment }
 
 // Says whether a turning that's in no earlier slot falls in this one, which is being saved. One
 // that's dated after the save was made before the clock was set back, and can't wait for its date.
