@@ -49,8 +49,9 @@
   count as one.
 - Stretches add up only under the same minimum, hours, slot length, `--turns` and probe names. Earlier
   terms keep theirs, and a turning counts for those too, whatever terms were in force.
-- A turning sends its pile's streak to zero, even with `--turns 0`, and the slot that it falls in
-  earns that pile nothing. One that's made between slots, while the worker is stopped, costs no slot.
+- Without `--at`, a turning sends its pile's streak to zero, even with `--turns 0`, and the slot that
+  it falls in earns that pile nothing. One that's made between slots, while the worker is stopped,
+  costs no slot.
 - A turning that's entered with `--at` falls in the open slot, unless it's dated later. It costs
   nothing if the streak began after it, or if there's no streak and it's from before that slot. A
   kept streak that has the hours finishes its stretch at the end of that slot, if that's hot.
