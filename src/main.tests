@@ -605,6 +605,24 @@ test "a clock that's set back during a stop breaks the streak" with scenarios {
   })
 }
 
+test "so does one that's set back by about the stop's length, and the log says why" with scenarios {
+  with_yard(() => {
+    command = "run --record yard --piles piles.json --minimum 55 --hours 0.001 --slot 1200ms"
+    first = start_command(command)
+    wait(2700ms)
+    stop(first)
+    move_clock(-10s)
+    wait(10300ms)
+    process = start_command(command)
+    wait(3400ms)
+    expect process.stdout() == ""
+    expect process.stderr()
+      .starts_with("the clock has been set back since the stop, so every pile starts again\n")
+    wait(400ms)
+    expect certified_in(process.stdout()) == "north south"
+  })
+}
+
 test "a restart of the machine breaks every streak, though its clock stood still" with scenarios {
   with_yard(() => {
     run_and_stop(10h)
