@@ -623,6 +623,37 @@ test "so does one that's set back by about the stop's length, and the log says w
   })
 }
 
+// Tenths of a second.
+type Tenths = Int where 0 <= it <= 100
+
+test "however far the clock goes back, a streak goes on only if its stop really missed no slot" (
+  stopped_for: Tenths,
+  drawn_step: Tenths,
+) with scenarios {
+  set_time_limit(120s)
+  sim.set_max_delay(0ms)
+  with_yard(() => {
+    downtime = 100ms * stopped_for + 50ms
+    step = each(100ms * drawn_step, 1900ms)
+    command = brief.replace("0.002", "1")
+    first = start_command(command)
+    wait(7s)
+    stop(first)
+    move_clock(-step)
+    wait(downtime)
+    process = start_command(command)
+    wait(40ms)
+
+    // The slot after the open one ends 5 s after the stop.
+    has_missed_a_slot = downtime >= 5s
+    is_plainly_set_back = step > 2s or step > downtime
+    credit = if has_missed_a_slot or is_plainly_set_back { "0" } else { "0.0011" }
+    expect process.stderr().count("goes on with {credit} h") == 2
+    expect process.stderr().contains("the clock has been set back")
+      == (is_plainly_set_back or (has_missed_a_slot and downtime - step < 5s))
+  })
+}
+
 test "a restart of the machine breaks every streak, though its clock stood still" with scenarios {
   with_yard(() => {
     run_and_stop(10h)
