@@ -78,7 +78,9 @@
   holds at the moment that it's saved.
 - If the worker is held up, or the clock jumps forward, by more than 2 to 3 s, that counts as a stop.
   If the clock is set back by more than 2 s, or to before the last stop, every streak starts again.
-  A smaller step back loses no reading: one that it dates before its slot gets the slot's start.
+  So it does after a smaller step that hides that a stop missed a whole slot. Otherwise such a step
+  loses no reading: one that it dates before its slot gets the slot's start.
+- A clock that stands still while the machine sleeps counts as set back.
 - A freeze of under 2 to 3 s isn't a stop, so that a busy machine loses no credit. A worker that's
   frozen again and again earns in full, as long as it gets every reading.
 - Output that isn't being read waits in memory, and holds nothing up. Log lines past 100,000 are

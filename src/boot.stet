@@ -1,5 +1,7 @@
-// Tells one boot of the machine from the next, which its clock can't be trusted to do.
+// Tells one boot of the machine from the next, and how long this one has lasted. Its clock can't be
+// trusted with either.
 import io
+import unix
 
 // Linux draws a new one at random each time that the machine starts.
 pub type BootId = Text
@@ -9,3 +11,6 @@ pub fn current() -> BootId? {
   text = io.read_text("/proc/sys/kernel/random/boot_id") catch _ { return none }
   if text.is_blank() { none } else { text.trim() }
 }
+
+// Includes any time that the machine was asleep, and doesn't change when the clock is set.
+pub fn uptime() -> Duration { 1us * (Process.read_clock(:since_boot) / 1000) }

@@ -29,6 +29,7 @@ pub fn Certifier.start(
   history: History,
   now: Moment,
   boot: BootId?,
+  uptime: Duration,
 ) -> Certifier {
   claim result.running_since == now
 
@@ -38,7 +39,7 @@ pub fn Certifier.start(
   }
 
   // The last run's open slot goes on as it was.
-  spec taken_up = history.stop?.resumed(terms, piles, now, boot)
+  spec taken_up = history.stop?.resumed(terms, piles, now, boot, uptime)
   claim if taken_up is some(saved) { result.yard == saved }
 
   // Otherwise, as after a crash, every streak starts again.
@@ -48,7 +49,7 @@ pub fn Certifier.start(
   claim identical(result.progress, history.progress)
 
   Certifier {
-    yard: history.stop?.resumed(terms, piles, now, boot) else Yard.new(terms, piles, now),
+    yard: history.stop?.resumed(terms, piles, now, boot, uptime) else Yard.new(terms, piles, now),
     held: history.certificates,
     turnings: history.turnings,
     progress: history.progress,
@@ -150,11 +151,14 @@ pub fn advance(edit yard: Yard, now: Moment, lapse: Lapse?, turnings: [Turning])
   }
 }
 
-pub fn Certifier.stop(self, now: Moment, boot: BootId?) -> Stop {
+pub fn Certifier.stop(self, now: Moment, boot: BootId?, uptime: Duration) -> Stop {
   // The open slot is kept with its readings, so that a restart can't hide a cold one.
-  claim result.at == now and result.boot == boot and result.yard == @yard
+  claim result.at == now
+    and result.boot == boot
+    and result.uptime == uptime
+    and result.yard == @yard
 
-  Stop { at: now, boot, yard: @yard }
+  Stop { at: now, boot, uptime, yard: @yard }
 }
 
 // Says whether `entry` closes the slot of the yard `before` at `now`, which leaves it as `after`.

@@ -18,20 +18,21 @@ part lifetime_proof
 
 // Each start of the worker may have other terms and other piles, and follow a restart of the
 // machine.
-pub data Launch { terms: Terms, piles: List<Pile>, at: Moment, boot: BootId? }
+pub data Launch { terms: Terms, piles: List<Pile>, at: Moment, boot: BootId?, uptime: Duration }
 
 pub type Event =
   | answer(pile_index: Size, probe_index: Size, Believable)
   | turning(Turning)
   | look(now: Moment, Lapse?, saved_at: Moment)
-  | restart(stopped_at: Moment, stopped_in: BootId?, Launch)
+  | restart(stopped_at: Moment, stopped_in: BootId?, uptime: Duration, Launch)
   | crash(unsaved_count: Size, Launch)
 
 // Returns the slots that are in the record after these events.
 pub fn record_after(first: Launch, events: [Event]) -> List<SlotEntry> {
   claim are_all_earned(result)
 
-  var certifier = Certifier.start(first.terms, first.piles, History {}, first.at, first.boot)
+  var certifier =
+    Certifier.start(first.terms, first.piles, History {}, first.at, first.boot, first.uptime)
   var slots = List<SlotEntry>()
   for event in events {
     // Each live streak is a stretch of the slots so far, so a certificate that states it is earned.
@@ -63,8 +64,8 @@ fn apply(edit certifier: Certifier, event: Event, slots: [SlotEntry]) -> SlotEnt
       none
     }
     :look(now, lapse, saved_at) => look(edit certifier, now, lapse, saved_at, slots)
-    :restart(stopped_at, stopped_in, launch) =>
-      relaunch(edit certifier, certifier.stop(stopped_at, stopped_in), launch, slots)
+    :restart(stopped_at, stopped_in, uptime, launch) =>
+      relaunch(edit certifier, certifier.stop(stopped_at, stopped_in, uptime), launch, slots)
     :crash(_, launch) => relaunch(edit certifier, none, launch, slots)
   }
 }
@@ -86,6 +87,12 @@ fn relaunch(
   // Nothing is certified at a start unless the machine is known not to have restarted.
   claim if launch.boot is none or stop?.boot != launch.boot { result is none }
 
+  // Whatever the clock shows, no streak outlasts a stop that may have missed a whole slot.
+  spec has_missed_none = stop is some(saved)
+    and saved.uptime is some(stopped_at)
+    and saved.at + (launch.uptime - stopped_at) < saved.yard.slot.end + saved.yard.terms.slot_length
+  claim has_missed_none or every pile in certifier.yard.piles { pile.streak is none }
+
   held = slots.flat_map(entry => entry.certificates)
   progress = progress_in(slots)
   history = History {
@@ -96,7 +103,8 @@ fn relaunch(
     stop,
   }
 
-  certifier = Certifier.start(launch.terms, launch.piles, history, launch.at, launch.boot)
+  certifier =
+    Certifier.start(launch.terms, launch.piles, history, launch.at, launch.boot, launch.uptime)
   if certifier.yard.slot.is_watched { return none }  // It's a new slot, and not the last run's.
   look(edit certifier, launch.at, none, launch.at, slots)
 }

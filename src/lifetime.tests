@@ -3,9 +3,15 @@ import ./model { Lateness, Phase, PlayedSlot, Upset, first_stretch, is_in_stretc
 const noon = Moment.from_seconds(1_800_014_400)
 const usual = Terms { minimum: 55, required: 20m, slot_length: 10m }
 
+fn uptime_at(at: Moment) -> Duration { at - noon }
+
 fn launch_at(at: Moment, terms: Terms = usual, boot: Str = "b") -> Launch {
   piles = [Pile.new("north", ["head", "tail"]), Pile.new("south", ["core"])]
-  Launch { terms, piles, at, boot }
+  Launch { terms, piles, at, boot, uptime: uptime_at(at) }
+}
+
+fn restart(stopped_at: Moment, boot: Str, launch: Launch) -> Event {
+  :restart(stopped_at, boot, uptime_at(stopped_at), launch)
 }
 
 fn look_at(now: Moment) -> Event { :look(now, none, now) }
@@ -23,9 +29,7 @@ test "a certificate's stretch can span a restart, whose slot earns nothing" {
   for index in 0..4 {
     start = noon + 10m * index
     events.push(:answer(1, 0, Reading { celsius: 60, at: start }))
-    if index == 1 {
-      events.push(:restart(start + 1m, "b", launch_at(start + 2m)))
-    }
+    if index == 1 { events.push(restart(start + 1m, "b", launch_at(start + 2m))) }
 
     events.push(look_at(start + 10m))
   }
@@ -37,8 +41,8 @@ test "a certificate's stretch can span a restart, whose slot earns nothing" {
 
 test "a slot that began during a stop earns nothing, though no lapse is reported" {
   yard = Yard.new(usual, [Pile.new("south", ["core"])], noon)
-  history = History { stop: Stop { at: noon + 9m, boot: "b", yard } }
-  var certifier = Certifier.start(usual, yard.piles, history, noon + 15m, "b")
+  history = History { stop: Stop { at: noon + 9m, boot: "b", uptime: 9m, yard } }
+  var certifier = Certifier.start(usual, yard.piles, history, noon + 15m, "b", 15m)
   for now in [noon + each(10m, 15m), noon + 20m] {
     expect certifier.move_on(now, none, now) is some(entry) and not entry.finished.slot.is_watched
   }
@@ -90,7 +94,7 @@ fn play(
     boot += "b"
     launch = launch_at(start + 7m, terms, boot)
     events.push(
-      if upset is :crash { :crash(0, launch) } else { :restart(start + 6m, stopped_in, launch) }
+      if upset is :crash { :crash(0, launch) } else { restart(start + 6m, stopped_in, launch) }
     )
     return start + 7m
   }
@@ -109,7 +113,7 @@ fn play(
 
 fn absence(upset: Upset, from: Moment, to: Moment, terms: Terms, boot: Str) -> Event {
   if upset.is_stop {
-    :restart(from, boot, launch_at(to, terms, boot))
+    restart(from, boot, launch_at(to, terms, boot))
   } else {
     :look(to, :absence, to)
   }

@@ -705,6 +705,19 @@ test "so does a stop that was saved without one" with scenarios {
   })
 }
 
+test "so does one with no uptime, or with more than the machine has now" with scenarios {
+  with_yard(() => {
+    run_and_stop(10s)
+    saved = read_file("yard/record.jsonl") else panic("the worker made it")
+    (head, some(rest)) = saved.cut_text(`"uptime":`) else panic("a stop has one")
+    tail = rest.cut(',').1 else panic("the yard follows it")
+    write_file("yard/record.jsonl", head + each("", `"uptime":999999999999,`) + tail)
+    process = start_command(usual)
+    expect_north_in(3m, process)
+    expect process.stderr().starts_with("can't tell if the clock has been set back since the stop")
+  })
+}
+
 test "readings of 850 C that an older release saved still open, and earn nothing" with scenarios {
   with_yard(() => {
     run_and_stop(10s)

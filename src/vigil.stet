@@ -1,20 +1,22 @@
 // Keeps the time, and notices when the worker was paused or the clock was changed.
 //
-// Slots follow the wall clock, since only that goes on across a restart or while the machine is
-// asleep. Checking it often against the monotonic clock keeps a jump from earning credit.
+// Slots follow the wall clock, since that's what dates a certificate. Checking it often against the
+// machine's uptime keeps a jump from earning credit.
 import tasks
+import ./boot
 
 const check_interval = 1s
 
-// How late a check may be, and how far the two clocks may part between checks.
+// How late a check may be, and how far the two clocks may part between checks or during a stop.
 pub const tolerance = 2s
 
 // A pause, a sleeping machine and a clock that's set forward all count as an absence.
 pub type Lapse = absence | clock_set_back
 
-pub type Vigil { wall: Moment, monotonic: MonotonicTime, lapse: Lapse? = none }
+// The two clocks are always read together, so after a `look`, `uptime` goes with its time.
+pub type Vigil { wall: Moment, pub readonly uptime: Duration, lapse: Lapse? = none }
 
-pub fn Vigil.new() -> Vigil { Vigil { wall: Clock.now(), monotonic: Clock.monotonic() } }
+pub fn Vigil.new() -> Vigil { Vigil { wall: Clock.now(), uptime: boot.uptime() } }
 
 // Returns at `end`, at a lapse, or when the task is canceled.
 pub fn Vigil.wait_until(edit self, end: Moment) {
@@ -32,16 +34,16 @@ pub fn Vigil.look(edit self) -> (Moment, Lapse?) {
 
 fn Vigil.check(edit self) {
   wall = Clock.now()
-  monotonic = Clock.monotonic()
+  uptime = boot.uptime()
   if @lapse is not some(:clock_set_back) {
-    @lapse = lapse_in(wall - @wall, monotonic - @monotonic) else @lapse
+    @lapse = lapse_in(wall - @wall, uptime - @uptime) else @lapse
   }
 
-  (@wall, @monotonic) = (wall, monotonic)
+  (@wall, @uptime) = (wall, uptime)
 }
 
-fn lapse_in(by_wall: Duration, by_monotonic: Duration) -> Lapse? {
-  if by_wall < by_monotonic - tolerance { return :clock_set_back }
+fn lapse_in(by_wall: Duration, by_uptime: Duration) -> Lapse? {
+  if by_wall < by_uptime - tolerance { return :clock_set_back }
   if by_wall > check_interval + tolerance { return :absence }
   none
 }

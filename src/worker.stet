@@ -15,7 +15,7 @@ import ./terms { Terms, hours_text }
 import ./thermometer { Answer, Pacing }
 import ./turning { Turning }
 import ./vigil { Lapse, Vigil }
-import ./yard { Finished, Stop, Yard }
+import ./yard { Finished, Yard }
 
 pub data Job { layout: Layout, terms: Terms, pacing: Pacing, boot: BootId? }
 
@@ -31,7 +31,7 @@ data Round {
 }
 
 // What the task that polls tells the one that saves.
-type Report = round(Round) | stop(Moment)
+type Report = round(Round) | stop(Moment, uptime: Duration)
 
 // What some reports lead to, besides entries. Nothing is logged until those are saved.
 data Outcome { certifier: Certifier, log: List<LogLine> = [] }
@@ -44,7 +44,7 @@ pub fn run(job: Job, writer: Writer, history: History) {
   claim before watch(_, _, _, _, _) { Writer.append returned _ }
 
   // The run is dated by the clock, so the certifier knows which time was spent stopped.
-  claim before Certifier.start(_, _, _, started_at, _) {
+  claim before Certifier.start(_, _, _, started_at, _, _) {
     last Vigil.look returned (seen, _) and seen == started_at
   }
 
@@ -55,9 +55,12 @@ pub fn run(job: Job, writer: Writer, history: History) {
   (_, recorded) = writer.append((turnings, at) => ([:start(Start { at })], copy turnings))
   var vigil = Vigil.new()
   now = vigil.look().0
-  var certifier = Certifier.start(job.terms, job.layout.piles, history, now, job.boot)
+  var certifier = Certifier.start(job.terms, job.layout.piles, history, now, job.boot, vigil.uptime)
   certifier.add_turnings(recorded)
-  if history.stop is some(stop) { log_any_reboot(stop, job.boot) }
+  if history.stop?.doubt(now, job.boot, vigil.uptime) is some(doubt) {
+    output.log("{doubt.reason}, so every pile starts again")
+  }
+
   first = Round { end: now, lapse: none, logs_streaks: history.has_entries }
 
   queue.Queue<Report>.new(system.no_limit).with_handle(unsaved => {
@@ -116,7 +119,7 @@ fn watch(job: Job, take yard: Yard, edit vigil: Vigil, take round: Round, report
     }
   }
 
-  report(:stop(round.end))
+  report(:stop(round.end, vigil.uptime))
 }
 
 fn decide(
@@ -133,7 +136,7 @@ fn decide(
       :round(round) => if outcome.add_round(round, saved_at) is some(entry) {
         entries.push(:slot(entry))
       }
-      :stop(now) => entries.push(:stop(outcome.certifier.stop(now, boot)))
+      :stop(now, uptime) => entries.push(:stop(outcome.certifier.stop(now, boot, uptime)))
     }
   }
 
@@ -166,14 +169,6 @@ fn Outcome.log_ready_piles(edit self, finished: Finished) {
       number = stretches.turned.size + 1
       @log.push("pile {pile.name}: stretch {number} of {terms.turns + 1} done, ready to turn")
     }
-  }
-}
-
-fn log_any_reboot(stop: Stop, boot: BootId?) {
-  if boot is none or stop.boot is none {
-    output.log("can't tell if the machine has restarted since the stop, so every pile starts again")
-  } else if boot != stop.boot {
-    output.log("the machine has restarted since the stop, so every pile starts again")
   }
 }
 

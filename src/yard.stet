@@ -1,9 +1,11 @@
 // All the piles, as they move from one slot to the next. Nothing here reads a clock or waits.
 import json { Json }
+import time
 import ./boot { BootId }
 import ./pile { Believable, Pile, Reading, is_blank_copy, is_judged, is_same_pile }
 import ./terms { Slot, Terms }
 import ./turning { Turning }
+import ./vigil
 
 // The piles' streaks are as they stood when the current slot began.
 pub type Yard { pub readonly terms: Terms, pub readonly slot: Slot, pub readonly piles: List<Pile> }
@@ -29,8 +31,30 @@ pub data Finished { terms: Terms, slot: Slot, piles: List<Pile>, turnings: List<
 
 pub Finished is Json { omits_defaults = true }
 
-// The yard as it stood when the worker was told to stop. An older release saved no `boot`.
-pub data Stop is Json { at: Moment, boot: BootId? = none, yard: Yard }
+// The yard as it stood when the worker was told to stop, and the machine's uptime at that moment.
+// Older releases saved no `uptime`, or no `boot` either.
+pub data Stop is Json { at: Moment, boot: BootId? = none, uptime: time.Seconds? = none, yard: Yard }
+
+// Why the clock can't be trusted to say how long a stop has lasted.
+pub table Doubt  | reason: LogLine {
+  unknown_boot   | "can't tell if the machine has restarted since the stop"
+  other_boot     | "the machine has restarted since the stop"
+  unknown_length | "can't tell if the clock has been set back since the stop"
+  clock_set_back | "the clock has been set back since the stop"
+}
+
+pub fn Stop.doubt(self, now: Moment, boot: BootId?, uptime: Duration) -> Doubt? {
+  if boot is none or @boot is none { return :unknown_boot }
+  if boot != @boot { return :other_boot }
+  length = uptime - (@uptime else return :unknown_length)
+  if length < 0s { return :unknown_length }
+  true_now = @at + length
+  if now < @at or now < true_now - vigil.tolerance { return :clock_set_back }
+
+  // Even a smaller step back can hide that a slot was missed.
+  next_end = @yard.slot.end + @yard.terms.slot_length
+  if now < next_end <= true_now { :clock_set_back } else { none }
+}
 
 // Starts a slot at `now`, with these piles at zero.
 pub fn Yard.new(terms: Terms, piles: [Pile], now: Moment) -> Yard {
@@ -45,9 +69,16 @@ pub fn Yard.new(terms: Terms, piles: [Pile], now: Moment) -> Yard {
 
 // Takes up the slot that was open when the last run stopped, with the readings that it had, so a
 // restart can't hide a cold one. Returns none if the streaks can't be trusted under these terms.
-pub fn Stop.resumed(self, terms: Terms, piles: [Pile], now: Moment, boot: BootId?) -> Yard? {
+pub fn Stop.resumed(
+  self,
+  terms: Terms,
+  piles: [Pile],
+  now: Moment,
+  boot: BootId?,
+  uptime: Duration,
+) -> Yard? {
   claim (result is not none)
-    == (now >= @at
+    == (is_timed_truly(self, now, uptime)
       and boot is not none
       and boot == @boot
       and terms.minimum == @yard.terms.minimum
@@ -72,9 +103,7 @@ pub fn Stop.resumed(self, terms: Terms, piles: [Pile], now: Moment, boot: BootId
     }
   }
 
-  // If the machine may have been off, or the clock has been set back, there's no telling how long
-  // the stop was.
-  if boot is none or boot != @boot or now < @at { return none }
+  if @doubt(now, boot, uptime) is not none { return none }
   if terms.minimum != @yard.terms.minimum or terms.slot_length != @yard.terms.slot_length {
     return none
   }
@@ -212,4 +241,16 @@ pub spec fn opens_after(yard: Yard, finished: Finished, now: Moment) -> Bool {
       is_blank_copy(pile, finished.piles[index])
         and pile.streak == if is_next { finished.piles[index].streak } else { none }
     }
+}
+
+// Says whether the clock isn't behind the stop, has lost at most 2 s since then, and shows it if
+// the slot after the open one is over.
+pub spec fn is_timed_truly(stop: Stop, now: Moment, uptime: Duration) -> Bool {
+  stopped_at = stop.uptime else return false
+  true_now = stop.at + (uptime - stopped_at)
+  next_end = stop.yard.slot.end + stop.yard.terms.slot_length
+  uptime >= stopped_at
+    and now >= stop.at
+    and now >= true_now - 2s
+    and if true_now >= next_end { now >= next_end }
 }

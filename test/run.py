@@ -105,6 +105,7 @@ async def a_small_yard_with_a_restart(port):
     record = await run_until("small", piles, port, options, slots)
     assert record[-1]["type"] == "stop" and certified("small") == []
     assert record[-1]["boot"] == open("/proc/sys/kernel/random/boot_id").read().strip()
+    assert 0 <= time.clock_gettime(time.CLOCK_BOOTTIME) - record[-1]["uptime"] < 10
 
     # The three slots that count are the one before the stop, and two after the one that it cut.
     record = await run_until("small", piles, port, options, has_certificate)
