@@ -1881,3 +1881,49 @@ test "half a late turning after a stop breaks no streak, and nor does one that c
     expect_north_in(80s, start_command(usual))
   })
 }
+
+test "a backup that's joined to the record adds no stretch and no certificate" with scenarios {
+  with_yard(() => {
+    lines = old_records.two_stretches
+    expect status_of(lines[..7] + lines[..7] + [""]) == CommandResult {
+      stdout: "as of 2026-11-02T08:50:00.000Z\nnorth: stretch 2 of 3, 0.1666 of 0.5 h\n",
+    }
+
+    expected = """
+      as of 2026-11-02T09:20:00.000Z
+      north: stretch 2 of 3 done, ready to turn
+      south: stretch 1 of 3, 0.1666 of 0.5 h
+
+      """
+    expect status_of(lines[..11] + lines[..6] + [""]) == CommandResult { stdout: expected }
+    turn_pile("south")
+    expect run_command("status --record yard").stdout == expected.replace("0.1666", "0")
+
+    expect listing_of(old_records.cooled[..11] + old_records.cooled) == CommandResult {
+      stdout: "north is certified: at least 55 C for 0.5 h, from 2026-11-02T08:00:00.000Z to 2026-11-02T08:30:00.000Z, turned 2026-11-02T08:35:00.000Z, from 2026-11-02T08:40:00.000Z to 2026-11-02T09:10:00.000Z, read every 600 s at core\n",
+    }
+  })
+}
+
+fn saved_record() -> Text {
+  read_file("yard/record.jsonl") else panic("there's a record")
+}
+
+// Adds to the record as `cat >>` does.
+fn append_to_record(text: Str) {
+  main_host()
+    .run_function(() => io.open_to_write("yard/record.jsonl").add(text) catch e { panic("{e}") })
+}
+
+test "nor does a running worker take the backup's turning for a new one" with scenarios {
+  with_yard(() => {
+    process = start_command("{brief} --turns 2")
+    wait(9s)
+    turn_pile("north")
+    backup = saved_record()
+    wait(12s)
+    append_to_record(backup)
+    wait(20s)
+    expect process.stdout() == "" and standings()[0] == "north: stretch 2 of 3 done, ready to turn"
+  })
+}

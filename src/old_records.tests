@@ -64,3 +64,36 @@ pub const reheated: List<Text> = [
   `{"type":"slot","finished":{"terms":{"minimum":55,"required":1800,"slot_length":600,"turns":1},"slot":{"start":"2026-11-02T08:50:00Z","end":"2026-11-02T09:00:00Z","is_watched":true},"piles":[{"name":"north","probes":[{"name":"core","reading":{"celsius":59,"at":"2026-11-02T08:50:00Z"}}],"streak":{"since":"2026-11-02T08:40:00Z","credit":1200}},{"name":"south","probes":[{"name":"core","reading":{"celsius":60,"at":"2026-11-02T08:50:00Z"}}],"streak":{"since":"2026-11-02T08:00:00Z","credit":3600}},{"name":"east","probes":[{"name":"core","reading":{"celsius":58,"at":"2026-11-02T08:50:00Z"}}],"streak":{"since":"2026-11-02T08:40:00Z","credit":1200}},{"name":"west","probes":[{"name":"core","reading":{"celsius":58,"at":"2026-11-02T08:50:00Z"}}],"streak":{"since":"2026-11-02T08:40:00Z","credit":1200}}]},"certificates":[]}`,
   "",
 ]
+
+// North has two of its three stretches, with a turning between them. South joins in the last slot.
+pub const two_stretches: List<Text> = [
+  `{"type":"start","at":"2026-11-02T08:00:00.000Z"}`,
+  `{"type":"slot","finished":{"terms":{"minimum":55,"required":1800,"slot_length":600,"turns":2},"slot":{"start":"2026-11-02T08:00:00.000Z","end":"2026-11-02T08:10:00.000Z","is_watched":true},"piles":[{"name":"north","probes":[{"name":"core","reading":{"celsius":60,"at":"2026-11-02T08:00:00.000Z"}}],"streak":{"since":"2026-11-02T08:00:00.000Z","credit":600}}]},"certificates":[]}`,
+  `{"type":"slot","finished":{"terms":{"minimum":55,"required":1800,"slot_length":600,"turns":2},"slot":{"start":"2026-11-02T08:10:00.000Z","end":"2026-11-02T08:20:00.000Z","is_watched":true},"piles":[{"name":"north","probes":[{"name":"core","reading":{"celsius":60,"at":"2026-11-02T08:10:00.000Z"}}],"streak":{"since":"2026-11-02T08:00:00.000Z","credit":1200}}]},"certificates":[]}`,
+  `{"type":"slot","finished":{"terms":{"minimum":55,"required":1800,"slot_length":600,"turns":2},"slot":{"start":"2026-11-02T08:20:00.000Z","end":"2026-11-02T08:30:00.000Z","is_watched":true},"piles":[{"name":"north","probes":[{"name":"core","reading":{"celsius":60,"at":"2026-11-02T08:20:00.000Z"}}],"streak":{"since":"2026-11-02T08:00:00.000Z","credit":1800}}]},"certificates":[]}`,
+  `{"type":"turning","pile":"north","at":"2026-11-02T08:35:00.000Z"}`,
+  `{"type":"slot","finished":{"terms":{"minimum":55,"required":1800,"slot_length":600,"turns":2},"slot":{"start":"2026-11-02T08:30:00.000Z","end":"2026-11-02T08:40:00.000Z","is_watched":true},"piles":[{"name":"north","probes":[{"name":"core","reading":{"celsius":60,"at":"2026-11-02T08:30:00.000Z"}}]}],"turnings":[{"pile":"north","at":"2026-11-02T08:35:00.000Z"}]},"certificates":[]}`,
+  `{"type":"slot","finished":{"terms":{"minimum":55,"required":1800,"slot_length":600,"turns":2},"slot":{"start":"2026-11-02T08:40:00.000Z","end":"2026-11-02T08:50:00.000Z","is_watched":true},"piles":[{"name":"north","probes":[{"name":"core","reading":{"celsius":60,"at":"2026-11-02T08:40:00.000Z"}}],"streak":{"since":"2026-11-02T08:40:00.000Z","credit":600}}]},"certificates":[]}`,
+  `{"type":"slot","finished":{"terms":{"minimum":55,"required":1800,"slot_length":600,"turns":2},"slot":{"start":"2026-11-02T08:50:00.000Z","end":"2026-11-02T09:00:00.000Z","is_watched":true},"piles":[{"name":"north","probes":[{"name":"core","reading":{"celsius":60,"at":"2026-11-02T08:50:00.000Z"}}],"streak":{"since":"2026-11-02T08:40:00.000Z","credit":1200}}]},"certificates":[]}`,
+  `{"type":"slot","finished":{"terms":{"minimum":55,"required":1800,"slot_length":600,"turns":2},"slot":{"start":"2026-11-02T09:00:00.000Z","end":"2026-11-02T09:10:00.000Z","is_watched":true},"piles":[{"name":"north","probes":[{"name":"core","reading":{"celsius":60,"at":"2026-11-02T09:00:00.000Z"}}],"streak":{"since":"2026-11-02T08:40:00.000Z","credit":1800}}]},"certificates":[]}`,
+  `{"type":"start","at":"2026-11-02T09:10:00.000Z"}`,
+  `{"type":"slot","finished":{"terms":{"minimum":55,"required":1800,"slot_length":600,"turns":2},"slot":{"start":"2026-11-02T09:10:00.000Z","end":"2026-11-02T09:20:00.000Z","is_watched":true},"piles":[{"name":"north","probes":[{"name":"core","reading":{"celsius":60,"at":"2026-11-02T09:10:00.000Z"}}],"streak":{"since":"2026-11-02T09:10:00.000Z","credit":600}},{"name":"south","probes":[{"name":"core","reading":{"celsius":60,"at":"2026-11-02T09:10:00.000Z"}}],"streak":{"since":"2026-11-02T09:10:00.000Z","credit":600}}]},"certificates":[]}`,
+  "",
+]
+
+// North is certified through a turning and then cools, and south is in its second stretch.
+pub const cooled: List<Text> = [
+  `{"type":"start","at":"2026-11-02T08:00:00.000Z"}`,
+  `{"type":"slot","finished":{"terms":{"minimum":55,"required":1800,"slot_length":600,"turns":1},"slot":{"start":"2026-11-02T08:00:00.000Z","end":"2026-11-02T08:10:00.000Z","is_watched":true},"piles":[{"name":"north","probes":[{"name":"core","reading":{"celsius":60,"at":"2026-11-02T08:00:00.000Z"}}],"streak":{"since":"2026-11-02T08:00:00.000Z","credit":600}},{"name":"south","probes":[{"name":"core","reading":{"celsius":20,"at":"2026-11-02T08:00:00.000Z"}}]}]},"certificates":[]}`,
+  `{"type":"slot","finished":{"terms":{"minimum":55,"required":1800,"slot_length":600,"turns":1},"slot":{"start":"2026-11-02T08:10:00.000Z","end":"2026-11-02T08:20:00.000Z","is_watched":true},"piles":[{"name":"north","probes":[{"name":"core","reading":{"celsius":60,"at":"2026-11-02T08:10:00.000Z"}}],"streak":{"since":"2026-11-02T08:00:00.000Z","credit":1200}},{"name":"south","probes":[{"name":"core","reading":{"celsius":20,"at":"2026-11-02T08:10:00.000Z"}}]}]},"certificates":[]}`,
+  `{"type":"slot","finished":{"terms":{"minimum":55,"required":1800,"slot_length":600,"turns":1},"slot":{"start":"2026-11-02T08:20:00.000Z","end":"2026-11-02T08:30:00.000Z","is_watched":true},"piles":[{"name":"north","probes":[{"name":"core","reading":{"celsius":60,"at":"2026-11-02T08:20:00.000Z"}}],"streak":{"since":"2026-11-02T08:00:00.000Z","credit":1800}},{"name":"south","probes":[{"name":"core","reading":{"celsius":20,"at":"2026-11-02T08:20:00.000Z"}}]}]},"certificates":[]}`,
+  `{"type":"turning","pile":"north","at":"2026-11-02T08:35:00.000Z"}`,
+  `{"type":"slot","finished":{"terms":{"minimum":55,"required":1800,"slot_length":600,"turns":1},"slot":{"start":"2026-11-02T08:30:00.000Z","end":"2026-11-02T08:40:00.000Z","is_watched":true},"piles":[{"name":"north","probes":[{"name":"core","reading":{"celsius":60,"at":"2026-11-02T08:30:00.000Z"}}]},{"name":"south","probes":[{"name":"core","reading":{"celsius":60,"at":"2026-11-02T08:30:00.000Z"}}],"streak":{"since":"2026-11-02T08:30:00.000Z","credit":600}}],"turnings":[{"pile":"north","at":"2026-11-02T08:35:00.000Z"}]},"certificates":[]}`,
+  `{"type":"slot","finished":{"terms":{"minimum":55,"required":1800,"slot_length":600,"turns":1},"slot":{"start":"2026-11-02T08:40:00.000Z","end":"2026-11-02T08:50:00.000Z","is_watched":true},"piles":[{"name":"north","probes":[{"name":"core","reading":{"celsius":60,"at":"2026-11-02T08:40:00.000Z"}}],"streak":{"since":"2026-11-02T08:40:00.000Z","credit":600}},{"name":"south","probes":[{"name":"core","reading":{"celsius":60,"at":"2026-11-02T08:40:00.000Z"}}],"streak":{"since":"2026-11-02T08:30:00.000Z","credit":1200}}]},"certificates":[]}`,
+  `{"type":"slot","finished":{"terms":{"minimum":55,"required":1800,"slot_length":600,"turns":1},"slot":{"start":"2026-11-02T08:50:00.000Z","end":"2026-11-02T09:00:00.000Z","is_watched":true},"piles":[{"name":"north","probes":[{"name":"core","reading":{"celsius":60,"at":"2026-11-02T08:50:00.000Z"}}],"streak":{"since":"2026-11-02T08:40:00.000Z","credit":1200}},{"name":"south","probes":[{"name":"core","reading":{"celsius":60,"at":"2026-11-02T08:50:00.000Z"}}],"streak":{"since":"2026-11-02T08:30:00.000Z","credit":1800}}]},"certificates":[]}`,
+  `{"type":"turning","pile":"south","at":"2026-11-02T09:05:00.000Z"}`,
+  `{"type":"slot","finished":{"terms":{"minimum":55,"required":1800,"slot_length":600,"turns":1},"slot":{"start":"2026-11-02T09:00:00.000Z","end":"2026-11-02T09:10:00.000Z","is_watched":true},"piles":[{"name":"north","probes":[{"name":"core","reading":{"celsius":60,"at":"2026-11-02T09:00:00.000Z"}}],"streak":{"since":"2026-11-02T08:40:00.000Z","credit":1800}},{"name":"south","probes":[{"name":"core","reading":{"celsius":60,"at":"2026-11-02T09:00:00.000Z"}}]}],"turnings":[{"pile":"south","at":"2026-11-02T09:05:00.000Z"}]},"certificates":[{"pile":"north","probes":["core"],"terms":{"minimum":55,"required":1800,"slot_length":600,"turns":1},"from":"2026-11-02T08:40:00.000Z","to":"2026-11-02T09:10:00.000Z","credit":1800,"earlier":[{"stretch":{"from":"2026-11-02T08:00:00.000Z","to":"2026-11-02T08:30:00.000Z","credit":1800},"turned_at":"2026-11-02T08:35:00.000Z"}]}]}`,
+  `{"type":"slot","finished":{"terms":{"minimum":55,"required":1800,"slot_length":600,"turns":1},"slot":{"start":"2026-11-02T09:10:00.000Z","end":"2026-11-02T09:20:00.000Z","is_watched":true},"piles":[{"name":"north","probes":[{"name":"core","reading":{"celsius":20,"at":"2026-11-02T09:10:00.000Z"}}]},{"name":"south","probes":[{"name":"core","reading":{"celsius":60,"at":"2026-11-02T09:10:00.000Z"}}],"streak":{"since":"2026-11-02T09:10:00.000Z","credit":600}}]},"certificates":[]}`,
+  `{"type":"slot","finished":{"terms":{"minimum":55,"required":1800,"slot_length":600,"turns":1},"slot":{"start":"2026-11-02T09:20:00.000Z","end":"2026-11-02T09:30:00.000Z","is_watched":true},"piles":[{"name":"north","probes":[{"name":"core","reading":{"celsius":20,"at":"2026-11-02T09:20:00.000Z"}}]},{"name":"south","probes":[{"name":"core","reading":{"celsius":60,"at":"2026-11-02T09:20:00.000Z"}}],"streak":{"since":"2026-11-02T09:10:00.000Z","credit":1200}}]},"certificates":[]}`,
+  "",
+]
