@@ -2,6 +2,7 @@
 import io
 import sim
 import time
+import unix
 import server/scenarios {
   CommandResult, FakeResponse, HostProcess, PeerRequest, Peers, main_host, move_clock, peer_address,
   power_loss, read_file, remove_file, run_command, set_disk_fault, set_peer, start_command, wait,
@@ -1925,5 +1926,76 @@ test "nor does a running worker take the backup's turning for a new one" with sc
     append_to_record(backup)
     wait(20s)
     expect process.stdout() == "" and standings()[0] == "north: stretch 2 of 3 done, ready to turn"
+  })
+}
+
+// What happens to a yard in one step. If the worker is ended, it's started again a second later.
+table Incident    | signal: unix.SignalKind? {
+  calm            | none
+  turning         | none
+  late_turning    | none
+  crash           | :kill
+  restart         | :term
+  turning_cut_off | :term
+  newline_cut_off | :term
+}
+
+// Returns what any command printed.
+fn Incident.befall(self, folder: Str, now: Moment) -> Text {
+  path = "{folder}/record.jsonl"
+  saved = read_file(path) else panic("the worker made it")
+  turned = "turned --record {folder} --pile north"
+  match self {
+    :calm | :crash | :restart => {}
+    :turning => return run_command(turned).stdout
+    :late_turning => return run_command("{turned} --at {now - 2500ms}").stdout
+    :turning_cut_off => write_file(path, saved + `{"type":"turning","pi`)
+    :newline_cut_off => write_file(path, saved.trim_end())
+  }
+
+  ""
+}
+
+// An incident, and which of the record's lines are then repeated, counting back from its end.
+type Repeats = List<(Incident, List<u8>)> where it.size <= 6
+
+test "whichever lines are repeated, and whenever, a yard gives the same answers as its twin" (
+  steps: Repeats,
+) with scenarios {
+  set_time_limit(120s)
+  sim.set_max_delay(0ms)
+  with_yard(() => {
+    (began, folders) = (Clock.now().round_down(1ms), ["yard", "twin"])
+    commands = folders.map(folder => "{brief.replace("yard", folder)} --turns 2")
+    var workers = commands.map(command => start_command(command)), now = began + 10s
+    for (incident, picks) in steps {
+      wait_until(now)
+      if incident.signal is some(kind) {
+        for process in workers { process.signal(kind) }
+      }
+
+      wait(100ms)
+      expect incident.befall("yard", now) == incident.befall("twin", now)
+      saved = saved_record()
+      lines = saved.cut_last('\n').0.lines().reversed()
+      append_to_record(picks.map(pick => "{lines[Int(pick) % lines.size]}\n").join(""))
+      wait_until(now + 1s)
+      if incident.signal is not none { workers = commands.map(command => start_command(command)) }
+
+      now += 12s
+      wait_until(now - 500ms)
+      answers = [0, 1].map(index => {
+        reports = ["status", "certified"].map(
+          name => run_command("{name} --record {folders[index]}").stdout
+        )
+        log = workers[index].stderr()
+          .lines()
+          .filter(line => not line.contains("damaged"))
+          .join("\n")
+        in_seconds(reports.join("") + workers[index].stdout() + log, began)
+      })
+
+      expect answers[0] == answers[1] and answers[0].starts_with("as of")
+    }
   })
 }
