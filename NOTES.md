@@ -21,6 +21,8 @@
 9. A certificate is printed only when the record still holds the slots behind it.
 10. A turning that was reported as recorded is never lost, and affects no other pile.
 11. Entering a turning late takes no credit from a streak that began after it.
+12. No streak goes on across a stop that missed a whole slot, even if the clock was set back meanwhile.
+13. Repeating lines of the record never changes an answer.
 
 ## Other rules
 - A reading equal to the minimum is hot. Readings are read as 64-bit floats, which have about 16
@@ -90,6 +92,9 @@
 - A damaged line in the record is reported and skipped, along with any certificate or turning in it.
   It's only a warning, so `certified`, `status` and `turned` go on. After a stop, it breaks every
   streak as a crash does, unless it's plainly a turning that was cut off as it was written.
+- A line is a repeat if it has the same bytes as an earlier one, even if it runs on from a line that
+  was cut off. A damaged line's repeat is reported too, but breaks no streak. A new turning whose line
+  would be a repeat, after the clock was set back, is dated a millisecond later.
 - A running worker counts even an exact copy of its record as a replacement. Lines that another
   program adds between saves don't stop it.
 - A control character in a pile's or a probe's name is printed as � in a certificate. The record has

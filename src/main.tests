@@ -1999,3 +1999,17 @@ test "whichever lines are repeated, and whenever, a yard gives the same answers 
     }
   })
 }
+
+test "a turning isn't taken for a repeat when the clock has been set back to an earlier one"
+    with scenarios {
+  sim.set_max_delay(0ms)
+  with_yard(() => {
+    write_file("yard/record.jsonl", old_records.two_stretches.join("\n"))
+    first_turned_at = time.parse("2026-11-02T08:35:00Z") else panic("it's a time")
+
+    // The command takes a few milliseconds, so one of these has it read just that time.
+    move_clock(first_turned_at - 1ms * each(0..10) - Clock.now())
+    turn_pile("north")
+    expect standings()[0] == "north: stretch 3 of 3, 0 of 0.5 h"
+  })
+}

@@ -10,6 +10,7 @@ import ./certificates { Certificate }
 import ./late_entry
 import ./pile { Pile }
 import ./progress { Progress }
+import ./record_lines { Seen }
 import ./turning { Turning }
 import ./yard { Finished, Stop }
 
@@ -51,14 +52,17 @@ fn file_in(folder: Path) -> Path { "{folder}/record.jsonl" }
 // The record that a run adds to. `file` stays open, so that no other file can take its identity.
 pub type Writer { path: Path, file: io.File }
 
-// Keeps the bookmark between saves. It's a port because `without_blocking` can't edit a capture.
-locked port LastSave = Shelf { keep, take_back }
+// Keeps the bookmark, and the lines that have been read, between saves. It's a port because
+// `without_blocking` can't edit a capture.
+locked port LastSave = Shelf { keep, take_back, keep_seen, take_in }
 default LastSave = Shelf {}
 
-type Shelf { bookmark: io.Bookmark? = none }
+type Shelf { bookmark: io.Bookmark? = none, seen: Seen = Seen.new() }
 
 fn Shelf.keep(edit self, take bookmark: io.Bookmark) { @bookmark = bookmark }
 fn Shelf.take_back(edit self) -> io.Bookmark? { @bookmark.take() }
+fn Shelf.keep_seen(edit self, take seen: Seen) { @seen = seen }
+fn Shelf.take_in(edit self, line: [u8]) -> record_lines.Line { @seen.take_in(line) }
 
 // The file that has the record's name is no longer the one that this run has read and added to.
 pub type Lost {}
@@ -71,9 +75,10 @@ pub Lost is Shown {
 pub fn open(folder: Path) -> (Writer, History) {
   path = file_in(folder)
   turn = io.open_appender(path)
-  history = history_in(turn.file.reader())
+  Replay { history, seen, .. } = Replay.of(turn.file.reader())
   file = io.open(path)
   LastSave.keep(turn.into_bookmark() else fail Lost {})
+  LastSave.keep_seen(seen)
   (Writer { path, file }, history)
 }
 
@@ -101,11 +106,11 @@ pub fn Writer.append<R: Owned>(
   }))
 }
 
+// Damage is left for the next start to report.
 fn turnings_in(file: io.File, from: Size) -> List<Turning> {
   var turnings = List<Turning>()
   file.reader(at: from).each_line(line => {
-    entry = json.decode_saved<Entry>(line) catch _ { return }  // The next start reports it.
-    if entry is :turning(turning) { turnings.push(turning) }
+    if LastSave.take_in(line) is :new(:turning(turning)) { turnings.push(turning) }
   })
 
   turnings
@@ -118,11 +123,16 @@ pub fn add_turning(folder: Path, pile_name: Str) -> Bool {
   writer = Writer { path, file: io.open(path) }
 
   // A long record takes seconds to read, so it isn't locked yet, or the worker would have to wait.
-  if not history_in(writer.file.reader()).has_pile(pile_name) { return false }
+  replay = Replay.of(writer.file.reader())
+  if not replay.history.has_pile(pile_name) { return false }
 
   writer.check_name()
   turn = io.open_appender(path, wait: save_limit)
-  _ = writer.finish(turn, [:turning(Turning { pile: pile_name, at: Clock.now().round_down(1ms) })])
+  var turning = Turning { pile: pile_name, at: Clock.now().round_down(1ms) }
+
+  // A clock that was set back can give the same time twice, and this mustn't pass for a repeat.
+  while replay.seen.has(json.encode(Entry.turning(turning))) { turning.at += 1ms }
+  _ = writer.finish(turn, [:turning(turning)])
   true
 }
 
@@ -140,8 +150,7 @@ pub fn add_late_turning(folder: Path, pile_name: Str, at: Moment) -> Bool {
   writer.file.lock(wait: save_limit, shared: true)
   size = writer.file.size()
   writer.file.unlock()
-  var replay = Replay {}
-  replay.read_on(writer.file.reader(max_bytes: size))
+  var replay = Replay.of(writer.file.reader(max_bytes: size))
   if not replay.history.has_pile(pile_name) { return false }
 
   // The worker may have finished a stretch around that time meanwhile.
@@ -180,7 +189,7 @@ fn Writer.check_name(self) {
   if not named.is_same_file(@file.stat()) { fail Lost {} }
 }
 
-pub fn read(folder: Path) -> History { history_in(io.reader(file_in(folder))) }
+pub fn read(folder: Path) -> History { Replay.of(io.reader(file_in(folder))).history }
 
 // Some slots that run back to back, which are all that a streak can rest on.
 data Span {
@@ -203,49 +212,51 @@ fn span_until(moment: Moment, take latest: Span?) -> Span {
 
 fn Span.start_for(self, pile: Pile) -> Moment { @restarts.get(pile.name) else @from }
 
-fn history_in(take reader: io.Reader) -> History {
-  var replay = Replay {}
-  replay.read_on(reader)
-  replay.history
+// What the lines that have been read so far add up to.
+data Replay {
+  history: History = History {},
+  seen: Seen = Seen.new(),
+  line_count: Int = 0,
+  latest: Span? = none,
 }
 
-// What the lines that have been read so far add up to.
-data Replay { history: History = History {}, line_count: Int = 0, latest: Span? = none }
+fn Replay.of(take reader: io.Reader) -> Replay {
+  var replay = Replay {}
+  replay.read_on(reader)
+  replay
+}
 
 // Part of a line is reported and skipped, and stays in the file.
 fn Replay.read_on(edit self, take reader: io.Reader) {
   reader.each_line(line => {
     @line_count += 1
-    earlier_stop = @history.stop.take()
-    entry = json.decode_saved<Entry>(line) catch _ {
-      Log.line("line {@line_count} of the record is damaged, and is skipped")
-      if is_cut_off_turning(line) { @history.stop = earlier_stop }
-      return
-    }
-
-    @history.has_entries = true
-    match take entry {
-      :start(_) => {}
-      :slot(saved) => {
-        @history.certificates.extend(saved.certificates)
-        span = span_until(saved.finished.slot.start, @latest.take())
-        @latest = @history.add_slot(take saved.finished, span)
-      }
-      :stop(stop) => {
-        span = span_until(stop.yard.slot.start, @latest)
-        @history.stop = stop.without_streaks_before(pile => span.start_for(pile))
-      }
-      :turning(turning) => {
-        @history.turnings.push(turning)
-        @history.stop = earlier_stop
+    match @seen.take_in(line) {
+      :new(entry) => @add(entry)
+      :repeated => {}
+      :damaged(may_hide_a_run) => {
+        Log.line("line {@line_count} of the record is damaged, and is skipped")
+        if may_hide_a_run { @history.stop = none }
       }
     }
   })
 }
 
-// A `turned` that died as it wrote has reported nothing, and hides no run of the worker.
-fn is_cut_off_turning(line: [u8]) -> Bool {
-  line.starts_with(`{"type":"t`) and not line.ends_with(`Z"}`)
+fn Replay.add(edit self, take entry: Entry) {
+  @history.has_entries = true
+  match take entry {
+    :start(_) => @history.stop = none
+    :slot(saved) => {
+      @history.stop = none
+      @history.certificates.extend(saved.certificates)
+      span = span_until(saved.finished.slot.start, @latest.take())
+      @latest = @history.add_slot(take saved.finished, span)
+    }
+    :stop(stop) => {
+      span = span_until(stop.yard.slot.start, @latest)
+      @history.stop = stop.without_streaks_before(pile => span.start_for(pile))
+    }
+    :turning(turning) => @history.turnings.push(turning)
+  }
 }
 
 // Takes in a slot with only the turnings and the streaks that the earlier lines bear out. Returns
