@@ -2004,12 +2004,15 @@ test "a turning isn't taken for a repeat when the clock has been set back to an 
     with scenarios {
   sim.set_max_delay(0ms)
   with_yard(() => {
-    write_file("yard/record.jsonl", old_records.two_stretches.join("\n"))
-    first_turned_at = time.parse("2026-11-02T08:35:00Z") else panic("it's a time")
+    lines = old_records.two_stretches
+    at = time.parse("2026-11-02T08:35:00Z") else panic("it's a time")
+    write_file("yard/record.jsonl", "")
+    for stretch in [lines[..4], lines[5..11]] {
+      append_to_record(stretch.join("\n") + "\n")
+      move_clock(at - Clock.now().round_down(1ms))
+      turn_pile("north")
+    }
 
-    // The command takes a few milliseconds, so one of these has it read just that time.
-    move_clock(first_turned_at - 1ms * each(0..10) - Clock.now())
-    turn_pile("north")
     expect standings()[0] == "north: stretch 3 of 3, 0 of 0.5 h"
   })
 }
