@@ -2,6 +2,7 @@
 """Runs the built program, $PROGRAM, against real sockets, signals and a real disk."""
 import asyncio
 import contextlib
+import fcntl
 import json
 import os
 import re
@@ -171,6 +172,67 @@ async def an_unread_stream_holds_up_no_probe_and_no_stop(port, stream, exit_code
     assert said_elsewhere in open(f"{name}.log").read()
 
 
+@contextlib.asynccontextmanager
+async def holding_record(name):
+    """Locks the record as a careful backup would. A wait of 10 s for it is logged."""
+    with open(f"{name}/record.jsonl") as file:
+        await asyncio.to_thread(fcntl.flock, file, fcntl.LOCK_SH)
+        yield
+
+
+def damage_record(name):
+    os.makedirs(name, exist_ok=True)
+    with open(f"{name}/record.jsonl", "a") as file:
+        file.write('{"type": "garbled"}\n')
+
+
+async def an_unread_log_and_a_locked_record_cost_no_slot(port):
+    _, pipe = full_pipe()
+    options = ["--hours", "0.005", "--slot", "2s", "--timeout", "1m"]
+    worker = asyncio.create_task(
+        run_until("locked", {"good": ["hot"]}, port, options, has_certificate, stderr=pipe)
+    )
+    while not slots(entries("locked")):
+        assert not worker.done()
+        await asyncio.sleep(0.2)
+    async with holding_record("locked"):
+        await asyncio.sleep(14)
+    assert slots(await worker)[8]["certificates"]
+
+
+async def an_unread_log_holds_up_no_start(port):
+    _, pipe = full_pipe()
+    options = ["--hours", "0.001", "--slot", "2s", "--timeout", "1m"]
+    damage_record("starting")
+    async with holding_record("starting"):
+        worker = asyncio.create_task(
+            run_until("starting", {"good": ["hot"]}, port, options, has_certificate, stderr=pipe)
+        )
+        await asyncio.sleep(12)
+    await worker
+
+
+async def an_unread_warning_holds_up_no_turning_and_no_other_save(port, name, *when):
+    options = ["--hours", "1", "--slot", "2s", "--timeout", "1m"]
+    await run_until(name, {"good": ["hot"]}, port, options, slots)
+    _, pipe = full_pipe()
+
+    # `turned --at` reads what's added during its wait once it has the lock.
+    async with holding_record(name):
+        if not when:
+            damage_record(name)
+        turn = [PROGRAM, "turned", "--record", name, "--pile", "good", *when]
+        turned = subprocess.Popen(turn, stdout=pipe, stderr=pipe)
+        await asyncio.sleep(1)
+        damage_record(name)
+    try:
+        await asyncio.sleep(1)
+        record = await run_until(name, {"good": ["hot"]}, port, options, has_three_slots)
+        assert any(entry["type"] == "turning" for entry in record)
+    finally:
+        turned.kill()
+
+
 async def a_reader_that_catches_up_gets_every_line(port):
     read_end, pipe = full_pipe()
     piles = {"good": ["hot"], "chilly": ["cold"]}
@@ -269,6 +331,12 @@ async def main():
         a_turning_is_entered_after_the_pile_has_heated_up_again(port),
         an_unread_stream_holds_up_no_probe_and_no_stop(port, "stdout", 101, "p0 is cold"),
         an_unread_stream_holds_up_no_probe_and_no_stop(port, "stderr", 0, "good is certified"),
+        an_unread_log_and_a_locked_record_cost_no_slot(port),
+        an_unread_log_holds_up_no_start(port),
+        an_unread_warning_holds_up_no_turning_and_no_other_save(port, "warned"),
+        an_unread_warning_holds_up_no_turning_and_no_other_save(
+            port, "warned_late", "--at", "2026-11-02T08:35:00Z"
+        ),
         a_reader_that_catches_up_gets_every_line(port),
         a_lost_record_is_a_failed_save(port, "removed", "rm record.jsonl"),
         a_lost_record_is_a_failed_save(port, "replaced", "cp record.jsonl x; mv x record.jsonl"),
