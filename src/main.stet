@@ -8,6 +8,7 @@ import sockets
 import system
 import time
 import tls
+import unix
 import ./boot
 import ./late_entry { UnusableTime }
 import ./layout { Layout, Listing }
@@ -110,11 +111,9 @@ fn run(options: Run) -> u8 {
     return io.report(1, "windrow: another worker is using {options.record}")
   }
 
-  (writer, history) = record.open(folder)
   pacing = Pacing.new(options.slot, options.timeout)
-  job = Job { layout, terms, pacing, boot: boot.current() }
   with Tls = tls.Off {}, Http = client.new_pool(quiet: true), Outbox = output.Backlog.new() {
-    match output.written_during(() => work_until_signal(job, writer, history)) {
+    match output.written_during(() => work_until_signal(folder, layout, terms, pacing)) {
       :printed => 0
       :lost => lost_output
       :closed => closed_output
@@ -122,7 +121,14 @@ fn run(options: Run) -> u8 {
   }
 }
 
-fn work_until_signal(job: Job, writer: record.Writer, history: record.History) {
+// A write to a standard stream can block every task, for as long as its reader likes. So neither
+// standard output nor the log is listed here, which holds for the libraries too.
+fn work_until_signal(folder: Path, layout: Layout, terms: Terms, pacing: Pacing)
+    uses files, tasks, Clock, Http.send, Outbox, Process, Random, Signals.catch,
+      Signals.received, Signals.release, Stdin, Timer, record.LastSave {
+  (writer, history) = record.open(folder)
+  job = Job { layout, terms, pacing, boot: boot.current() }
+
   // A failure that passed through `until_signal` during a stop would exit by the signal, not
   // with 1.
   (failure, _) = sockets.until_signal([:int, :term, :hup], grace, () => {

@@ -119,6 +119,10 @@ fn turnings_in(file: io.File, from: Size) -> List<Turning> {
 // Records that the pile is being turned now, and returns true once that would survive a power cut.
 // Returns false, and writes nothing, if the pile isn't in the last finished slot.
 pub fn add_turning(folder: Path, pile_name: Str) -> Bool {
+  // Only a wait with no end is logged.
+  claim never uses Log except [io.open_appender]
+  claim before io.open_appender(wait: wait) { wait < forever }
+
   path = file_in(folder)
   writer = Writer { path, file: io.open(path) }
 
@@ -142,6 +146,11 @@ pub fn add_late_turning(folder: Path, pile_name: Str, at: Moment) -> Bool {
   claim before Writer.finish(_, _, entries) {
     last late_entry.turning_at returned turning and entries == [Entry.turning(turning)]
   }
+
+  // Only a wait with no end is logged.
+  claim never uses Log except [io.open_appender, io.File.lock]
+  claim before io.open_appender(wait: wait) { wait < forever }
+  claim before io.File.lock(wait: wait) { wait < forever }
 
   path = file_in(folder)
   writer = Writer { path, file: io.open(path) }
