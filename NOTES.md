@@ -5,6 +5,10 @@
   Recording it would break rule 1, so here it's refused, and the message gives the stretch. The
   stretch still counts, though the operator has just said that the pile was turned during it. One
   that isn't certified yet could be taken away instead, but then a typo would cost it for good.
+- **Must rule 14 also hold on a terminal that the worker may not reopen,** such as another user's,
+  after `sudo -u`? There Stet's runtime can only write in a way that blocks, so a terminal that has
+  filled up holds the worker until it's read, which counts as a stop. A pipe, a socket or a file in
+  its place is safe. Closing the gap would take a thread for the output, and an exit that abandons it.
 
 ## Rules that must always hold
 1. A certificate with N turns rests on N + 1 unbroken stretches of hot slots on record, each of which
@@ -23,6 +27,7 @@
 11. Entering a turning late takes no credit from a streak that began after it.
 12. No streak goes on across a stop that missed a whole slot, even if the clock was set back meanwhile.
 13. Repeating lines of the record never changes an answer.
+14. Output that isn't being read never holds up polling or saving.
 
 ## Other rules
 - A reading equal to the minimum is hot. Readings are read as 64-bit floats, which have about 16
@@ -85,9 +90,8 @@
 - A clock that stands still while the machine sleeps counts as set back.
 - A freeze of under 2 to 3 s isn't a stop, so that a busy machine loses no credit. A worker that's
   frozen again and again earns in full, as long as it gets every reading.
-- Output that isn't being read waits in memory, and holds nothing up. Log lines past 100,000 are
-  dropped, and so is all that's still unread 1 s after a stop. If the system won't let the worker
-  reopen its standard error, a log that isn't read does hold it up, which counts as a stop.
+- The worker's unread output waits in memory. Log lines past 100,000 are dropped, and so is all
+  that's still unread 1 s after a stop. `turned` waits for its reader, but only after its save.
 - A stop that can't save within 10 s ends the worker as a crash does.
 - A damaged line in the record is reported and skipped, along with any certificate or turning in it.
   It's only a warning, so `certified`, `status` and `turned` go on. After a stop, it breaks every

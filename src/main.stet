@@ -124,37 +124,37 @@ fn run(options: Run) -> u8 {
 // A write to a standard stream can block every task, for as long as its reader likes. So neither
 // standard output nor the log is listed here, which holds for the libraries too.
 fn work_until_signal(folder: Path, layout: Layout, terms: Terms, pacing: Pacing)
-    uses files, tasks, Clock, Http.send, Outbox, Process, Random, Signals.catch,
+    uses files, tasks, Clock, Http.send, Log.implement, Outbox, Process, Random, Signals.catch,
       Signals.received, Signals.release, Stdin, Timer, record.LastSave {
-  (writer, history) = record.open(folder)
-  job = Job { layout, terms, pacing, boot: boot.current() }
+  with Log = output.QueuedLog {} {
+    (writer, history) = record.open(folder)
+    job = Job { layout, terms, pacing, boot: boot.current() }
 
-  // A failure that passed through `until_signal` during a stop would exit by the signal, not
-  // with 1.
-  (failure, _) = sockets.until_signal([:int, :term, :hup], grace, () => {
-    worker.run(job, writer, history) catch e { return some(e) }
-    none
-  })
+    // A failure that passed through `until_signal` during a stop would exit by the signal, not
+    // with 1.
+    (failure, _) = sockets.until_signal([:int, :term, :hup], grace, () => {
+      worker.run(job, writer, history) catch e { return some(e) }
+      none
+    })
 
-  if failure is some(e) { fail e }
+    if failure is some(e) { fail e }
+  }
 }
 
 fn record_turning(options: Turned) -> u8 {
   // Nobody is told that a turning is recorded until it's safely on the disk.
   claim before Console.print(_) { io.Appender.sync returned _ }
 
-  folder = options.record.path()
-  is_recorded = match options.at {
-    none => record.add_turning(folder, options.pile)
-    some(text) => {
-      at = time.parse(text) else return refuse_time(
-        "must be a date and a time that ends in Z or an offset, such as 2026-11-02T09:35:00+01:00"
-      )
+  var at: Moment? = none
+  if options.at is some(text) {
+    at = time.parse(text)?.round_down(1ms) else return refuse_time(
+      "must be a date and a time that ends in Z or an offset, such as 2026-11-02T09:35:00+01:00"
+    )
+  }
 
-      record.add_late_turning(folder, options.pile, at.round_down(1ms)) catch UnusableTime(why) {
-        return refuse_time("{why}")
-      }
-    }
+  folder = options.record.path()
+  is_recorded = record.add_turning(folder, options.pile, at) catch UnusableTime(why) {
+    return refuse_time("{why}")
   }
 
   name = printf.replace_control_chars(options.pile)

@@ -13,7 +13,7 @@ const last_call = 1s
 // Keeps a log that nobody reads from filling the memory. The record has every reading anyway.
 const max_unread_log_lines = 100_000
 
-pub shared port Outbox = Backlog { to_print, to_log }
+pub locked port Outbox = Backlog { to_print, to_log }
 
 pub type Backlog { unprinted: Queue<Text>, unlogged: Queue<LogLine> }
 
@@ -39,6 +39,15 @@ pub fn print(take line: Text) {
 
 // Queues a line for standard error, or drops it if too many are waiting.
 pub fn log(take line: LogLine) { _ = queue.try_put(unlogged, line) }
+
+// Queues what's written to `Log`, as a library does when it has waited long for a lock.
+pub data QueuedLog {}
+
+pub QueuedLog is Log {
+  fn line(self, line: LogLine) { log(copy line) }
+  fn record(self, record: system.LogRecord) { log(record.text()) }
+  fn is_enabled(self, _level: system.LogLevel) -> Bool { true }
+}
 
 // What became of the lines for standard output.
 pub type Delivery = printed | lost | closed

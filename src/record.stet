@@ -75,7 +75,9 @@ pub Lost is Shown {
 pub fn open(folder: Path) -> (Writer, History) {
   path = file_in(folder)
   turn = io.open_appender(path)
-  Replay { history, seen, .. } = Replay.of(turn.file.reader())
+  replay = Replay.of(turn.file.reader())
+  replay.report_damage()
+  Replay { history, seen, .. } = take replay
   file = io.open(path)
   LastSave.keep(turn.into_bookmark() else fail Lost {})
   LastSave.keep_seen(seen)
@@ -116,9 +118,24 @@ fn turnings_in(file: io.File, from: Size) -> List<Turning> {
   turnings
 }
 
-// Records that the pile is being turned now, and returns true once that would survive a power cut.
-// Returns false, and writes nothing, if the pile isn't in the last finished slot.
-pub fn add_turning(folder: Path, pile_name: Str) -> Bool {
+// Records that the pile was turned at `at`, or else now, and returns true once that would survive a
+// power cut. Returns false, and writes nothing, if the pile isn't in the last finished slot.
+pub fn add_turning(folder: Path, pile_name: Str, at: Moment?) -> Bool {
+  // A log that isn't being read blocks, so damage isn't reported until the record is free again.
+  var replay = Replay {}
+  is_recorded = match at {
+    none => add_turning_now(folder, pile_name, edit replay)
+    some(earlier) => add_late_turning(folder, pile_name, earlier, edit replay)
+  } catch e {
+    replay.report_damage()
+    fail e
+  }
+
+  replay.report_damage()
+  is_recorded
+}
+
+fn add_turning_now(folder: Path, pile_name: Str, edit replay: Replay) -> Bool {
   // Only a wait with no end is logged.
   claim never uses Log except [io.open_appender]
   claim before io.open_appender(wait: wait) { wait < forever }
@@ -140,9 +157,8 @@ pub fn add_turning(folder: Path, pile_name: Str) -> Bool {
   true
 }
 
-// Like `add_turning`, for a pile that was turned at `at`. Fails, and writes nothing, if that time
-// can't be used.
-pub fn add_late_turning(folder: Path, pile_name: Str, at: Moment) -> Bool {
+// Fails, and writes nothing, if the time can't be used.
+fn add_late_turning(folder: Path, pile_name: Str, at: Moment, edit replay: Replay) -> Bool {
   claim before Writer.finish(_, _, entries) {
     last late_entry.turning_at returned turning and entries == [Entry.turning(turning)]
   }
@@ -159,7 +175,7 @@ pub fn add_late_turning(folder: Path, pile_name: Str, at: Moment) -> Bool {
   writer.file.lock(wait: save_limit, shared: true)
   size = writer.file.size()
   writer.file.unlock()
-  var replay = Replay.of(writer.file.reader(max_bytes: size))
+  replay = Replay.of(writer.file.reader(max_bytes: size))
   if not replay.history.has_pile(pile_name) { return false }
 
   // The worker may have finished a stretch around that time meanwhile.
@@ -198,7 +214,11 @@ fn Writer.check_name(self) {
   if not named.is_same_file(@file.stat()) { fail Lost {} }
 }
 
-pub fn read(folder: Path) -> History { Replay.of(io.reader(file_in(folder))).history }
+pub fn read(folder: Path) -> History {
+  replay = Replay.of(io.reader(file_in(folder)))
+  replay.report_damage()
+  replay.history
+}
 
 // Some slots that run back to back, which are all that a streak can rest on.
 data Span {
@@ -226,6 +246,7 @@ data Replay {
   history: History = History {},
   seen: Seen = Seen.new(),
   line_count: Int = 0,
+  damaged_lines: List<Int> = [],
   latest: Span? = none,
 }
 
@@ -235,7 +256,7 @@ fn Replay.of(take reader: io.Reader) -> Replay {
   replay
 }
 
-// Part of a line is reported and skipped, and stays in the file.
+// Part of a line is skipped, and stays in the file.
 fn Replay.read_on(edit self, take reader: io.Reader) {
   reader.each_line(line => {
     @line_count += 1
@@ -243,11 +264,17 @@ fn Replay.read_on(edit self, take reader: io.Reader) {
       :new(entry) => @add(entry)
       :repeated => {}
       :damaged(may_hide_a_run) => {
-        Log.line("line {@line_count} of the record is damaged, and is skipped")
+        @damaged_lines.push(@line_count)
         if may_hide_a_run { @history.stop = none }
       }
     }
   })
+}
+
+fn Replay.report_damage(self) {
+  for number in @damaged_lines {
+    Log.line("line {number} of the record is damaged, and is skipped")
+  }
 }
 
 fn Replay.add(edit self, take entry: Entry) {
