@@ -1132,7 +1132,7 @@ test "status gives the last slot's piles, under that slot's terms" with scenario
         as of 2027-01-04T08:40:00.000Z
         north: stretch 1 of 1, 0.3333 of 0.5 h
         south: stretch 1 of 1, 0.1666 of 0.5 h
-        east: certified
+        east: certified on 2027-01-04T08:30:00.000Z
         west: stretch 1 of 1, 0 of 0.5 h
 
         """,
@@ -1157,10 +1157,13 @@ fn standings() -> List<Text> {
   result.stdout.lines()[1..].map(line => copy line)
 }
 
+fn standings_since(began: Moment) -> List<Text> { standings().map(line => in_seconds(line, began)) }
+
 test "status needs a record, is empty until a slot ends, and works beside the worker"
     with scenarios {
   with_yard(() => {
     expect run_command("status --record yard").exit_code == 1
+    began = Clock.now().round_down(1ms)
     process = start_command(usual)
     wait(30s)
     expect run_command("status --record yard") == CommandResult {}
@@ -1168,7 +1171,21 @@ test "status needs a record, is empty until a slot ends, and works beside the wo
     expect standings()
       == ["north: stretch 1 of 1, 0.0166 of 0.05 h", "south: stretch 1 of 1, 0.0166 of 0.05 h"]
     expect_north_in(90s, process)
-    expect standings() == ["north: certified", "south: certified"]
+    expect standings_since(began) == ["north: certified on 180", "south: certified on 180"]
+  })
+}
+
+test "a cold batch under a certified name shows the date of the old batch's last stretch"
+    with scenarios {
+  with_yard(() => {
+    expect status_of(old_records.cooled[..11] + old_records.cooled) == CommandResult {
+      stdout: """
+        as of 2026-11-02T09:30:00.000Z
+        north: certified on 2026-11-02T09:10:00.000Z
+        south: stretch 2 of 2, 0.3333 of 0.5 h
+
+        """,
+    }
   })
 }
 
@@ -1188,7 +1205,7 @@ test "a turning shows at once, and leaves the certificates and the other piles" 
         as of 2027-01-04T08:40:00.000Z
         north: stretch 1 of 1, 0 of 0.5 h
         south: stretch 1 of 1, 0.1666 of 0.5 h
-        east: certified
+        east: certified on 2027-01-04T08:30:00.000Z
         west: stretch 1 of 1, 0 of 0.5 h
 
         """,
@@ -1316,7 +1333,8 @@ test "a pile is certified through its turnings, and more heat or more turnings a
         + "from 0 to 180, turned 450, from 600 to 780, turned 810, from 840 to 1020, "
         + "read every 60 s at head, tail"
     expect run_command("certified --record yard").stdout == process.stdout()
-    expect standings() == ["north: certified", "south: stretch 1 of 3 done, ready to turn"]
+    expect standings_since(began)
+      == ["north: certified on 1020", "south: stretch 1 of 3 done, ready to turn"]
     expect process.stderr() == """
       pile north: stretch 1 of 3 done, ready to turn
       pile south: stretch 1 of 3 done, ready to turn
@@ -1647,6 +1665,7 @@ test "so does one that comes after the worker has read the record, and before it
 test "a certified pile isn't called ready to turn, even once its first stretch is lost"
     with scenarios {
   with_yard(() => {
+    began = Clock.now().round_down(1ms)
     first = start_command(once_turned)
     wait(190s)
     turn_pile("north")
@@ -1658,7 +1677,8 @@ test "a certified pile isn't called ready to turn, even once its first stretch i
     process = start_command(once_turned)
     wait(5m)
     expect process.stdout() == "" and not process.stderr().contains("pile north: stretch")
-    expect standings() == ["north: certified", "south: stretch 1 of 2 done, ready to turn"]
+    expect standings_since(began)
+      == ["north: certified on 420", "south: stretch 1 of 2 done, ready to turn"]
   })
 }
 

@@ -292,12 +292,13 @@ async def a_pile_is_certified_through_a_turning(port):
 
     turnings = [datetime.fromisoformat(e["at"]) for e in record if e["type"] == "turning"]
     line = await command("certified", "--record", "turning")
-    a, b, turned, c, d = map(datetime.fromisoformat, re.findall(r"\S+Z", line))
+    times = re.findall(r"\S+Z", line)
+    a, b, turned, c, d = map(datetime.fromisoformat, times)
     assert len(turnings) == 8 and a < b <= turned == turnings[0] and turnings[-1] < c < d
     left = slots(record)[-1]["finished"]["piles"][1]
     assert left["streak"]["credit"] == 2 * len(slots(record))
     assert (await command("status", "--record", "turning")).splitlines()[1:] == [
-        "turned: certified",
+        f"turned: certified on {times[-1]}",
         "left: stretch 1 of 2 done, ready to turn",
     ]
 
