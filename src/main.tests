@@ -1175,6 +1175,19 @@ test "status needs a record, is empty until a slot ends, and works beside the wo
   })
 }
 
+test "of a pile's certificates, status dates the one for its present terms and probes"
+    with scenarios {
+  with_yard(() => {
+    lines = old_records.probe_taken_off
+    expect status_of(lines).stdout.ends_with("north: certified on 2027-01-04T09:30:00.000Z\n")
+
+    // The probe is put back.
+    next_day = lines[1].replace("2027-01-04", "2027-01-05")
+    expect status_of(lines[..8] + [next_day]).stdout
+      == "as of 2027-01-05T08:10:00.000Z\nnorth: certified on 2027-01-04T08:30:00.000Z\n"
+  })
+}
+
 test "a cold batch under a certified name shows the date of the old batch's last stretch"
     with scenarios {
   with_yard(() => {
@@ -1515,15 +1528,14 @@ fn compare_with_model(phases: [(Phase, Lateness?)], is_turned_twice: Bool) {
       == if is_certified { times.map(at => (at - began).seconds()) } else { [] }
 
     stretch = "north: stretch {times.size / 3 + 1} of {turns + 1}"
-    expect standings()[0].starts_with(
-      if is_certified {
-        "north: certified"
-      } else if times.size % 3 == 2 {
-        "{stretch} done, ready to turn"
-      } else {
-        "{stretch}, "
-      }
-    )
+    standing = standings_since(began)[0]
+    if is_certified {
+      expect standing == "north: certified on {(times[times.size - 1] - began).seconds()}"
+    } else if times.size % 3 == 2 {
+      expect standing == "{stretch} done, ready to turn"
+    } else {
+      expect standing.starts_with("{stretch}, ")
+    }
 
     expect log.count("pile north: stretch") == min((times.size + 1) / 3, turns)
     expect log.count("pile south: stretch") == 1
