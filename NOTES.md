@@ -80,9 +80,9 @@
 - `status` shows a streak whose slots are lost or damaged as 0 h, since it can't finish a stretch.
   Otherwise it shows what the last slot left, even if a crash has since broken the streak.
 - A pile is certified once. With other terms or other probes it can earn a further certificate.
-- A certificate is permanent, since a pile is meant to cool afterward. So a new batch needs a new
-  name, even if it lies in the same place. It stays listed even if its slots are later lost, so rule 9
-  holds at the moment that it's saved.
+- `status` dates the pile's certificate for its present terms and probes, even if it has a later one.
+- A certificate is permanent, since a pile is meant to cool afterward. It stays listed even if its
+  slots are later lost, so rule 9 holds at the moment that it's saved.
 - If the worker is held up, or the clock jumps forward, by more than 2 to 3 s, that counts as a stop.
   If the clock is set back by more than 2 s, or to before the last stop, every streak starts again.
   So it does after a smaller step that hides that a stop missed a whole slot. Otherwise such a step

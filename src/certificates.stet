@@ -96,11 +96,15 @@ fn earned_by(
   }
 }
 
-// A certificate says nothing of other terms or other probes, so under those a pile earns a new one.
 pub fn is_certified(pile: Pile, terms: Terms, held: [Certificate]) -> Bool {
   claim result == any certificate in held { is_for(certificate, pile, terms) }
 
-  held.any(certificate => {
+  certificate_for(pile, terms, held) is not none
+}
+
+// A certificate says nothing of other terms or other probes, so under those a pile earns a new one.
+pub fn certificate_for(pile: Pile, terms: Terms, held: [Certificate]) -> read Certificate? {
+  held.first_where(certificate => {
     certificate.pile == pile.name
       and certificate.terms == terms
       and certificate.probes == pile.probe_names()

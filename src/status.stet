@@ -1,6 +1,6 @@
 // Says how far each pile has come, as of the record's last finished slot.
 import printf
-import ./certificates { is_certified }
+import ./certificates { certificate_for }
 import ./pile { Pile }
 import ./record { History }
 import ./terms { Terms, hours_text }
@@ -15,7 +15,11 @@ pub fn lines(history: History) -> List<Text> {
 }
 
 fn standing(pile: Pile, terms: Terms, history: History) -> Text {
-  if is_certified(pile, terms, history.certificates) { return "certified" }
+  // A new batch may have taken the name, and only the date can show that.
+  if certificate_for(pile, terms, history.certificates) is some(certificate) {
+    return "certified on {certificate.to}"
+  }
+
   var stretches = history.progress.of(pile, terms)
   stretches.turn(pile.name, history.turnings)
   stretch = "stretch {stretches.turned.size + 1} of {terms.turns + 1}"
