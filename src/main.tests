@@ -2048,3 +2048,46 @@ test "a turning isn't taken for a repeat when the clock has been set back to an 
     expect standings()[0] == "north: stretch 3 of 3, 0 of 0.5 h"
   })
 }
+
+// What becomes of a save that has written only part of its line.
+type Sequel = finished | taken_back | crashed
+
+// Starts the command while a save has written just `written` of `line`. The sequel comes after 3 s.
+fn run_during_save(command: Str, line: Str, written: Size, sequel: Sequel) -> CommandResult {
+  var turn =
+    main_host().run_function(() => io.open_appender("yard/record.jsonl") catch e { panic("{e}") })
+  size = turn.size
+  main_host().run_function(() => turn.add(line.bytes[..written]) catch e { panic("{e}") })
+  process = start_command(command)
+  wait(3s)
+  main_host()
+    .run_function(
+      () => match sequel {
+        :finished => turn.add(line.bytes[written..])
+        :taken_back => turn.cut_to(size)
+        :crashed => {}
+      } catch e {
+        panic("{e}")
+      }
+    )
+
+  _ = take turn
+  exit_code = process.wait_for_exit(1s) else panic("the record is free")
+  CommandResult { exit_code, stdout: process.stdout(), stderr: process.stderr() }
+}
+
+const readers: List<Text> = [
+  "status --record yard",
+  "certified --record yard",
+  "turned --record yard --pile south",
+  "turned --record yard --pile south --at 2026-11-02T08:35:00Z",
+]
+
+test "a line that's still being saved isn't called damaged" with scenarios {
+  with_reheated_yard(() => {
+    lines = old_records.reheated
+    write_file("yard/record.jsonl", lines[..6].join("\n") + "\n")
+    result = run_during_save(each(readers), lines[6] + "\n", 100, :finished)
+    expect result.exit_code == 0 and result.stderr == ""
+  })
+}
