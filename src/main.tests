@@ -2091,3 +2091,41 @@ test "a line that's still being saved isn't called damaged" with scenarios {
     expect result.exit_code == 0 and result.stderr == ""
   })
 }
+
+test "wherever a save has got to, each command reports just the lines that a crash cut off" (
+  drawn: u16,
+  sequel: Sequel,
+  has_crashed_before: Bool,
+) with scenarios {
+  set_time_limit(120s)
+  with_reheated_yard(() => {
+    // The line has north's certificate. If there's been a crash, the save first ends what that
+    // left.
+    lines = old_records.cooled
+    saved = lines[..9].join("\n") + if has_crashed_before { "\n\{\"type\":\"sl" } else { "\n" }
+    lead = if has_crashed_before { "\n" } else { "" }
+    line = "{lead}{lines[9]}\n"
+    written = each(Int(drawn) % line.size, line.size - 1)
+    is_cut_off = sequel is :crashed and lead.size < written < line.size - 1
+    left = match sequel {
+      :finished => saved + line
+      :taken_back => copy saved
+      :crashed => saved + line.first_bytes(written)
+    }
+
+    for command in readers {
+      answers = [saved, saved + line, left].map(record => {
+        write_file("yard/record.jsonl", record)
+        run_command(command)
+      })
+
+      write_file("yard/record.jsonl", saved)
+      result = run_during_save(command, line, written, sequel)
+      expect result.stderr.count("damaged")
+        == [has_crashed_before, is_cut_off].count(is_so => is_so)
+
+      // The answer is that of a quiet record, from before, during or after the save.
+      expect answers.has(result)
+    }
+  })
+}
