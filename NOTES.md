@@ -96,6 +96,8 @@
 - A damaged line in the record is reported and skipped, along with any certificate or turning in it.
   It's only a warning, so `certified`, `status` and `turned` go on. After a stop, it breaks every
   streak as a crash does, unless it's plainly a turning that was cut off as it was written.
+- `status` and `certified` wait for a locked record only if its last line is damaged, since a save may
+  yet finish it. After a minute they give up, and exit with 1.
 - A line is a repeat if it has the same bytes as an earlier one, even if it runs on from a line that
   was cut off. A damaged line's repeat is reported too, but breaks no streak. A new turning whose line
   would be a repeat, after the clock was set back, is dated a millisecond later.

@@ -180,7 +180,7 @@ fn list_certified(options: Report) -> u8 {
 }
 
 fn show_status(options: Report) -> u8 {
-  claim never uses files except [files.read]
+  claim never uses files except [files.read, io.File.lock, io.File.unlock]
 
   for line in status.lines(record.read(options.record.path())) { Console.print(line) }
 

@@ -2129,3 +2129,10 @@ test "wherever a save has got to, each command reports just the lines that a cra
     }
   })
 }
+
+test "status and certified don't wait for a locked record whose last line is whole" with scenarios {
+  with_reheated_yard(() => {
+    _lock = main_host().run_function(() => io.lock("yard/record.jsonl") catch e { panic("{e}") })
+    expect start_command(each(readers[..2])).wait_for_exit(1s) == 0
+  })
+}

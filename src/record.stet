@@ -137,14 +137,15 @@ pub fn add_turning(folder: Path, pile_name: Str, at: Moment?) -> Bool {
 
 fn add_turning_now(folder: Path, pile_name: Str, edit replay: Replay) -> Bool {
   // Only a wait with no end is logged.
-  claim never uses Log except [io.open_appender]
+  claim never uses Log except [io.open_appender, io.File.lock]
   claim before io.open_appender(wait: wait) { wait < forever }
+  claim before io.File.lock(wait: wait) { wait < forever }
 
   path = file_in(folder)
   writer = Writer { path, file: io.open(path) }
 
   // A long record takes seconds to read, so it isn't locked yet, or the worker would have to wait.
-  replay = Replay.of(writer.file.reader())
+  replay = Replay.of_unlocked(writer.file)
   if not replay.history.has_pile(pile_name) { return false }
 
   writer.check_name()
@@ -171,10 +172,8 @@ fn add_late_turning(folder: Path, pile_name: Str, at: Moment, edit replay: Repla
   path = file_in(folder)
   writer = Writer { path, file: io.open(path) }
 
-  // This is where the record ends between two saves. Up to there, it's read without the lock.
-  writer.file.lock(wait: save_limit, shared: true)
-  size = writer.file.size()
-  writer.file.unlock()
+  // Up to here, the record is read without the lock.
+  size = size_between_saves(writer.file)
   replay = Replay.of(writer.file.reader(max_bytes: size))
   if not replay.history.has_pile(pile_name) { return false }
 
@@ -189,6 +188,14 @@ fn add_late_turning(folder: Path, pile_name: Str, at: Moment, edit replay: Repla
   turning = late_entry.turning_at(at, pile_name, Clock.now().round_down(1ms), replay.history)
   _ = writer.finish(turn, [:turning(turning)])
   true
+}
+
+// Waits for any save that's under way.
+fn size_between_saves(file: io.File) -> Size {
+  file.lock(wait: save_limit, shared: true)
+  size = file.size()
+  file.unlock()
+  size
 }
 
 // A crash can leave part of a line, which the next save begins by ending.
@@ -215,7 +222,7 @@ fn Writer.check_name(self) {
 }
 
 pub fn read(folder: Path) -> History {
-  replay = Replay.of(io.reader(file_in(folder)))
+  replay = Replay.of_unlocked(io.open(file_in(folder)))
   replay.report_damage()
   replay.history
 }
@@ -254,6 +261,16 @@ fn Replay.of(take reader: io.Reader) -> Replay {
   var replay = Replay {}
   replay.read_on(reader)
   replay
+}
+
+// A line that's being saved looks just like one that a crash cut off. So if the last line is
+// damaged, and only then, this waits to see what becomes of it.
+fn Replay.of_unlocked(file: io.File) -> Replay {
+  size = file.size()
+  replay = Replay.of(file.reader(max_bytes: size))
+  if replay.damaged_lines.last() != replay.line_count { return replay }
+  settled = size_between_saves(file)
+  if settled == size { replay } else { Replay.of(file.reader(max_bytes: settled)) }
 }
 
 // Part of a line is skipped, and stays in the file.
