@@ -1069,6 +1069,33 @@ test "a mistake in the piles is refused" with scenarios {
   })
 }
 
+test "an empty name is refused for a pile or a probe" with scenarios {
+  with_yard(() => {
+    write_file(
+      "piles.json",
+      each(
+        `{"": {"core": "http://probe.invalid/1"}}`,
+        `{"north": {"head": "http://probe.invalid/1", "": "http://probe.invalid/2"}}`,
+      ),
+    )
+
+    process = start_command(usual)
+    expect process.wait_for_exit(1s) == 2
+    expect process.stdout() == "" and process.stderr().contains("name is empty")
+    expect read_file("yard/record.jsonl") is none
+  })
+}
+
+test "a record that has empty names still opens" with scenarios {
+  with_yard(() => {
+    lines = old_records.cooled.map(line => line.replace(`"north"`, `""`).replace(`"core"`, `""`))
+    listing = listing_of(lines)
+    expect listing.stdout.starts_with(" is certified: ") and listing.stderr == ""
+    expect standings()[0] == ": certified on 2026-11-02T09:10:00.000Z"
+    expect_north_in(3m, start_command(usual))
+  })
+}
+
 test "one URL is refused for two probes, even with a slash added" with scenarios {
   with_yard(() => {
     write_file("piles.json", `{"a": {"p": "http://x:8101", "q": "http://x:8101/"}}`)
