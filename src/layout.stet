@@ -20,6 +20,13 @@ pub fn Layout.of(listing: Listing) -> Layout {
     }
   }
 
+  // A certificate has to say which pile it's for, and where that was read.
+  claim if succeeds {
+    every pile in result.piles {
+      not pile.name.is_empty() and every probe in pile.probes { not probe.name.is_empty() }
+    }
+  }
+
   // Each probe is asked at its own URL.
   claim if succeeds {
     every address in result.addresses { is_own_address(address, result.piles, listing) }
