@@ -105,10 +105,10 @@
   program adds between saves don't stop it.
 - A control character in a pile's or a probe's name is printed as � in a certificate. The record has
   it as it is. A probe's name may have a comma, so one probe can read like two.
-- A certificate on record is listed even if its terms or its readings would now be refused.
+- A certificate on record is listed even if its names, terms or readings would now be refused.
 - More probes than the open-file limit allows are refused, even if all are healthy, since taking turns
   would let stuck probes delay the rest. Inherited files aren't counted, and README.md gives their limit.
 - Only one worker can use a record at a time.
-- An empty yard, a pile with no probes, a repeated name and a URL that's listed twice are refused. Two
-  URLs are the same if they have the same host, in any case, and the same port, path and query. Two
-  names for one machine aren't noticed.
+- An empty yard, a pile with no probes, an empty or repeated name and a URL that's listed twice are
+  refused. A name that's all spaces isn't empty. Two URLs are the same if they have the same host, in
+  any case, and the same port, path and query. Two names for one machine aren't noticed.

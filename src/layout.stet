@@ -35,6 +35,7 @@ pub fn Layout.of(listing: Listing) -> Layout {
   if listing.is_empty() { fail settings.invalid("--piles", "there are no piles") }
   var layout = Layout { piles: [], addresses: [] }, seen = Set<Endpoint>()
   for pile_name, probes in listing {
+    if pile_name.is_empty() { fail settings.invalid("--piles", "a pile's name is empty") }
     if probes.is_empty() {
       fail settings.invalid("--piles", "pile {pile_name} has no probes")
     }
@@ -42,6 +43,10 @@ pub fn Layout.of(listing: Listing) -> Layout {
     // Sorted, so that listing the same probes in another order doesn't count as a change.
     probe_names = probes.keys().sorted()
     for probe_index, name in probe_names {
+      if name.is_empty() {
+        fail settings.invalid("--piles", "in pile {pile_name}, a probe's name is empty")
+      }
+
       url = http_url(probes[name]) else fail settings.invalid(
         "--piles",
         "probe {name} of pile {pile_name} needs an http:// URL",
