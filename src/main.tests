@@ -4,9 +4,9 @@ import sim
 import time
 import unix
 import server/scenarios {
-  CommandResult, FakeResponse, HostProcess, PeerRequest, Peers, main_host, move_clock, peer_address,
-  power_loss, read_file, remove_file, run_command, set_disk_fault, set_peer, start_command, wait,
-  write_file,
+  Behavior, CommandResult, FakeResponse, HostProcess, PeerRequest, Peers, main_host, move_clock,
+  peer_address, power_loss, read_file, remove_file, run_command, set_disk_fault, set_peer,
+  set_peer_behavior, start_command, wait, write_file,
 }
 import ./model { Lateness, Phase, PlayedSlot, Upset, first_stretch, is_in_stretch, milestones }
 import ./old_records
@@ -147,6 +147,15 @@ test "a probe that always answers 850 C certifies nothing, and the log says why"
     expect certified_in(process.stdout()) == "south"
     expect process.stderr()
       == "pile north: no reading from tail: 850 C is too hot to believe\n".repeat(3)
+  })
+}
+
+test "a probe that drips its body is logged as late, and not with some other limit" with scenarios {
+  with_yard(() => {
+    set_peer_behavior("tail", Behavior { send_duration: 1s })
+    process = start_command("{usual} --timeout 300ms")
+    wait(61s)
+    expect process.stderr() == "pile north: no reading from tail: no answer in time\n"
   })
 }
 
