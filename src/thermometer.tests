@@ -75,3 +75,23 @@ test "an answer that's too hot is given as the reason, even if it's too large to
 
   expect poll_for_a_minute() == :no_reading("{celsius} C is too hot to believe")
 }
+
+// The library's own words give its default limits, which aren't the ones in force.
+test "however a try fails, the reason gives no length of time" (
+  truncation: web.Truncation,
+  not_sent: web.NotSent,
+  lost: web.Lost,
+  too_large: web.TooLarge,
+) with Http = FakeHttp {} {
+  failure: web.SendResult = each(
+    :truncated(200, truncation),
+    :not_sent(not_sent),
+    :lost(lost),
+    :too_large(200, too_large),
+    :timed_out,
+  )
+
+  Http.replies = [failure]
+  :no_reading(why) = ask("http://probe/", 300ms) else panic("there was no answer")
+  expect not "0123456789".chars.any(digit => why.contains("{digit} s"))
+}
