@@ -46,6 +46,9 @@ fn ask(url: Url, timeout: Duration) -> Answer {
     :response(response) if response.status != 200 => :no_reading("status {response.status}")
     :response(response) => parse_answer(response.body, Clock.now())
     :timed_out | :canceled(_) => :no_reading("no answer in time")
+
+    // The library's words for these give limits of its own, which aren't in force.
+    :truncated(_, :timed_out | :stalled | :out_of_time) => :no_reading("no answer in time")
     failure => :no_reading(failure.describe())
   }
 }
