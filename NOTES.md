@@ -1,10 +1,6 @@
 # Notes
 
 ## Open questions
-- **What should `--at` do with a TIME inside a finished stretch, or one that a certificate gives?**
-  Recording it would break rule 1, so here it's refused, and the message gives the stretch. The
-  stretch still counts, though the operator has just said that the pile was turned during it. One
-  that isn't certified yet could be taken away instead, but then a typo would cost it for good.
 - **Must rule 14 also hold on a terminal that the worker may not reopen,** such as another user's,
   after `sudo -u`? There Stet's runtime can only write in a way that blocks, so a terminal that has
   filled up holds the worker until it's read, which counts as a stop. A pipe, a socket or a file in
@@ -39,7 +35,8 @@
   lower limit, so -999 is cold and final. Only a number too large for the record to hold, below about
   -9e15, counts as garbled.
 - The log's line for a missing reading gives the last failure, such as "850 C is too hot to believe".
-  Failures aren't saved, so if the slot ended during a stop, it says "no answer in time".
+  It says "no answer in time" of a body that came too slowly. Failures aren't saved, so it says that
+  too if the slot ended during a stop.
 - Slots run back to back from the worker's start, and keep their places across a quick restart. Each
   includes its start and not its end.
 - Credit comes in whole slots, at each one's end, so the hours required are rounded up to whole slots.
@@ -76,7 +73,7 @@
 - If the clock has been set back, a certificate prints each time as the clock gave it, so they can be
   out of order. The record's order says what came first, except that a TIME goes by its date.
 - `turned` and the worker take turns at the record. If either is kept waiting for a minute, its save
-  has failed.
+  has failed. Only a starting worker waits for longer, and logs that after 10 s.
 - `status` shows a streak whose slots are lost or damaged as 0 h, since it can't finish a stretch.
   Otherwise it shows what the last slot left, even if a crash has since broken the streak.
 - A pile is certified once. With other terms or other probes it can earn a further certificate.
