@@ -2044,8 +2044,7 @@ test "whichever lines are repeated, and whenever, a yard gives the same answers 
 
       wait(100ms)
       expect incident.befall("yard", now) == incident.befall("twin", now)
-      saved = saved_record()
-      lines = saved.cut_last('\n').0.lines().reversed()
+      lines = saved_record().lines().map(line => copy line).reversed()
       append_to_record(picks.map(pick => "{lines[Int(pick) % lines.size]}\n").join(""))
       wait_until(now + 1s)
       if incident.signal is not none { workers = commands.map(command => start_command(command)) }
@@ -2065,6 +2064,13 @@ test "whichever lines are repeated, and whenever, a yard gives the same answers 
 
       expect answers[0] == answers[1] and answers[0].starts_with("as of")
     }
+  })
+}
+
+test "a last line that lacks only its newline still counts when it's repeated" with scenarios {
+  with_yard(() => {
+    lines = old_records.cooled
+    expect listing_of(lines[..9] + [lines[9].repeat(each(2, 3))]) == listing_of(lines[..10])
   })
 }
 
