@@ -33,10 +33,12 @@ fn entry_in(line: [u8]) -> Entry? {
   json.decode_saved<Entry>(line) catch _ { return none }
 }
 
-// What's joined to a record that was cut off runs on from its last line.
+// What's joined to a record that was cut off runs on from its last line, and may repeat that too.
 fn Seen.size_without_repeats(self, line: [u8]) -> Size {
   var size = line.size
-  while line[..size].find_last_bytes(`{"type":`) is some(at) and at > 0 and @has(line[at..size]) {
+  while line[..size].find_last_bytes(`{"type":`) is some(at) and at > 0 {
+    joined = line[at..size]
+    if not @has(joined) and not line[..at].starts_with(joined) { break }
     size = at
   }
 
