@@ -172,7 +172,7 @@ fn add_late_turning(folder: Path, pile_name: Str, at: Moment, edit replay: Repla
   path = file_in(folder)
   writer = Writer { path, file: io.open(path) }
 
-  // Up to here, the record is read without the lock.
+  // The record is read up to this size without the lock.
   size = size_between_saves(writer.file)
   replay = Replay.of(writer.file.reader(max_bytes: size))
   if not replay.history.has_pile(pile_name) { return false }
