@@ -174,14 +174,37 @@ test "a stuck or broken probe delays no other, and doesn't hold up a stop" with 
   })
 }
 
-fn certified_on_record() -> Text {
-  result = run_command("certified --record yard")
-  expect result.exit_code == 0
-  certified_in(result.stdout)
+const record_file = "yard/record.jsonl"
+
+fn record_if_any() -> Text? { read_file(record_file) }
+fn saved_record() -> Text { record_if_any() else panic("there's no record") }
+fn saved_lines() -> List<Text> { saved_record().lines().map(line => copy line) }
+fn saved_slot_count() -> Int { record_if_any()?.count(`{"type":"slot"`) else 0 }
+fn write_record(text: Str) { write_file(record_file, text) }
+
+// Runs `status` or `certified`.
+fn report(name: Str) -> CommandResult { run_command("{name} --record yard") }
+
+// The same, on a record that has just these lines.
+fn report_on(name: Str, lines: [Text]) -> CommandResult {
+  write_record(lines.join("\n"))
+  report(name)
 }
 
-fn saved_slot_count() -> Int {
-  (read_file("yard/record.jsonl") else "").count(`{"type":"slot"`)
+// Returns the times that each of the pile's certificates gives, in the order that they're printed.
+fn certified_times(pile: Str) -> List<List<Moment>> {
+  listing = report("certified").stdout
+  listing.lines()
+    .filter(line => line.starts_with(pile))
+    .map(line => line.words().filter_map(time_in))
+}
+
+fn time_in(word: Str) -> Moment? { time.parse(word.trim_suffix(",")) }
+
+fn certified_on_record() -> Text {
+  result = report("certified")
+  expect result.exit_code == 0
+  certified_in(result.stdout)
 }
 
 test "a certificate outlasts a power cut and a cold pile, and isn't given again" with scenarios {
@@ -247,9 +270,9 @@ test "a record that's removed in mid-stretch is a failed save, and isn't begun a
     with scenarios {
   with_yard(() => {
     process = well_under_way()
-    remove_file("yard/record.jsonl")
+    remove_file(record_file)
     expect process.wait_for_exit(32s) == 1
-    expect process.stdout() == "" and read_file("yard/record.jsonl") is none
+    expect process.stdout() == "" and record_if_any() is none
     expect process.stderr()
       == "windrow: can't use the record: it has been moved, removed, replaced or cut short\n"
   })
@@ -271,7 +294,7 @@ table Meddling     | is_harmless: Bool {
 }
 
 fn meddle(how: Meddling) {
-  path: Path = "yard/record.jsonl"
+  path: Path = record_file
   main_host()
     .run_function(
       () => {
@@ -302,7 +325,7 @@ fn meddle(how: Meddling) {
 }
 
 fn record_files() -> List<Text?> {
-  [read_file("yard/record.jsonl"), read_file("yard/old.jsonl"), read_file("old/record.jsonl")]
+  [record_if_any(), read_file("yard/old.jsonl"), read_file("old/record.jsonl")]
 }
 
 test "whenever the record is meddled with, the worker goes on only if it's whole" with scenarios {
@@ -341,7 +364,7 @@ test "nor is a certificate printed if the record goes while it's being saved" wi
 
 test "half a line in the record is reported, and loses nothing else" with scenarios {
   with_yard(() => {
-    write_file("yard/record.jsonl", `{"type":"slot","fini`)
+    write_record(`{"type":"slot","fini`)
     process = start_command(usual)
     expect_north_in(3m, process)
     expect process.stderr() == "line 1 of the record is damaged, and is skipped\n"
@@ -373,18 +396,13 @@ test "a certificate gives its slot length and its probes, printed or listed" wit
     expect_north_in(3m, process)
     expect process.stdout().lines().map(line => line.cut_text("Z, ").1 else "")
       == ["read every 60 s at head, tail", "read every 60 s at core"]
-    expect run_command("certified --record yard").stdout == process.stdout()
+    expect report("certified").stdout == process.stdout()
   })
-}
-
-fn listing_of(lines: [Text]) -> CommandResult {
-  write_file("yard/record.jsonl", lines.join("\n"))
-  run_command("certified --record yard")
 }
 
 test "so does one that's already on record, whatever its terms" with scenarios {
   with_yard(() => {
-    expect listing_of(old_records.probe_taken_off) == CommandResult {
+    expect report_on("certified", old_records.probe_taken_off) == CommandResult {
       stdout: """
         north is certified: at least 55 C for 0.5 h, from 2027-01-04T08:00:00.000Z to 2027-01-04T08:30:00.000Z, read every 600 s at head, tail
         north is certified: at least 55 C for 0.5 h, from 2027-01-04T09:00:00.000Z to 2027-01-04T09:30:00.000Z, read every 600 s at head
@@ -392,11 +410,11 @@ test "so does one that's already on record, whatever its terms" with scenarios {
         """,
     }
 
-    expect listing_of(old_records.odd_names) == CommandResult {
+    expect report_on("certified", old_records.odd_names) == CommandResult {
       stdout: "east is certified: at least 55.5 C for 0.001 h, from 2027-01-04T08:00:00.000Z to 2027-01-04T08:00:04.500Z, read every 1.5 s at a\u{fffd}west, b\n",
     }
 
-    expect listing_of(old_records.refused_terms) == CommandResult {
+    expect report_on("certified", old_records.refused_terms) == CommandResult {
       stdout: "south is certified: at least 131 C for 72 h, from 2027-01-04T08:00:00.000Z to 2027-01-07T08:00:00.000Z, read every 259200 s at core\n",
       stderr: "line 3 of the record is damaged, and is skipped\n",
     }
@@ -497,8 +515,7 @@ test "nor does a crash, even just after a restart" with scenarios {
 test "nor does damage to the only line that a crashed run left" with scenarios {
   with_yard(() => {
     run_and_stop(10s)
-    saved = read_file("yard/record.jsonl") else panic("the worker made it")
-    write_file("yard/record.jsonl", saved + `{"type":"sta`)
+    write_record(saved_record() + `{"type":"sta`)
     expect_north_in(3m, start_command(usual))
   })
 }
@@ -506,8 +523,7 @@ test "nor does damage to the only line that a crashed run left" with scenarios {
 test "a streak doesn't go on if its slots were trimmed away during the stop" with scenarios {
   with_yard(() => {
     run_and_stop(10s)
-    saved = read_file("yard/record.jsonl") else panic("the worker made it")
-    write_file("yard/record.jsonl", saved.lines().last_items(1).join("") + "\n")
+    write_record(saved_lines().last_items(1).join("") + "\n")
     expect_north_in(20s + 3m, start_command(usual))
   })
 }
@@ -528,11 +544,11 @@ test "whichever lines are lost or damaged, a streak goes on just if its slots ar
     is_kept = [each(true, false), each(true, false), each(true, false), each(true, false), true]
     in_place = each("", "\{\"type\":\"sl\n")
     var edited = ""
-    for index, line in (read_file("yard/record.jsonl") else "").lines() {
+    for index, line in saved_lines() {
       edited += if is_kept[index] { "{line}\n" } else { in_place }
     }
 
-    write_file("yard/record.jsonl", edited)
+    write_record(edited)
     process = start_command(longer)
     wait(1s)
     north = if is_kept[2] and is_kept[3] { "0.0333" } else { "0" }
@@ -700,9 +716,9 @@ test "a stop breaks every streak if the boot ID is missing or blank" with scenar
 
 // Leaves the record as the release before boot IDs would have.
 fn remove_boot_id_from_record() {
-  saved = read_file("yard/record.jsonl") else panic("the worker made it")
+  saved = saved_record()
   expect saved.count(`"boot":"b",`) == 1
-  write_file("yard/record.jsonl", saved.replace(`"boot":"b",`, ""))
+  write_record(saved.replace(`"boot":"b",`, ""))
 }
 
 test "so does a stop that was saved without one" with scenarios {
@@ -718,10 +734,10 @@ test "so does a stop that was saved without one" with scenarios {
 test "so does one with no uptime, or with more than the machine has now" with scenarios {
   with_yard(() => {
     run_and_stop(10s)
-    saved = read_file("yard/record.jsonl") else panic("the worker made it")
+    saved = saved_record()
     (head, some(rest)) = saved.cut_text(`"uptime":`) else panic("a stop has one")
     tail = rest.cut(',').1 else panic("the yard follows it")
-    write_file("yard/record.jsonl", head + each("", `"uptime":999999999999,`) + tail)
+    write_record(head + each("", `"uptime":999999999999,`) + tail)
     process = start_command(usual)
     expect_north_in(3m, process)
     expect process.stderr().starts_with("can't tell if the clock has been set back since the stop")
@@ -732,9 +748,9 @@ test "readings of 850 C that an older release saved still open, and earn nothing
   with_yard(() => {
     run_and_stop(10s)
     remove_boot_id_from_record()
-    saved = read_file("yard/record.jsonl") else panic("the worker made it")
+    saved = saved_record()
     expect saved.contains(`"celsius":60.000`)
-    write_file("yard/record.jsonl", saved.replace(`"celsius":60.000`, `"celsius":850.000`))
+    write_record(saved.replace(`"celsius":60.000`, `"celsius":850.000`))
     process = start_command(usual)
     expect_north_in(3m, process)
     expect not process.stderr().contains("damaged")
@@ -827,7 +843,7 @@ test "wherever a nudge of the clock falls, an answer that's given in its slot is
     move_clock(-Duration.from_ms(nudge))
     wait(125s)
     stop(process)
-    expect (read_file("yard/record.jsonl") else "").contains("\"celsius\":{celsius}.000")
+    expect saved_record().contains("\"celsius\":{celsius}.000")
     expect certified_on_record() == if is_hot { "north south" } else { "south" }
   })
 }
@@ -855,7 +871,7 @@ test "whatever fails, a cold pile isn't certified, and no announcement is lost" 
     )
 
     power_loss()
-    on_record = run_command("certified --record yard").stdout
+    on_record = report("certified").stdout
     expect announced.lines().all(line => on_record.contains(line))
 
     // Once the faults are over, the hot pile is certified, and just once.
@@ -942,23 +958,18 @@ fn bring_back(edit process: HostProcess, edit earlier_log: Text, upset: Upset, c
   }
 }
 
-// Returns the start and the end of each of the pile's certificates, in whole seconds from `began`.
-// That leaves out the few milliseconds that a worker takes to start.
-fn stretches_on_record(pile: Str, began: Moment) -> List<(Int, Int)> {
-  lines =
-    run_command("certified --record yard").stdout.lines().filter(line => line.starts_with(pile))
-  lines.map(line => {
-    [_, period, ..] = line.split_text(", ").list() else panic("a summary has three parts")
-    ["from", from, "to", to] = period.words().list() else panic("that's its second")
-    (some(start), some(end)) = (time.parse(from), time.parse(to)) else panic("those are times")
-    ((start - began).seconds(), (end - began).seconds())
-  })
+// Whole seconds leave out the few milliseconds that a worker takes to start.
+fn seconds_since(began: Moment, times: [Moment]) -> List<Int> {
+  times.map(at => (at - began).seconds())
+}
+
+fn certified_seconds(pile: Str, began: Moment) -> List<List<Int>> {
+  certified_times(pile).map(times => seconds_since(began, times))
 }
 
 // Checks that the log has one line for each cold or missing reading in the saved slots.
 fn expect_each_break_logged(log: Str) {
-  record = read_file("yard/record.jsonl") else panic("the worker made it")
-  slots = record.lines().filter(line => line.starts_with(`{"type":"slot"`)).join("\n")
+  slots = saved_lines().filter(line => line.starts_with(`{"type":"slot"`)).join("\n")
   expect log.count("tail is cold") == slots.count(`"celsius":54.999`)
   for probe in ["head", "tail", "core"] {
     expect log.count("no reading from {probe}") == slots.count("\{\"name\":\"{probe}\"\}")
@@ -999,7 +1010,7 @@ fn play(turns: Int, steps: [Step], began: Moment) -> (List<PlayedSlot>, Text) {
         expect refusal_of_time("north", "{at}").contains("finished stretch")
       } else {
         turned_at = at
-        turn_pile_at("north", "{at}")
+        turn_pile("north", at: "{at}")
       }
     }
 
@@ -1033,8 +1044,8 @@ test "through stops, pauses, crashes and reboots, the worker agrees with the mod
     (north, log) = play(0, steps.map(((turn, upset)) => Step { turn, upset }), began)
     south = north.map(slot => PlayedSlot { ..slot, is_hot: true })
     for (pile, played) in [("north", north), ("south", south)] {
-      expect stretches_on_record(pile, began) == match first_stretch(played, 2, 20s) {
-        some((from, to)) => [((from - began).seconds(), (to - began).seconds())]
+      expect certified_seconds(pile, began) == match first_stretch(played, 2, 20s) {
+        some((from, to)) => [seconds_since(began, [from, to])]
         none => []
       }
     }
@@ -1091,14 +1102,14 @@ test "an empty name is refused for a pile or a probe" with scenarios {
     process = start_command(usual)
     expect process.wait_for_exit(1s) == 2
     expect process.stdout() == "" and process.stderr().contains("name is empty")
-    expect read_file("yard/record.jsonl") is none
+    expect record_if_any() is none
   })
 }
 
 test "a record that has empty names still opens" with scenarios {
   with_yard(() => {
     lines = old_records.cooled.map(line => line.replace(`"north"`, `""`).replace(`"core"`, `""`))
-    listing = listing_of(lines)
+    listing = report_on("certified", lines)
     expect listing.stdout.starts_with(" is certified: ") and listing.stderr == ""
     expect standings()[0] == ": certified on 2026-11-02T09:10:00.000Z"
     expect_north_in(3m, start_command(usual))
@@ -1126,7 +1137,7 @@ test "terms that would make a certificate meaningless are refused" with scenario
     process = start_command("run --record yard --piles piles.json {terms}")
     expect process.wait_for_exit(1s) == 2
     expect process.stdout() == "" and process.stderr().contains(option)
-    expect read_file("yard/record.jsonl") is none
+    expect record_if_any() is none
   })
 }
 
@@ -1156,14 +1167,9 @@ test "terms are refused just when one reading would certify a pile" (hours: Span
   })
 }
 
-fn status_of(lines: [Text]) -> CommandResult {
-  write_file("yard/record.jsonl", lines.join("\n"))
-  run_command("status --record yard")
-}
-
 test "status gives the last slot's piles, under that slot's terms" with scenarios {
   with_yard(() => {
-    expect status_of(old_records.four_piles) == CommandResult {
+    expect report_on("status", old_records.four_piles) == CommandResult {
       stdout: """
         as of 2027-01-04T08:40:00.000Z
         north: stretch 1 of 1, 0.3333 of 0.5 h
@@ -1174,7 +1180,7 @@ test "status gives the last slot's piles, under that slot's terms" with scenario
         """,
     }
 
-    expect status_of(old_records.stricter_terms) == CommandResult {
+    expect report_on("status", old_records.stricter_terms) == CommandResult {
       stdout: """
         as of 2027-01-04T09:30:00.000Z
         east: stretch 1 of 1, 0.5 of 1 h
@@ -1188,7 +1194,7 @@ test "status gives the last slot's piles, under that slot's terms" with scenario
 
 // Returns the lines that `status` prints for the piles.
 fn standings() -> List<Text> {
-  result = run_command("status --record yard")
+  result = report("status")
   expect result.exit_code == 0
   result.stdout.lines()[1..].map(line => copy line)
 }
@@ -1198,11 +1204,11 @@ fn standings_since(began: Moment) -> List<Text> { standings().map(line => in_sec
 test "status needs a record, is empty until a slot ends, and works beside the worker"
     with scenarios {
   with_yard(() => {
-    expect run_command("status --record yard").exit_code == 1
+    expect report("status").exit_code == 1
     began = Clock.now().round_down(1ms)
     process = start_command(usual)
     wait(30s)
-    expect run_command("status --record yard") == CommandResult {}
+    expect report("status") == CommandResult {}
     wait(1m)
     expect standings()
       == ["north: stretch 1 of 1, 0.0166 of 0.05 h", "south: stretch 1 of 1, 0.0166 of 0.05 h"]
@@ -1215,11 +1221,12 @@ test "of a pile's certificates, status dates the one for its present terms and p
     with scenarios {
   with_yard(() => {
     lines = old_records.probe_taken_off
-    expect status_of(lines).stdout.ends_with("north: certified on 2027-01-04T09:30:00.000Z\n")
+    expect report_on("status", lines).stdout
+      .ends_with("north: certified on 2027-01-04T09:30:00.000Z\n")
 
     // The probe is put back.
     next_day = lines[1].replace("2027-01-04", "2027-01-05")
-    expect status_of(lines[..8] + [next_day]).stdout
+    expect report_on("status", lines[..8] + [next_day]).stdout
       == "as of 2027-01-05T08:10:00.000Z\nnorth: certified on 2027-01-04T08:30:00.000Z\n"
   })
 }
@@ -1227,7 +1234,7 @@ test "of a pile's certificates, status dates the one for its present terms and p
 test "a cold batch under a certified name shows the date of the old batch's last stretch"
     with scenarios {
   with_yard(() => {
-    expect status_of(old_records.cooled[..11] + old_records.cooled) == CommandResult {
+    expect report_on("status", old_records.cooled[..11] + old_records.cooled) == CommandResult {
       stdout: """
         as of 2026-11-02T09:30:00.000Z
         north: certified on 2026-11-02T09:10:00.000Z
@@ -1238,18 +1245,19 @@ test "a cold batch under a certified name shows the date of the old batch's last
   })
 }
 
-fn turn_pile(name: Str) {
-  expect run_command("turned --record yard --pile {name}")
+fn turn_pile(name: Str, at: Str? = none) {
+  option = if at is some(given) { " --at {given}" } else { "" }
+  expect run_command("turned --record yard --pile {name}{option}")
     == CommandResult { stdout: "{name}: turning recorded\n" }
 }
 
 test "a turning shows at once, and leaves the certificates and the other piles" with scenarios {
   with_yard(() => {
-    write_file("yard/record.jsonl", old_records.four_piles.join("\n"))
+    write_record(old_records.four_piles.join("\n"))
     turn_pile("north")
     turn_pile("east")
     power_loss()
-    expect run_command("status --record yard") == CommandResult {
+    expect report("status") == CommandResult {
       stdout: """
         as of 2027-01-04T08:40:00.000Z
         north: stretch 1 of 1, 0 of 0.5 h
@@ -1268,13 +1276,13 @@ test "only a pile in the last finished slot can be turned, and a refusal writes 
     write_file("yard/note.txt", "no record here\n")
     missing = run_command("turned --record yard --pile north")
     expect missing.exit_code == 1 and missing.stdout == "" and missing.stderr.contains("record")
-    expect read_file("yard/record.jsonl") is none
+    expect record_if_any() is none
 
     for saved in [old_records.stricter_terms[0] + "\n", old_records.stricter_terms.join("\n")] {
-      write_file("yard/record.jsonl", saved)
+      write_record(saved)
       expect refusal("turned --record yard --pile gone").contains("gone")
       expect refusal("turned --record yard --pile 'x\ny'").contains("x\u{fffd}y")
-      expect read_file("yard/record.jsonl") == saved
+      expect record_if_any() == saved
     }
 
     // The record ends in half a line.
@@ -1340,7 +1348,7 @@ test "--turns takes a whole number from 0 to 99" with scenarios {
       expect refusal("{usual} --turns {turns}").contains("--turns")
     }
 
-    expect read_file("yard/record.jsonl") is none
+    expect record_if_any() is none
     _ = start_command("{usual} --turns 99")
     wait(61s)
     expect standings()[0] == "north: stretch 1 of 100, 0.0166 of 0.05 h"
@@ -1349,7 +1357,7 @@ test "--turns takes a whole number from 0 to 99" with scenarios {
 
 // Returns the text with each time in it replaced by the whole seconds since `began`.
 fn in_seconds(text: Str, began: Moment) -> Text {
-  words = text.words().map(word => match time.parse(word.trim_suffix(",")) {
+  words = text.words().map(word => match time_in(word) {
     some(at) => "{(at - began).seconds()}" + (word.cut('Z').1 else "")
     none => copy word
   })
@@ -1381,7 +1389,7 @@ test "a pile is certified through its turnings, and more heat or more turnings a
       == "north is certified: at least 55 C for 0.05 h, "
         + "from 0 to 180, turned 450, from 600 to 780, turned 810, from 840 to 1020, "
         + "read every 60 s at head, tail"
-    expect run_command("certified --record yard").stdout == process.stdout()
+    expect report("certified").stdout == process.stdout()
     expect standings_since(began)
       == ["north: certified on 1020", "south: stretch 1 of 3 done, ready to turn"]
     expect process.stderr() == """
@@ -1465,11 +1473,11 @@ test "a stretch counts just while its slots are on record, and a turning while i
     // The record has a start, four slots, a stop and the turning.
     (lost, in_place) = (each(0..7), each("", "\{\"type\":\"sl\n"))
     var edited = ""
-    for index, line in (read_file("yard/record.jsonl") else "").lines() {
+    for index, line in saved_lines() {
       edited += if index == lost { in_place } else { "{line}\n" }
     }
 
-    write_file("yard/record.jsonl", edited)
+    write_record(edited)
     expect standings()[0] == match lost {
       1..=3 => "north: stretch 1 of 2, 0 of 0.05 h"
       6 => "north: stretch 1 of 2 done, ready to turn"
@@ -1509,9 +1517,9 @@ test "a streak that an older worker carried past a turning finishes no stretch" 
     stop(first)
 
     // This is the record as it would be if the worker had ignored the line.
-    var lines = (read_file("yard/record.jsonl") else "").lines().map(saved => copy saved)
+    var lines = saved_lines()
     lines.insert(2, line)
-    write_file("yard/record.jsonl", lines.join("\n") + "\n")
+    write_record(lines.join("\n") + "\n")
     expect standings() == ["north: stretch 1 of 1, 0 of 1 h", "south: stretch 1 of 1, 0.05 of 1 h"]
     process = start_command(usual)
     wait(32s)
@@ -1558,10 +1566,9 @@ fn compare_with_model(phases: [(Phase, Lateness?)], is_turned_twice: Bool) {
 
     times = milestones(north, 2, 20s, turns)
     is_certified = times.size == 3 * turns + 2
-    listed = in_seconds(run_command("certified --record yard").stdout, began)
-    stated = listed.cut_text(" h, ").1?.cut_text(", read every").0 else ""
-    expect stated.words().filter_map(word => word.trim_suffix(",").to_int())
-      == if is_certified { times.map(at => (at - began).seconds()) } else { [] }
+    expect certified_on_record() == if is_certified { "north" } else { "" }
+    expect certified_seconds("north", began)
+      == if is_certified { [seconds_since(began, times)] } else { [] }
 
     stretch = "north: stretch {times.size / 3 + 1} of {turns + 1}"
     standing = standings_since(began)[0]
@@ -1579,8 +1586,7 @@ fn compare_with_model(phases: [(Phase, Lateness?)], is_turned_twice: Bool) {
 }
 
 fn turnings_on_record() -> List<Moment> {
-  lines = (read_file("yard/record.jsonl") else "").lines()
-  lines.filter_map(line => {
+  saved_lines().filter_map(line => {
     at = try line.strip_prefix(`{"type":"turning","pile":"north","at":"`)
     time.parse(try at.strip_suffix(`"}`))
   })
@@ -1588,10 +1594,8 @@ fn turnings_on_record() -> List<Moment> {
 
 // Checks north's certificate, which has one turn, against the turnings' own lines.
 fn expect_turned_just_between_stretches() {
-  listed = run_command("certified --record yard").stdout
-  line = listed.lines().first_where(line => line.starts_with("north")) else ""
-  times = line.words().filter_map(word => time.parse(word.trim_suffix(",")))
-  [a, b, turned_at, c, d] = times else panic("north has no certificate with one turn")
+  [[a, b, turned_at, c, d]] =
+    certified_times("north") else panic("north has no certificate with one turn")
   turnings = turnings_on_record()
   expect turnings.first_where(at => at >= b) == turned_at and turned_at < c
   expect not turnings.any(at => a <= at < b or c <= at < d)
@@ -1621,7 +1625,7 @@ test "turnings that race each other and a slot's save all count, and cost south 
     stop(process)
 
     // South has every slot since its own turning, which was in the second.
-    saved_stop = (read_file("yard/record.jsonl") else "").lines().last() else ""
+    saved_stop = saved_lines().last() else ""
     expect saved_stop.ends_with("\"credit\":{4 * (saved_slot_count() - 2)}" + `}}]}}`)
   })
 }
@@ -1662,15 +1666,14 @@ test "half a turning after a stop breaks no streak, but a whole one that's garbl
   with_yard(() => {
     run_and_stop(10s)
     turn_pile("north")
-    saved = read_file("yard/record.jsonl") else panic("the worker made it")
+    saved = saved_record()
     is_cut_off = each(true, false)
-    write_file(
-      "yard/record.jsonl",
+    write_record(
       if is_cut_off {
         saved.first_bytes(saved.size - 20)
       } else {
         saved.replace(`"pile":"north"`, "####")
-      },
+      }
     )
     expect_north_in(if is_cut_off { 80s } else { 3m }, start_command(usual))
   })
@@ -1703,7 +1706,7 @@ test "so does one that comes after the worker has read the record, and before it
     process = start_command(usual)
     wait(1s)
     turn_pile("north")
-    expect (read_file("yard/record.jsonl") else "").count(`"type":"start"`) == 1
+    expect saved_record().count(`"type":"start"`) == 1
     set_disk_fault(:ok)
     wait(86s)
     expect certified_in(process.stdout()) == "south"
@@ -1719,8 +1722,7 @@ test "a certified pile isn't called ready to turn, even once its first stretch i
     turn_pile("north")
     expect_north_in(230s, first)
     stop(first)
-    saved = read_file("yard/record.jsonl") else panic("the worker made it")
-    write_file("yard/record.jsonl", saved.lines().last_items(2).join("\n") + "\n")
+    write_record(saved_lines().last_items(2).join("\n") + "\n")
 
     process = start_command(once_turned)
     wait(5m)
@@ -1730,16 +1732,11 @@ test "a certified pile isn't called ready to turn, even once its first stretch i
   })
 }
 
-fn turn_pile_at(name: Str, at: Str) {
-  expect run_command("turned --record yard --pile {name} --at {at}")
-    == CommandResult { stdout: "{name}: turning recorded\n" }
-}
-
 // Returns why the time is refused, and checks that nothing is written.
 fn refusal_of_time(name: Str, at: Str) -> Text {
-  saved = read_file("yard/record.jsonl")
+  saved = record_if_any()
   message = refusal("turned --record yard --pile {name} --at {at}")
-  expect read_file("yard/record.jsonl") == saved and message.contains("--at: ")
+  expect record_if_any() == saved and message.contains("--at: ")
   message
 }
 
@@ -1747,16 +1744,16 @@ fn refusal_of_time(name: Str, at: Str) -> Text {
 fn with_reheated_yard(scene: fn()) {
   with_yard(() => {
     move_clock(Moment.from_seconds(1_793_689_200) - Clock.now())
-    write_file("yard/record.jsonl", old_records.reheated.join("\n"))
+    write_record(old_records.reheated.join("\n"))
     scene()
   })
 }
 
 test "a turning that's entered late keeps just a streak that began after it" with scenarios {
   with_reheated_yard(() => {
-    turn_pile_at("north", "2026-11-02T09:35:00+01:00")
-    turn_pile_at("south", "2026-11-02T08:45:30.250Z")
-    turn_pile_at("east", "2026-11-02T08:40:00Z")
+    turn_pile("north", at: "2026-11-02T09:35:00+01:00")
+    turn_pile("south", at: "2026-11-02T08:45:30.250Z")
+    turn_pile("east", at: "2026-11-02T08:40:00Z")
     expect refusal_of_time("west", "2099-11-02T08:35:00Z").contains("in the future")
     expect refusal_of_time("west", "2026-11-02T08:35:00").contains("Z or an offset")
     power_loss()
@@ -1768,10 +1765,9 @@ test "a turning that's entered late keeps just a streak that began after it" wit
       west: stretch 1 of 2 done, ready to turn
 
       """
-    expect run_command("status --record yard") == CommandResult { stdout: expected }
+    expect report("status") == CommandResult { stdout: expected }
     turn_pile("north")
-    expect run_command("status --record yard")
-      == CommandResult { stdout: expected.replace("0.3333", "0") }
+    expect report("status") == CommandResult { stdout: expected.replace("0.3333", "0") }
   })
 }
 
@@ -1787,9 +1783,9 @@ test "a time that can't be read or has yet to come is refused, and so is an unkn
     }
 
     expect refusal("turned --record yard --pile gone --at 2026-11-02T08:35:00Z").contains("gone")
-    expect read_file("yard/record.jsonl") == old_records.reheated.join("\n")
+    expect record_if_any() == old_records.reheated.join("\n")
     expect run_command("turned --record yrad --pile west --at 2026-11-02T08:35:00Z").exit_code == 1
-    turn_pile_at("west", "2026-11-03T08:00:00+01:00")
+    turn_pile("west", at: "2026-11-03T08:00:00+01:00")
   })
 }
 
@@ -1802,10 +1798,10 @@ test "a time is refused inside a finished stretch, and follows it only from its 
     }
 
     // South's streak began after these, but it has already made a stretch.
-    turn_pile_at("south", "2026-11-02T07:59:59.999Z")
-    turn_pile_at("south", "0000-01-01T00:00:00Z")
-    turn_pile_at("west", "2026-11-02T08:30:00Z")
-    turn_pile_at("east", "2026-11-02T08:15:00Z")
+    turn_pile("south", at: "2026-11-02T07:59:59.999Z")
+    turn_pile("south", at: "0000-01-01T00:00:00Z")
+    turn_pile("west", at: "2026-11-02T08:30:00Z")
+    turn_pile("east", at: "2026-11-02T08:15:00Z")
     expect standings()[1..] == [
       "south: stretch 1 of 2 done, ready to turn",
       "east: stretch 1 of 2, 0.3333 of 0.5 h",
@@ -1827,14 +1823,14 @@ test "a kept streak that has the hours finishes its stretch with the open slot, 
     var process = start_command(once_turned)
     wait(500s)
     if is_stopped { stop(process) }
-    turn_pile_at("north", "{began + 200s}")
+    turn_pile("north", at: "{began + 200s}")
     expect standings()[0] == "north: stretch 2 of 2, 0.0666 of 0.05 h"
     if is_stopped { process = start_command(once_turned) }
     expect_north_in(if is_hot { 40s } else { 220s }, process)
     last = if is_hot { "from 240 to 540" } else { "from 540 to 720" }
     expect in_seconds(process.stdout(), began).contains("from 0 to 180, turned 200, {last}, read")
     expect process.stdout().contains("turned {began + 200s}, ")
-    expect run_command("certified --record yard").stdout == process.stdout()
+    expect report("certified").stdout == process.stdout()
   })
 }
 
@@ -1847,8 +1843,8 @@ test "a certificate gives the turning that was recorded first, whichever slots t
 
     // The stop left a slot open until 300 s. A later turning has to wait for the one after it.
     (first, second) = each((200s, 190s), (200s, 1000s), (1000s, 200s), (3850s, 200s))
-    if first == 3850s { turn_pile("north") } else { turn_pile_at("north", "{began + first}") }
-    turn_pile_at("north", "{began + second}")
+    if first == 3850s { turn_pile("north") } else { turn_pile("north", at: "{began + first}") }
+    turn_pile("north", at: "{began + second}")
     expect standings()[0] == "north: stretch 2 of 2, 0 of 0.05 h"
     wait(1s)
     process = start_command(once_turned)
@@ -1871,14 +1867,14 @@ test "a time is refused inside a stretch of other terms, or a certificate whose 
     expect standings()[1].starts_with("south: stretch 1 of 1, ")
     expect refusal_of_time("south", "{began + 1m}").contains("finished stretch")
 
-    saved = (read_file("yard/record.jsonl") else "").lines().map(line => copy line)
+    saved = saved_lines()
     power_loss()
-    write_file("yard/record.jsonl", saved.filter(line => line.contains(`"earlier"`)).join(""))
+    write_record(saved.filter(line => line.contains(`"earlier"`)).join(""))
     for at in [began + 1m, began + 5m] {
       expect refusal_of_time("north", "{at}").contains("finished stretch")
     }
 
-    turn_pile_at("north", "{began + 200s}")
+    turn_pile("north", at: "{began + 200s}")
   })
 }
 
@@ -1906,7 +1902,7 @@ test "late turnings that race the save of a stretch either prevent it or are ref
     expect racing.all(turned => turned.stderr().count("damaged") == 1)
     expect process.stderr().contains("pile north: stretch 1 of 2 done") == (accepted_count == 0)
     expect process.stderr().contains("pile south: stretch 1 of 2 done")
-    expect (read_file("yard/record.jsonl") else "").count(`{"type":"turning"`) == accepted_count + 1
+    expect saved_record().count(`{"type":"turning"`) == accepted_count + 1
   })
 }
 
@@ -1937,9 +1933,9 @@ test "half a late turning after a stop breaks no streak, and nor does one that c
     began = Clock.now()
     run_and_stop(10s)
     if each(true, false) {
-      turn_pile_at("north", "{began + 1m}")
-      saved = read_file("yard/record.jsonl") else panic("the worker made it")
-      write_file("yard/record.jsonl", saved.first_bytes(saved.size - each(2, 20, 42)))
+      turn_pile("north", at: "{began + 1m}")
+      saved = saved_record()
+      write_record(saved.first_bytes(saved.size - each(2, 20, 42)))
     } else {
       set_disk_fault(each(:full, :error), checks_next_run: false)
       result = run_command("turned --record yard --pile north --at {began + 1m}")
@@ -1954,7 +1950,7 @@ test "half a late turning after a stop breaks no streak, and nor does one that c
 test "a backup that's joined to the record adds no stretch and no certificate" with scenarios {
   with_yard(() => {
     lines = old_records.two_stretches
-    expect status_of(lines[..7] + lines[..7] + [""]) == CommandResult {
+    expect report_on("status", lines[..7] + lines[..7] + [""]) == CommandResult {
       stdout: "as of 2026-11-02T08:50:00.000Z\nnorth: stretch 2 of 3, 0.1666 of 0.5 h\n",
     }
 
@@ -1964,24 +1960,20 @@ test "a backup that's joined to the record adds no stretch and no certificate" w
       south: stretch 1 of 3, 0.1666 of 0.5 h
 
       """
-    expect status_of(lines[..11] + lines[..6] + [""]) == CommandResult { stdout: expected }
+    expect report_on("status", lines[..11] + lines[..6] + [""])
+      == CommandResult { stdout: expected }
     turn_pile("south")
-    expect run_command("status --record yard").stdout == expected.replace("0.1666", "0")
+    expect report("status").stdout == expected.replace("0.1666", "0")
 
-    expect listing_of(old_records.cooled[..11] + old_records.cooled) == CommandResult {
+    expect report_on("certified", old_records.cooled[..11] + old_records.cooled) == CommandResult {
       stdout: "north is certified: at least 55 C for 0.5 h, from 2026-11-02T08:00:00.000Z to 2026-11-02T08:30:00.000Z, turned 2026-11-02T08:35:00.000Z, from 2026-11-02T08:40:00.000Z to 2026-11-02T09:10:00.000Z, read every 600 s at core\n",
     }
   })
 }
 
-fn saved_record() -> Text {
-  read_file("yard/record.jsonl") else panic("there's a record")
-}
-
 // Adds to the record as `cat >>` does.
 fn append_to_record(text: Str) {
-  main_host()
-    .run_function(() => io.open_to_write("yard/record.jsonl").add(text) catch e { panic("{e}") })
+  main_host().run_function(() => io.open_to_write(record_file).add(text) catch e { panic("{e}") })
 }
 
 test "nor does a running worker take the backup's turning for a new one" with scenarios {
@@ -2044,7 +2036,7 @@ test "whichever lines are repeated, and whenever, a yard gives the same answers 
 
       wait(100ms)
       expect incident.befall("yard", now) == incident.befall("twin", now)
-      lines = saved_record().lines().map(line => copy line).reversed()
+      lines = saved_lines().reversed()
       append_to_record(picks.map(pick => "{lines[Int(pick) % lines.size]}\n").join(""))
       wait_until(now + 1s)
       if incident.signal is not none { workers = commands.map(command => start_command(command)) }
@@ -2070,7 +2062,8 @@ test "whichever lines are repeated, and whenever, a yard gives the same answers 
 test "a last line that lacks only its newline still counts when it's repeated" with scenarios {
   with_yard(() => {
     lines = old_records.cooled
-    expect listing_of(lines[..9] + [lines[9].repeat(each(2, 3))]) == listing_of(lines[..10])
+    expect report_on("certified", lines[..9] + [lines[9].repeat(each(2, 3))])
+      == report_on("certified", lines[..10])
   })
 }
 
@@ -2080,7 +2073,7 @@ test "a turning isn't taken for a repeat when the clock has been set back to an 
   with_yard(() => {
     lines = old_records.two_stretches
     at = time.parse("2026-11-02T08:35:00Z") else panic("it's a time")
-    write_file("yard/record.jsonl", "")
+    write_record("")
     for stretch in [lines[..4], lines[5..11]] {
       append_to_record(stretch.join("\n") + "\n")
       move_clock(at - Clock.now().round_down(1ms))
@@ -2096,8 +2089,7 @@ type Sequel = finished | taken_back | crashed
 
 // Starts the command while a save has written just `written` of `line`. The sequel comes after 3 s.
 fn run_during_save(command: Str, line: Str, written: Size, sequel: Sequel) -> CommandResult {
-  var turn =
-    main_host().run_function(() => io.open_appender("yard/record.jsonl") catch e { panic("{e}") })
+  var turn = main_host().run_function(() => io.open_appender(record_file) catch e { panic("{e}") })
   size = turn.size
   main_host().run_function(() => turn.add(line.bytes[..written]) catch e { panic("{e}") })
   process = start_command(command)
@@ -2128,7 +2120,7 @@ const readers: List<Text> = [
 test "a line that's still being saved isn't called damaged" with scenarios {
   with_reheated_yard(() => {
     lines = old_records.reheated
-    write_file("yard/record.jsonl", lines[..6].join("\n") + "\n")
+    write_record(lines[..6].join("\n") + "\n")
     result = run_during_save(each(readers), lines[6] + "\n", 100, :finished)
     expect result.exit_code == 0 and result.stderr == ""
   })
@@ -2157,11 +2149,11 @@ test "wherever a save has got to, each command reports just the lines that a cra
 
     for command in readers {
       answers = [saved, saved + line, left].map(record => {
-        write_file("yard/record.jsonl", record)
+        write_record(record)
         run_command(command)
       })
 
-      write_file("yard/record.jsonl", saved)
+      write_record(saved)
       result = run_during_save(command, line, written, sequel)
       expect result.stderr.count("damaged")
         == [has_crashed_before, is_cut_off].count(is_so => is_so)
@@ -2174,7 +2166,7 @@ test "wherever a save has got to, each command reports just the lines that a cra
 
 test "status and certified don't wait for a locked record whose last line is whole" with scenarios {
   with_reheated_yard(() => {
-    _lock = main_host().run_function(() => io.lock("yard/record.jsonl") catch e { panic("{e}") })
+    _lock = main_host().run_function(() => io.lock(record_file) catch e { panic("{e}") })
     expect start_command(each(readers[..2])).wait_for_exit(1s) == 0
   })
 }
