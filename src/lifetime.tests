@@ -207,21 +207,24 @@ test "a turning that's entered late costs a streak and the open slot only if tha
   expect credits_of(0, events) == expected and credits_of(1, events) == [10, 20, 30, 40]
 }
 
-test "with no streak, it costs the open slot only if it's dated in it" {
+test "with no streak, a late turning costs the open slot only if it's dated in it" {
   expect credits_of(0, north_turned_late(noon - 1ms, noon + 1m) + hot_slot(noon)) == [10]
   expect credits_of(0, north_turned_late(noon, noon + 1m) + hot_slot(noon)) == [0]
 }
 
 type FewTurns = Int where 0 <= it <= 3
 
-test "with turnings too, a certificate has just the times that the model gives" (
+test "through turnings, a certificate has just the times that the model gives" (
   phases: List<Phase>,
   turns: FewTurns,
 ) {
   compare_with_model(phases.map(phase => (phase, none)), turns)
 }
 
-test "so it has when some are entered late" (steps: List<(Phase, Lateness?)>, turns: FewTurns) {
+test "through late turnings, a certificate has just the times that the model gives" (
+  steps: List<(Phase, Lateness?)>,
+  turns: FewTurns,
+) {
   compare_with_model(steps, turns)
 }
 

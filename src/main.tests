@@ -351,7 +351,7 @@ test "whenever the record is meddled with, the worker goes on only if it's whole
   })
 }
 
-test "nor is a certificate printed if the record goes while it's being saved" with scenarios {
+test "no certificate is printed if the record goes while it's being saved" with scenarios {
   with_yard(() => {
     process = well_under_way()
     set_disk_fault(:slow(2s))
@@ -400,7 +400,8 @@ test "a certificate gives its slot length and its probes, printed or listed" wit
   })
 }
 
-test "so does one that's already on record, whatever its terms" with scenarios {
+test "an older release's certificate gives its slot length and its probes, whatever its terms"
+    with scenarios {
   with_yard(() => {
     expect report_on("certified", old_records.probe_taken_off) == CommandResult {
       stdout: """
@@ -491,7 +492,7 @@ test "a restart doesn't hide a cold reading in the open slot" with scenarios {
   })
 }
 
-test "nor does it when the pile has no streak yet" with scenarios {
+test "a restart doesn't hide a cold reading of a pile that has no streak yet" with scenarios {
   with_yard(() => {
     Peers.script("tail", [reads("60"), reads("20"), reads("20")])
     run_and_stop(10s)
@@ -501,7 +502,7 @@ test "nor does it when the pile has no streak yet" with scenarios {
   })
 }
 
-test "nor does a crash, even just after a restart" with scenarios {
+test "a crash doesn't hide a cold reading, even just after a restart" with scenarios {
   with_yard(() => {
     Peers.script("tail", [reads("60"), reads("60"), reads("60"), reads("20")])
     run_and_stop(40s)
@@ -512,7 +513,8 @@ test "nor does a crash, even just after a restart" with scenarios {
   })
 }
 
-test "nor does damage to the only line that a crashed run left" with scenarios {
+test "a crash breaks the streak, even if the only line that its run left is damaged"
+    with scenarios {
   with_yard(() => {
     run_and_stop(10s)
     write_record(saved_record() + `{"type":"sta`)
@@ -567,7 +569,7 @@ test "a probe that was silent at the stop can still report after the restart" wi
   })
 }
 
-test "one that's still silent when its slot ends during the stop is logged" with scenarios {
+test "a probe that's still silent when its slot ends during the stop is logged" with scenarios {
   with_yard(() => {
     silent = reads("60", after: 1h)
     Peers.script("tail", [reads("60"), reads("60"), silent, silent, silent])
@@ -631,7 +633,8 @@ test "a clock that's set back during a stop breaks the streak" with scenarios {
   })
 }
 
-test "so does one that's set back by about the stop's length, and the log says why" with scenarios {
+test "a clock that's set back by about the stop's length breaks the streak, and the log says why"
+    with scenarios {
   with_yard(() => {
     command = "run --record yard --piles piles.json --minimum 55 --hours 0.001 --slot 1200ms"
     first = start_command(command)
@@ -721,7 +724,7 @@ fn remove_boot_id_from_record() {
   write_record(saved.replace(`"boot":"b",`, ""))
 }
 
-test "so does a stop that was saved without one" with scenarios {
+test "a stop that was saved without a boot ID breaks every streak" with scenarios {
   with_yard(() => {
     run_and_stop(10s)
     remove_boot_id_from_record()
@@ -731,7 +734,8 @@ test "so does a stop that was saved without one" with scenarios {
   })
 }
 
-test "so does one with no uptime, or with more than the machine has now" with scenarios {
+test "a stop with no uptime, or with more than the machine has now, breaks every streak"
+    with scenarios {
   with_yard(() => {
     run_and_stop(10s)
     saved = saved_record()
@@ -826,12 +830,12 @@ test "a clock that's nudged back while a probe is answering hides no cold readin
 }
 
 // Milliseconds, up to the most that the clock can be set back without breaking the streaks.
-type Brief = Int where 0 <= it <= 2000
+type NudgeMs = Int where 0 <= it <= 2000
 
 test "wherever a nudge of the clock falls, an answer that's given in its slot is recorded" (
-  nudge: Brief,
-  nudged_after: Brief,
-  answered_after: Brief,
+  nudge: NudgeMs,
+  nudged_after: NudgeMs,
+  answered_after: NudgeMs,
   is_hot: Bool,
 ) with scenarios {
   set_time_limit(120s)
@@ -883,20 +887,20 @@ test "whatever fails, a cold pile isn't certified, and no announcement is lost" 
 }
 
 // What the probe `tail` does in one slot.
-table Turn      | is_hot: Bool {
-  hot           | true
-  slow          | true
-  retried       | true
-  garbled_first | true
-  too_hot_first | true
-  cold          | false
-  too_hot       | false
-  silent        | false
+table ProbeBehavior | is_hot: Bool {
+  hot               | true
+  slow              | true
+  retried           | true
+  garbled_first     | true
+  too_hot_first     | true
+  cold              | false
+  too_hot           | false
+  silent            | false
 }
 
-type Turns = List<Turn> where it.size <= 7
+type ProbeBehaviors = List<ProbeBehavior> where it.size <= 7
 
-fn Turn.answers(self) -> List<FakeResponse> {
+fn ProbeBehavior.answers(self) -> List<FakeResponse> {
   match self {
     :hot => [reads("55")]
     :slow => [reads("70", after: 500ms)]
@@ -909,22 +913,24 @@ fn Turn.answers(self) -> List<FakeResponse> {
   }
 }
 
-test "the worker agrees with a plain reading of the spec" (turns: Turns) with scenarios {
+test "the worker agrees with a plain reading of the spec" (behaviors: ProbeBehaviors)
+    with scenarios {
   set_time_limit(120s)
   sim.set_max_delay(0ms)
   with_yard(() => {
     process = start_command(brief)
-    for turn in turns {
+    for behavior in behaviors {
       Peers.forget_scripts()
-      Peers.script("tail", turn.answers())
+      Peers.script("tail", behavior.answers())
       wait(if Peers.asked.is_empty() { 3900ms } else { 4s })
     }
 
     wait(200ms)
     stop(process)
-    has_stretch = turns.map(turn => if turn.is_hot { "H" } else { "-" }).join("").contains("HH")
+    has_stretch =
+      behaviors.map(behavior => if behavior.is_hot { "H" } else { "-" }).join("").contains("HH")
     expect certified_in(process.stdout()).contains("north") == has_stretch
-    expect saved_slot_count() == turns.size
+    expect saved_slot_count() == behaviors.size
   })
 }
 
@@ -932,7 +938,7 @@ test "the worker agrees with a plain reading of the spec" (turns: Turns) with sc
 const roomy =
   "run --record yard --piles piles.json --minimum 55 --hours 0.01 --slot 20s --timeout 1s"
 
-type Steps = List<(Turn, Upset)> where it.size <= 8
+type Steps = List<(ProbeBehavior, Upset)> where it.size <= 8
 
 // `wait` drops any part of a millisecond, and would otherwise return just before the moment.
 fn wait_until(moment: Moment) { wait(moment - Clock.now().round_down(1ms)) }
@@ -977,7 +983,12 @@ fn expect_each_break_logged(log: Str) {
 }
 
 // One slot of a run. During the upset, north may be turned, or else have a turning entered late.
-data Step { turn: Turn, upset: Upset, is_turned: Bool = false, lateness: Lateness? = none }
+data Step {
+  behavior: ProbeBehavior,
+  upset: Upset,
+  is_turned: Bool = false,
+  lateness: Lateness? = none,
+}
 
 // Plays a slot for each step. Returns the slots as north went through them, and the log.
 fn play(turns: Int, steps: [Step], began: Moment) -> (List<PlayedSlot>, Text) {
@@ -985,12 +996,12 @@ fn play(turns: Int, steps: [Step], began: Moment) -> (List<PlayedSlot>, Text) {
   var process = start_command(command), start = began, north = List<PlayedSlot>()
   var earlier_log = ""
   for step in steps {
-    (turn, upset) = (step.turn, step.upset)
+    (behavior, upset) = (step.behavior, step.upset)
 
     // A silent probe is tried every 2 s. The worker comes back on an odd second, so that no try
     // falls between this change of script and the end of the last slot.
     Peers.forget_scripts()
-    Peers.script("tail", turn.answers())
+    Peers.script("tail", behavior.answers())
     if north.last() is some(previous) and previous.upset.length != :within_slot {
       wait_until(if previous.upset.length == :into_next_slot { start + 3s } else { start })
       bring_back(edit process, edit earlier_log, previous.upset, command)
@@ -1014,7 +1025,7 @@ fn play(turns: Int, steps: [Step], began: Moment) -> (List<PlayedSlot>, Text) {
       }
     }
 
-    north.push(PlayedSlot { start, is_hot: turn.is_hot, upset, turned_at })
+    north.push(PlayedSlot { start, is_hot: behavior.is_hot, upset, turned_at })
     if upset.length == :within_slot {
       wait_until(start + 13s)
       bring_back(edit process, edit earlier_log, upset, command)
@@ -1041,7 +1052,7 @@ test "through stops, pauses, crashes and reboots, the worker agrees with the mod
   sim.set_max_delay(0ms)
   with_yard(() => {
     began = Clock.now().round_down(1ms)
-    (north, log) = play(0, steps.map(((turn, upset)) => Step { turn, upset }), began)
+    (north, log) = play(0, steps.map(((behavior, upset)) => Step { behavior, upset }), began)
     south = north.map(slot => PlayedSlot { ..slot, is_hot: true })
     for (pile, played) in [("north", north), ("south", south)] {
       expect certified_seconds(pile, began) == match first_stretch(played, 2, 20s) {
@@ -1150,10 +1161,12 @@ test "terms at the very limits are accepted" with scenarios {
 }
 
 // In units of 0.0001 h, which is 360 ms.
-type Span = Int where 3 <= it <= 12
+type HourUnits = Int where 3 <= it <= 12
 
-test "terms are refused just when one reading would certify a pile" (hours: Span, slot: Span)
-    with scenarios {
+test "terms are refused just when one reading would certify a pile" (
+  hours: HourUnits,
+  slot: HourUnits,
+) with scenarios {
   set_time_limit(120s)
   with_yard(() => {
     terms = "--minimum 55 --hours 0.{hours.zero_pad(4)} --slot {360 * slot}ms"
@@ -1303,7 +1316,8 @@ test "a turning just before a slot's end loses that pile its stretch, and no oth
   })
 }
 
-test "a turning just after it doesn't, though the slot isn't saved yet" with scenarios {
+test "a turning just after a slot's end costs no stretch, though the slot isn't saved yet"
+    with scenarios {
   with_yard(() => {
     process = start_command(usual)
     wait(179s + 500ms)
@@ -1540,7 +1554,7 @@ test "through turnings, the certificates, the log and the status agree with the 
 
 type LatePhases = List<(Phase, Lateness?)> where it.size <= 8
 
-test "so they do when some are entered late, and just those inside a stretch are refused" (
+test "late turnings agree with the model, and just those inside a stretch are refused" (
   phases: LatePhases,
   is_turned_twice: Bool,
 ) with scenarios {
@@ -1552,14 +1566,14 @@ fn compare_with_model(phases: [(Phase, Lateness?)], is_turned_twice: Bool) {
   sim.set_max_delay(0ms)
   with_yard(() => {
     middle = phases.map(((phase, lateness)) => Step {
-      turn: if phase.is_hot { :hot } else { :cold },
+      behavior: if phase.is_hot { :hot } else { :cold },
       upset: phase.upset,
       is_turned: phase.is_turned,
       lateness,
     })
 
     // The first stretch is a given, and the last is likely, so that many runs reach a certificate.
-    stretch_of_heat = List.filled(2, Step { turn: :hot, upset: :calm })
+    stretch_of_heat = List.filled(2, Step { behavior: :hot, upset: :calm })
     steps = stretch_of_heat + middle + stretch_of_heat
     (turns, began) = (if is_turned_twice { 2 } else { 1 }, Clock.now().round_down(1ms))
     (north, log) = play(turns, steps, began)
@@ -1696,7 +1710,7 @@ test "a turning counts wherever it falls in the worker's startup" with scenarios
   })
 }
 
-test "so does one that comes after the worker has read the record, and before its start line"
+test "a turning counts if it comes between the worker's read of the record and its start line"
     with scenarios {
   with_yard(() => {
     run_and_stop(5s)
@@ -1976,7 +1990,7 @@ fn append_to_record(text: Str) {
   main_host().run_function(() => io.open_to_write(record_file).add(text) catch e { panic("{e}") })
 }
 
-test "nor does a running worker take the backup's turning for a new one" with scenarios {
+test "a running worker doesn't take a joined backup's turning for a new one" with scenarios {
   with_yard(() => {
     process = start_command("{brief} --turns 2")
     wait(9s)
@@ -2089,23 +2103,23 @@ type Sequel = finished | taken_back | crashed
 
 // Starts the command while a save has written just `written` of `line`. The sequel comes after 3 s.
 fn run_during_save(command: Str, line: Str, written: Size, sequel: Sequel) -> CommandResult {
-  var turn = main_host().run_function(() => io.open_appender(record_file) catch e { panic("{e}") })
-  size = turn.size
-  main_host().run_function(() => turn.add(line.bytes[..written]) catch e { panic("{e}") })
+  var hold = main_host().run_function(() => io.open_appender(record_file) catch e { panic("{e}") })
+  size = hold.size
+  main_host().run_function(() => hold.add(line.bytes[..written]) catch e { panic("{e}") })
   process = start_command(command)
   wait(3s)
   main_host()
     .run_function(
       () => match sequel {
-        :finished => turn.add(line.bytes[written..])
-        :taken_back => turn.cut_to(size)
+        :finished => hold.add(line.bytes[written..])
+        :taken_back => hold.cut_to(size)
         :crashed => {}
       } catch e {
         panic("{e}")
       }
     )
 
-  _ = take turn
+  _ = take hold
   exit_code = process.wait_for_exit(1s) else panic("the record is free")
   CommandResult { exit_code, stdout: process.stdout(), stderr: process.stderr() }
 }
