@@ -4,45 +4,28 @@ import sim
 import time
 import unix
 import server/scenarios {
-  Behavior, CommandResult, FakeResponse, HostProcess, PeerRequest, Peers, main_host, move_clock,
-  peer_address, power_loss, read_file, remove_file, run_command, set_disk_fault, set_peer,
-  set_peer_behavior, start_command, wait, write_file,
+  CommandResult, FakeResponse, HostProcess, Peers, main_host, move_clock, peer_address, power_loss,
+  read_file, remove_file, run_command, set_disk_fault, start_command, wait, write_file,
 }
 import ./model { Lateness, Phase, PlayedSlot, Upset, first_stretch, is_in_stretch, milestones }
 import ./old_records
-
-// Each probe is a peer, which reports 60 C at once unless a test has scripted its next answers.
-shared type Thermometers {
-  scripts: Map<Text, Deque<FakeResponse>> = Map(),
-  asked: List<(Text, Moment)> = [],
+import ./scenes/helpers/commands {
+  brief, certified_in, certified_on_record, certified_times, expect_north_in, finish_first_stretch,
+  in_seconds, once_turned, refusal, refusal_of_time, report, report_on, run_and_stop, standings,
+  standings_since, stop, turn_pile, usual, wait_until, well_under_way,
 }
-
-Thermometers is Peers {
-  fn respond(edit self, request: PeerRequest) -> FakeResponse {
-    @asked.push((request.peer, request.at))
-    @scripts.get_or_insert(request.peer, Deque()).pop_front() else reads("60")
-  }
+import ./scenes/helpers/records {
+  append_to_record, record_file, record_if_any, saved_lines, saved_record, saved_slot_count,
+  write_record,
 }
+import ./scenes/helpers/thermometers { Thermometers, reads }
 
-fn Thermometers.script(edit self, probe: Str, answers: [FakeResponse]) {
-  for answer in answers { @scripts.get_or_insert(probe, Deque()).push_back(answer) }
-}
-
-fn Thermometers.forget_scripts(edit self) { @scripts.clear() }
-
-with Peers = Thermometers {}
-
-fn reads(celsius: Str, after: Duration = 0s) -> FakeResponse {
-  FakeResponse { body: "\{\"celsius\": {celsius}\}", delay_ms: after.ms() }
-}
-
-// A pile needs three slots of a minute each. A try times out after 10 s, and the next is 3 s later.
-const usual = "run --record yard --piles piles.json --minimum 55 --hours 0.05 --slot 1m"
+with Peers = Thermometers.new()
 
 // Linux puts a new random ID here each time that the machine starts.
-const boot_id_file = "/proc/sys/kernel/random/boot_id"
+pub const boot_id_file = "/proc/sys/kernel/random/boot_id"
 
-fn with_yard(scene: fn()) {
+pub fn with_yard(scene: fn()) {
   piles = """
     \{
       "north": \{"head": "{peer_address("head")}", "tail": "{peer_address("tail")}"\},
@@ -57,154 +40,9 @@ fn with_yard(scene: fn()) {
   )
 }
 
-fn restart_machine() {
+pub fn restart_machine() {
   power_loss()
   write_file(boot_id_file, "b" + (read_file(boot_id_file) else ""))
-}
-
-// Returns the names of the piles that this output calls certified.
-fn certified_in(output: Str) -> Text {
-  output.lines().filter_map(line => line.words().first()).join(" ")
-}
-
-fn stop(process: HostProcess) {
-  process.signal(:term)
-  expect process.wait_for_exit(1s) == 0
-}
-
-// Checks that the running worker certifies north in `delay`, to within two seconds.
-fn expect_north_in(delay: Duration, process: HostProcess) {
-  wait(delay - 2s)
-  expect not certified_in(process.stdout()).contains("north")
-  wait(4s)
-  expect certified_in(process.stdout()).contains("north")
-}
-
-test "hot piles are certified once, on time, with one request a slot" with scenarios {
-  with_yard(() => {
-    process = start_command(usual)
-    expect_north_in(3m, process)
-    wait(90s)
-    stop(process)
-    expect certified_in(process.stdout()) == "north south" and process.stderr() == ""
-    expect Peers.asked.size == 3 * 5
-  })
-}
-
-test "hours that are just over a whole number of slots need one more" with scenarios {
-  with_yard(() => expect_north_in(4m, start_command(usual.replace("0.05", "0.0501"))))
-}
-
-test "a cold reading sends its pile back to zero" with scenarios {
-  with_yard(() => {
-    Peers.script("tail", [reads("60"), reads("60"), reads("54.9")])
-    process = start_command(usual)
-    wait(182s)
-    expect certified_in(process.stdout()) == "south"
-    expect_north_in(178s, process)
-    expect process.stderr() == "pile north: tail is cold, at 54.900 C\n"
-  })
-}
-
-test "timeouts are forgiven when a retry succeeds in the same slot" with scenarios {
-  with_yard(() => {
-    silent = reads("60", after: 1h)
-    Peers.script("tail", [reads("60"), silent, silent, silent, silent])
-    expect_north_in(3m, start_command(usual))
-  })
-}
-
-test "an answer that comes after its slot doesn't fill the gap" with scenarios {
-  with_yard(() => {
-    Peers.script("tail", [reads("60"), reads("60", after: 61s)])
-    process = start_command("{usual} --timeout 5m")
-    expect_north_in(5m, process)
-    expect process.stderr().contains("pile north: no reading from tail: no answer in time\n")
-  })
-}
-
-test "an answer that comes after its slot doesn't count for the next" with scenarios {
-  with_yard(() => {
-    Peers.script("tail", [reads("60", after: 61s), reads("60", after: 1h)])
-    expect_north_in(5m, start_command("{usual} --timeout 5m"))
-  })
-}
-
-test "an answer of over 64 KB, or with a status other than 200, is no reading" with scenarios {
-  with_yard(() => {
-    oversized = reads("60" + " ".repeat(64 << 10))
-    partial = FakeResponse { ..reads("60"), status: 206 }
-    Peers.script("tail", [oversized, partial, reads("20")])
-    expect_north_in(4m, start_command(usual))
-  })
-}
-
-test "a probe that always answers 850 C certifies nothing, and the log says why" with scenarios {
-  with_yard(() => {
-    Peers.script("tail", List.filled(100, reads("850")))
-    process = start_command(usual)
-    wait(182s)
-    expect certified_in(process.stdout()) == "south"
-    expect process.stderr()
-      == "pile north: no reading from tail: 850 C is too hot to believe\n".repeat(3)
-  })
-}
-
-test "a probe that drips its body is logged as late, and not with some other limit" with scenarios {
-  with_yard(() => {
-    set_peer_behavior("tail", Behavior { send_duration: 1s })
-    process = start_command("{usual} --timeout 300ms")
-    wait(61s)
-    expect process.stderr() == "pile north: no reading from tail: no answer in time\n"
-  })
-}
-
-test "a stuck or broken probe delays no other, and doesn't hold up a stop" with scenarios {
-  with_yard(() => {
-    set_peer("head", each(:stall, :down, :drop, :status(503)))
-    began = Clock.now()
-    process = start_command("{usual} --timeout {each("10s", "5m")}")
-    wait(182s)
-    stop(process)
-    expect certified_in(process.stdout()) == "south"
-    for probe in ["tail", "core"] {
-      times = Peers.asked.filter(((name, _)) => name == probe)
-      expect times.map(((_, at)) => (at - began).seconds()) == [0, 60, 120, 180]
-    }
-  })
-}
-
-const record_file = "yard/record.jsonl"
-
-fn record_if_any() -> Text? { read_file(record_file) }
-fn saved_record() -> Text { record_if_any() else panic("there's no record") }
-fn saved_lines() -> List<Text> { saved_record().lines().map(line => copy line) }
-fn saved_slot_count() -> Int { record_if_any()?.count(`{"type":"slot"`) else 0 }
-fn write_record(text: Str) { write_file(record_file, text) }
-
-// Runs `status` or `certified`.
-fn report(name: Str) -> CommandResult { run_command("{name} --record yard") }
-
-// The same, on a record that has just these lines.
-fn report_on(name: Str, lines: [Text]) -> CommandResult {
-  write_record(lines.join("\n"))
-  report(name)
-}
-
-// Returns the times that each of the pile's certificates gives, in the order that they're printed.
-fn certified_times(pile: Str) -> List<List<Moment>> {
-  listing = report("certified").stdout
-  listing.lines()
-    .filter(line => line.starts_with(pile))
-    .map(line => line.words().filter_map(time_in))
-}
-
-fn time_in(word: Str) -> Moment? { time.parse(word.trim_suffix(",")) }
-
-fn certified_on_record() -> Text {
-  result = report("certified")
-  expect result.exit_code == 0
-  certified_in(result.stdout)
 }
 
 test "a certificate outlasts a power cut and a cold pile, and isn't given again" with scenarios {
@@ -424,14 +262,6 @@ test "an older release's certificate gives its slot length and its probes, whate
 
 test "a record that isn't there is an error, and not an empty list" with scenarios {
   with_yard(() => { expect run_command("certified --record yrad").exit_code == 1 })
-}
-
-// Runs the worker for two slots and a half, stops it, and leaves it stopped for `downtime`.
-fn run_and_stop(downtime: Duration) {
-  process = start_command(usual)
-  wait(150s)
-  stop(process)
-  wait(downtime)
 }
 
 test "each signal to stop saves the finished slots, and not the open one" with scenarios {
@@ -761,13 +591,6 @@ test "readings of 850 C that an older release saved still open, and earn nothing
   })
 }
 
-// Starts the worker, and returns once it has run for two slots and a half.
-fn well_under_way() -> HostProcess {
-  process = start_command(usual)
-  wait(150s)
-  process
-}
-
 fn pause(process: HostProcess, length: Duration) {
   process.signal(:stop)
   wait(length)
@@ -851,9 +674,6 @@ test "wherever a nudge of the clock falls, an answer that's given in its slot is
     expect certified_on_record() == if is_hot { "north south" } else { "south" }
   })
 }
-
-// A pile needs two slots of four seconds each, which keeps the searches below quick.
-const brief = "run --record yard --piles piles.json --minimum 55 --hours 0.002 --slot 4s"
 
 test "whatever fails, a cold pile isn't certified, and no announcement is lost" with scenarios {
   set_time_limit(120s)
@@ -939,9 +759,6 @@ const roomy =
   "run --record yard --piles piles.json --minimum 55 --hours 0.01 --slot 20s --timeout 1s"
 
 type Steps = List<(ProbeBehavior, Upset)> where it.size <= 8
-
-// `wait` drops any part of a millisecond, and would otherwise return just before the moment.
-fn wait_until(moment: Moment) { wait(moment - Clock.now().round_down(1ms)) }
 
 fn interrupt(process: HostProcess, upset: Upset) {
   if upset is :crash {
@@ -1063,12 +880,6 @@ test "through stops, pauses, crashes and reboots, the worker agrees with the mod
 
     expect_each_break_logged(log)
   })
-}
-
-fn refusal(arguments: Str) -> Text {
-  result = run_command(arguments)
-  expect result.exit_code == 2 and result.stdout == ""
-  result.stderr
 }
 
 fn refusal_of_piles(piles: Str) -> Text {
@@ -1205,15 +1016,6 @@ test "status gives the last slot's piles, under that slot's terms" with scenario
   })
 }
 
-// Returns the lines that `status` prints for the piles.
-fn standings() -> List<Text> {
-  result = report("status")
-  expect result.exit_code == 0
-  result.stdout.lines()[1..].map(line => copy line)
-}
-
-fn standings_since(began: Moment) -> List<Text> { standings().map(line => in_seconds(line, began)) }
-
 test "status needs a record, is empty until a slot ends, and works beside the worker"
     with scenarios {
   with_yard(() => {
@@ -1256,12 +1058,6 @@ test "a cold batch under a certified name shows the date of the old batch's last
         """,
     }
   })
-}
-
-fn turn_pile(name: Str, at: Str? = none) {
-  option = if at is some(given) { " --at {given}" } else { "" }
-  expect run_command("turned --record yard --pile {name}{option}")
-    == CommandResult { stdout: "{name}: turning recorded\n" }
 }
 
 test "a turning shows at once, and leaves the certificates and the other piles" with scenarios {
@@ -1369,16 +1165,6 @@ test "--turns takes a whole number from 0 to 99" with scenarios {
   })
 }
 
-// Returns the text with each time in it replaced by the whole seconds since `began`.
-fn in_seconds(text: Str, began: Moment) -> Text {
-  words = text.words().map(word => match time_in(word) {
-    some(at) => "{(at - began).seconds()}" + (word.cut('Z').1 else "")
-    none => copy word
-  })
-
-  words.join(" ")
-}
-
 test "a pile is certified through its turnings, and more heat or more turnings add nothing"
     with scenarios {
   with_yard(() => {
@@ -1414,15 +1200,6 @@ test "a pile is certified through its turnings, and more heat or more turnings a
 
       """
   })
-}
-
-const once_turned = usual + " --turns 1"
-
-// Leaves the worker stopped, with a stretch of three slots for each pile, and a slot to spare.
-fn finish_first_stretch() {
-  process = start_command(once_turned)
-  wait(250s)
-  stop(process)
 }
 
 test "a stretch and its turning outlast a crash and a restart of the machine" with scenarios {
@@ -1746,14 +1523,6 @@ test "a certified pile isn't called ready to turn, even once its first stretch i
   })
 }
 
-// Returns why the time is refused, and checks that nothing is written.
-fn refusal_of_time(name: Str, at: Str) -> Text {
-  saved = record_if_any()
-  message = refusal("turned --record yard --pile {name} --at {at}")
-  expect record_if_any() == saved and message.contains("--at: ")
-  message
-}
-
 // The clock shows 2026-11-03T07:00:00Z, which is the morning after the record's last slot.
 fn with_reheated_yard(scene: fn()) {
   with_yard(() => {
@@ -1983,11 +1752,6 @@ test "a backup that's joined to the record adds no stretch and no certificate" w
       stdout: "north is certified: at least 55 C for 0.5 h, from 2026-11-02T08:00:00.000Z to 2026-11-02T08:30:00.000Z, turned 2026-11-02T08:35:00.000Z, from 2026-11-02T08:40:00.000Z to 2026-11-02T09:10:00.000Z, read every 600 s at core\n",
     }
   })
-}
-
-// Adds to the record as `cat >>` does.
-fn append_to_record(text: Str) {
-  main_host().run_function(() => io.open_to_write(record_file).add(text) catch e { panic("{e}") })
 }
 
 test "a running worker doesn't take a joined backup's turning for a new one" with scenarios {
