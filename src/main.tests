@@ -8,16 +8,18 @@ import server/scenarios {
   read_file, remove_file, run_command, set_disk_fault, start_command, wait, write_file,
 }
 import ./model { Lateness, Phase, PlayedSlot, Upset, first_stretch, is_in_stretch, milestones }
-import ./old_records
 import ./scenes/helpers/commands {
   brief, certified_in, certified_on_record, certified_times, expect_north_in, finish_first_stretch,
   in_seconds, once_turned, refusal, refusal_of_time, report, report_on, run_and_stop, standings,
   standings_since, stop, turn_pile, usual, wait_until, well_under_way,
 }
+import ./scenes/helpers/old_records
 import ./scenes/helpers/records {
   append_to_record, record_file, record_if_any, saved_lines, saved_record, saved_slot_count,
   write_record,
 }
+import ./scenes/helpers/sample_builder { Sample, cold, hot, silent, turned }
+import ./scenes/helpers/samples
 import ./scenes/helpers/thermometers { Thermometers, reads }
 
 with Peers = Thermometers.new()
@@ -202,7 +204,7 @@ test "no certificate is printed if the record goes while it's being saved" with 
 
 test "half a line in the record is reported, and loses nothing else" with scenarios {
   with_yard(() => {
-    write_record(`{"type":"slot","fini`)
+    write_record(samples.half_a_line)
     process = start_command(usual)
     expect_north_in(3m, process)
     expect process.stderr() == "line 1 of the record is damaged, and is skipped\n"
@@ -930,8 +932,8 @@ test "an empty name is refused for a pile or a probe" with scenarios {
 
 test "a record that has empty names still opens" with scenarios {
   with_yard(() => {
-    lines = old_records.cooled.map(line => line.replace(`"north"`, `""`).replace(`"core"`, `""`))
-    listing = report_on("certified", lines)
+    record = samples.cooled().text().replace(`"north"`, `""`).replace(`"core"`, `""`)
+    listing = report_on("certified", record)
     expect listing.stdout.starts_with(" is certified: ") and listing.stderr == ""
     expect standings()[0] == ": certified on 2026-11-02T09:10:00.000Z"
     expect_north_in(3m, start_command(usual))
@@ -993,7 +995,7 @@ test "terms are refused just when one reading would certify a pile" (
 
 test "status gives the last slot's piles, under that slot's terms" with scenarios {
   with_yard(() => {
-    expect report_on("status", old_records.four_piles) == CommandResult {
+    expect report_on("status", samples.four_piles().text()) == CommandResult {
       stdout: """
         as of 2027-01-04T08:40:00.000Z
         north: stretch 1 of 1, 0.3333 of 0.5 h
@@ -1004,7 +1006,8 @@ test "status gives the last slot's piles, under that slot's terms" with scenario
         """,
     }
 
-    expect report_on("status", old_records.stricter_terms) == CommandResult {
+    cut_off = samples.stricter_terms().text() + samples.half_a_line
+    expect report_on("status", cut_off) == CommandResult {
       stdout: """
         as of 2027-01-04T09:30:00.000Z
         east: stretch 1 of 1, 0.5 of 1 h
@@ -1035,13 +1038,14 @@ test "status needs a record, is empty until a slot ends, and works beside the wo
 test "of a pile's certificates, status dates the one for its present terms and probes"
     with scenarios {
   with_yard(() => {
-    lines = old_records.probe_taken_off
-    expect report_on("status", lines).stdout
+    expect report_on("status", old_records.probe_taken_off).stdout
       .ends_with("north: certified on 2027-01-04T09:30:00.000Z\n")
 
     // The probe is put back.
-    next_day = lines[1].replace("2027-01-04", "2027-01-05")
-    expect report_on("status", lines[..8] + [next_day]).stdout
+    var next_day = Sample.new("2027-01-05")
+    next_day.add_slot("08:00", [hot("north", since: "08:00").read_at(["head", "tail"])])
+    record = old_records.probe_taken_off + next_day.line_saved_at("08:10").trim_end()
+    expect report_on("status", record).stdout
       == "as of 2027-01-05T08:10:00.000Z\nnorth: certified on 2027-01-04T08:30:00.000Z\n"
   })
 }
@@ -1049,7 +1053,8 @@ test "of a pile's certificates, status dates the one for its present terms and p
 test "a cold batch under a certified name shows the date of the old batch's last stretch"
     with scenarios {
   with_yard(() => {
-    expect report_on("status", old_records.cooled[..11] + old_records.cooled) == CommandResult {
+    cooled = samples.cooled()
+    expect report_on("status", cooled.until("09:20") + cooled.text()) == CommandResult {
       stdout: """
         as of 2026-11-02T09:30:00.000Z
         north: certified on 2026-11-02T09:10:00.000Z
@@ -1062,7 +1067,7 @@ test "a cold batch under a certified name shows the date of the old batch's last
 
 test "a turning shows at once, and leaves the certificates and the other piles" with scenarios {
   with_yard(() => {
-    write_record(old_records.four_piles.join("\n"))
+    write_record(samples.four_piles().text())
     turn_pile("north")
     turn_pile("east")
     power_loss()
@@ -1087,7 +1092,8 @@ test "only a pile in the last finished slot can be turned, and a refusal writes 
     expect missing.exit_code == 1 and missing.stdout == "" and missing.stderr.contains("record")
     expect record_if_any() is none
 
-    for saved in [old_records.stricter_terms[0] + "\n", old_records.stricter_terms.join("\n")] {
+    sample = samples.stricter_terms()
+    for saved in [sample.until("08:00"), sample.text() + samples.half_a_line] {
       write_record(saved)
       expect refusal("turned --record yard --pile gone").contains("gone")
       expect refusal("turned --record yard --pile 'x\ny'").contains("x\u{fffd}y")
@@ -1527,7 +1533,7 @@ test "a certified pile isn't called ready to turn, even once its first stretch i
 fn with_reheated_yard(scene: fn()) {
   with_yard(() => {
     move_clock(Moment.from_seconds(1_793_689_200) - Clock.now())
-    write_record(old_records.reheated.join("\n"))
+    write_record(samples.reheated().text())
     scene()
   })
 }
@@ -1566,7 +1572,7 @@ test "a time that can't be read or has yet to come is refused, and so is an unkn
     }
 
     expect refusal("turned --record yard --pile gone --at 2026-11-02T08:35:00Z").contains("gone")
-    expect record_if_any() == old_records.reheated.join("\n")
+    expect record_if_any() == samples.reheated().text()
     expect run_command("turned --record yrad --pile west --at 2026-11-02T08:35:00Z").exit_code == 1
     turn_pile("west", at: "2026-11-03T08:00:00+01:00")
   })
@@ -1732,8 +1738,8 @@ test "half a late turning after a stop breaks no streak, and nor does one that c
 
 test "a backup that's joined to the record adds no stretch and no certificate" with scenarios {
   with_yard(() => {
-    lines = old_records.two_stretches
-    expect report_on("status", lines[..7] + lines[..7] + [""]) == CommandResult {
+    sample = samples.two_stretches()
+    expect report_on("status", sample.until("08:50").repeat(2)) == CommandResult {
       stdout: "as of 2026-11-02T08:50:00.000Z\nnorth: stretch 2 of 3, 0.1666 of 0.5 h\n",
     }
 
@@ -1743,12 +1749,13 @@ test "a backup that's joined to the record adds no stretch and no certificate" w
       south: stretch 1 of 3, 0.1666 of 0.5 h
 
       """
-    expect report_on("status", lines[..11] + lines[..6] + [""])
+    expect report_on("status", sample.text() + sample.until("08:40"))
       == CommandResult { stdout: expected }
     turn_pile("south")
     expect report("status").stdout == expected.replace("0.1666", "0")
 
-    expect report_on("certified", old_records.cooled[..11] + old_records.cooled) == CommandResult {
+    cooled = samples.cooled()
+    expect report_on("certified", cooled.until("09:20") + cooled.text()) == CommandResult {
       stdout: "north is certified: at least 55 C for 0.5 h, from 2026-11-02T08:00:00.000Z to 2026-11-02T08:30:00.000Z, turned 2026-11-02T08:35:00.000Z, from 2026-11-02T08:40:00.000Z to 2026-11-02T09:10:00.000Z, read every 600 s at core\n",
     }
   })
@@ -1839,9 +1846,10 @@ test "whichever lines are repeated, and whenever, a yard gives the same answers 
 
 test "a last line that lacks only its newline still counts when it's repeated" with scenarios {
   with_yard(() => {
-    lines = old_records.cooled
-    expect report_on("certified", lines[..9] + [lines[9].repeat(each(2, 3))])
-      == report_on("certified", lines[..10])
+    sample = samples.cooled()
+    (earlier, last) = (sample.until("09:05"), copy sample.line_saved_at("09:10").trim_end())
+    expect report_on("certified", earlier + last.repeat(each(2, 3)))
+      == report_on("certified", earlier + last)
   })
 }
 
@@ -1849,12 +1857,11 @@ test "a turning isn't taken for a repeat when the clock has been set back to an 
     with scenarios {
   sim.set_max_delay(0ms)
   with_yard(() => {
-    lines = old_records.two_stretches
-    at = time.parse("2026-11-02T08:35:00Z") else panic("it's a time")
+    sample = samples.two_stretches()
     write_record("")
-    for stretch in [lines[..4], lines[5..11]] {
-      append_to_record(stretch.join("\n") + "\n")
-      move_clock(at - Clock.now().round_down(1ms))
+    for stretch in [sample.until("08:30"), sample.after("08:35")] {
+      append_to_record(stretch)
+      move_clock(sample.moment("08:35") - Clock.now().round_down(1ms))
       turn_pile("north")
     }
 
@@ -1897,9 +1904,9 @@ const readers: List<Text> = [
 
 test "a line that's still being saved isn't called damaged" with scenarios {
   with_reheated_yard(() => {
-    lines = old_records.reheated
-    write_record(lines[..6].join("\n") + "\n")
-    result = run_during_save(each(readers), lines[6] + "\n", 100, :finished)
+    sample = samples.reheated()
+    write_record(sample.until("08:50"))
+    result = run_during_save(each(readers), sample.line_saved_at("09:00"), 100, :finished)
     expect result.exit_code == 0 and result.stderr == ""
   })
 }
@@ -1913,10 +1920,10 @@ test "wherever a save has got to, each command reports just the lines that a cra
   with_reheated_yard(() => {
     // The line has north's certificate. If there's been a crash, the save first ends what that
     // left.
-    lines = old_records.cooled
-    saved = lines[..9].join("\n") + if has_crashed_before { "\n\{\"type\":\"sl" } else { "\n" }
+    sample = samples.cooled()
+    saved = sample.until("09:05") + if has_crashed_before { `{"type":"sl` } else { "" }
     lead = if has_crashed_before { "\n" } else { "" }
-    line = "{lead}{lines[9]}\n"
+    line = lead + sample.line_saved_at("09:10")
     written = each(Int(drawn) % line.size, line.size - 1)
     is_cut_off = sequel is :crashed and lead.size < written < line.size - 1
     left = match sequel {

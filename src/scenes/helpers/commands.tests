@@ -72,9 +72,9 @@ pub fn refusal_of_time(name: Str, at: Str) -> Text {
 // Runs `status` or `certified`.
 pub fn report(name: Str) -> CommandResult { run_command("{name} --record yard") }
 
-// The same, on a record that has just these lines.
-pub fn report_on(name: Str, lines: [Text]) -> CommandResult {
-  write_record(lines.join("\n"))
+// Replaces the record, and then runs `status` or `certified`.
+pub fn report_on(name: Str, record: Str) -> CommandResult {
+  write_record(record)
   report(name)
 }
 
