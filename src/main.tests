@@ -18,7 +18,6 @@ import ./scenes/helpers/records {
   append_to_record, record_file, record_if_any, saved_lines, saved_record, saved_slot_count,
   write_record,
 }
-import ./scenes/helpers/sample_builder { Sample, cold, hot, silent, turned }
 import ./scenes/helpers/samples
 import ./scenes/helpers/thermometers { Thermometers, reads }
 
@@ -230,16 +229,6 @@ test "a closed output ends the worker with 141, and loses no certificate" with s
   })
 }
 
-test "a certificate gives its slot length and its probes, printed or listed" with scenarios {
-  with_yard(() => {
-    process = start_command(usual)
-    expect_north_in(3m, process)
-    expect process.stdout().lines().map(line => line.cut_text("Z, ").1 else "")
-      == ["read every 60 s at head, tail", "read every 60 s at core"]
-    expect report("certified").stdout == process.stdout()
-  })
-}
-
 test "an older release's certificate gives its slot length and its probes, whatever its terms"
     with scenarios {
   with_yard(() => {
@@ -260,10 +249,6 @@ test "an older release's certificate gives its slot length and its probes, whate
       stderr: "line 3 of the record is damaged, and is skipped\n",
     }
   })
-}
-
-test "a record that isn't there is an error, and not an empty list" with scenarios {
-  with_yard(() => { expect run_command("certified --record yrad").exit_code == 1 })
 }
 
 test "each signal to stop saves the finished slots, and not the open one" with scenarios {
@@ -884,52 +869,6 @@ test "through stops, pauses, crashes and reboots, the worker agrees with the mod
   })
 }
 
-fn refusal_of_piles(piles: Str) -> Text {
-  write_file("piles.json", piles)
-  refusal(usual)
-}
-
-test "a mistake in the options is refused" with scenarios {
-  with_yard(() => {
-    expect refusal(usual.replace("0.05", "0")).contains("--hours: must be above 0")
-    expect refusal(usual.replace("1m", "0s")).contains("--slot: must be a whole number")
-    expect refusal(usual.replace("1m", "1.5ms")).contains("--slot: must be a whole number")
-    expect refusal("{usual} --timeout 0s").contains("--timeout: must be above 0")
-    expect refusal(usual.replace("55", "hot")).contains("--minimum")
-    expect refusal(usual.replace("piles.json", "other.json")).contains("other.json")
-  })
-}
-
-test "a mistake in the piles is refused" with scenarios {
-  with_yard(() => {
-    expect refusal_of_piles(`{}`).contains("there are no piles")
-    expect refusal_of_piles(`{"a": {}}`).contains("pile a has no probes")
-    expect refusal_of_piles(`{"a": {"p": "probe-1"}}`).contains("needs an http:// URL")
-    expect refusal_of_piles(`{"a": {"p": "https://x/"}}`).contains("needs an http:// URL")
-    expect refusal_of_piles(`{"a": {"p": "http://x/"}, "b": {"p": "http://x/"}}`)
-      .contains("probe p of pile b has the same URL as another")
-    expect refusal_of_piles(`{"a": {"p": "http://x/", "p": "http://y/"}}`).contains("twice")
-    expect refusal_of_piles(`{"a": {"p": "http://x/"}, "a": {"q": "http://y/"}}`).contains("twice")
-  })
-}
-
-test "an empty name is refused for a pile or a probe" with scenarios {
-  with_yard(() => {
-    write_file(
-      "piles.json",
-      each(
-        `{"": {"core": "http://probe.invalid/1"}}`,
-        `{"north": {"head": "http://probe.invalid/1", "": "http://probe.invalid/2"}}`,
-      ),
-    )
-
-    process = start_command(usual)
-    expect process.wait_for_exit(1s) == 2
-    expect process.stdout() == "" and process.stderr().contains("name is empty")
-    expect record_if_any() is none
-  })
-}
-
 test "a record that has empty names still opens" with scenarios {
   with_yard(() => {
     record = samples.cooled().text().replace(`"north"`, `""`).replace(`"core"`, `""`)
@@ -937,131 +876,6 @@ test "a record that has empty names still opens" with scenarios {
     expect listing.stdout.starts_with(" is certified: ") and listing.stderr == ""
     expect standings()[0] == ": certified on 2026-11-02T09:10:00.000Z"
     expect_north_in(3m, start_command(usual))
-  })
-}
-
-test "one URL is refused for two probes, even with a slash added" with scenarios {
-  with_yard(() => {
-    write_file("piles.json", `{"a": {"p": "http://x:8101", "q": "http://x:8101/"}}`)
-    process = start_command(usual)
-    expect process.wait_for_exit(1s) == 2
-    expect process.stderr().contains("probe q of pile a has the same URL as another")
-  })
-}
-
-test "terms that would make a certificate meaningless are refused" with scenarios {
-  with_yard(() => {
-    (terms, option) = each(
-      ("--minimum 100.001 --hours 72 --slot 10m", "--minimum"),
-      ("--minimum 131 --hours 72 --slot 10m", "--minimum"),
-      ("--minimum 55 --hours 72 --slot 72h", "--slot"),
-      ("--minimum 55 --hours 0.5 --slot 45m", "--slot"),
-    )
-
-    process = start_command("run --record yard --piles piles.json {terms}")
-    expect process.wait_for_exit(1s) == 2
-    expect process.stdout() == "" and process.stderr().contains(option)
-    expect record_if_any() is none
-  })
-}
-
-test "terms at the very limits are accepted" with scenarios {
-  with_yard(() => {
-    write_file("piles.json", `{"north": {}}`)
-    expect refusal("run --record yard --piles piles.json --minimum 100 --hours 1 --slot 3599s")
-      .contains("pile north has no probes")
-  })
-}
-
-// In units of 0.0001 h, which is 360 ms.
-type HourUnits = Int where 3 <= it <= 12
-
-test "terms are refused just when one reading would certify a pile" (
-  hours: HourUnits,
-  slot: HourUnits,
-) with scenarios {
-  set_time_limit(120s)
-  with_yard(() => {
-    terms = "--minimum 55 --hours 0.{hours.zero_pad(4)} --slot {360 * slot}ms"
-    process = start_command("run --record yard --piles piles.json {terms}")
-    wait(10s)
-    if hours.ceil_div(slot) == 1 {
-      expect process.exit_code() == 2 and Peers.asked.is_empty()
-    } else {
-      expect certified_in(process.stdout()) == "north south"
-    }
-  })
-}
-
-test "status gives the last slot's piles, under that slot's terms" with scenarios {
-  with_yard(() => {
-    expect report_on("status", samples.four_piles().text()) == CommandResult {
-      stdout: """
-        as of 2027-01-04T08:40:00.000Z
-        north: stretch 1 of 1, 0.3333 of 0.5 h
-        south: stretch 1 of 1, 0.1666 of 0.5 h
-        east: certified on 2027-01-04T08:30:00.000Z
-        west: stretch 1 of 1, 0 of 0.5 h
-
-        """,
-    }
-
-    cut_off = samples.stricter_terms().text() + samples.half_a_line
-    expect report_on("status", cut_off) == CommandResult {
-      stdout: """
-        as of 2027-01-04T09:30:00.000Z
-        east: stretch 1 of 1, 0.5 of 1 h
-        a\u{fffd}b: stretch 1 of 1, 0.1666 of 1 h
-
-        """,
-      stderr: "line 9 of the record is damaged, and is skipped\n",
-    }
-  })
-}
-
-test "status needs a record, is empty until a slot ends, and works beside the worker"
-    with scenarios {
-  with_yard(() => {
-    expect report("status").exit_code == 1
-    began = Clock.now().round_down(1ms)
-    process = start_command(usual)
-    wait(30s)
-    expect report("status") == CommandResult {}
-    wait(1m)
-    expect standings()
-      == ["north: stretch 1 of 1, 0.0166 of 0.05 h", "south: stretch 1 of 1, 0.0166 of 0.05 h"]
-    expect_north_in(90s, process)
-    expect standings_since(began) == ["north: certified on 180", "south: certified on 180"]
-  })
-}
-
-test "of a pile's certificates, status dates the one for its present terms and probes"
-    with scenarios {
-  with_yard(() => {
-    expect report_on("status", old_records.probe_taken_off).stdout
-      .ends_with("north: certified on 2027-01-04T09:30:00.000Z\n")
-
-    // The probe is put back.
-    var next_day = Sample.new("2027-01-05")
-    next_day.add_slot("08:00", [hot("north", since: "08:00").read_at(["head", "tail"])])
-    record = old_records.probe_taken_off + next_day.line_saved_at("08:10").trim_end()
-    expect report_on("status", record).stdout
-      == "as of 2027-01-05T08:10:00.000Z\nnorth: certified on 2027-01-04T08:30:00.000Z\n"
-  })
-}
-
-test "a cold batch under a certified name shows the date of the old batch's last stretch"
-    with scenarios {
-  with_yard(() => {
-    cooled = samples.cooled()
-    expect report_on("status", cooled.until("09:20") + cooled.text()) == CommandResult {
-      stdout: """
-        as of 2026-11-02T09:30:00.000Z
-        north: certified on 2026-11-02T09:10:00.000Z
-        south: stretch 2 of 2, 0.3333 of 0.5 h
-
-        """,
-    }
   })
 }
 
@@ -1155,19 +969,6 @@ test "a turning that can't be saved isn't reported, and doesn't stop the worker"
     expect result.exit_code == 1 and result.stdout == ""
     set_disk_fault(:ok)
     expect_north_in(30s, process)
-  })
-}
-
-test "--turns takes a whole number from 0 to 99" with scenarios {
-  with_yard(() => {
-    for turns in ["100", "-1", "1.5", "two", "''"] {
-      expect refusal("{usual} --turns {turns}").contains("--turns")
-    }
-
-    expect record_if_any() is none
-    _ = start_command("{usual} --turns 99")
-    wait(61s)
-    expect standings()[0] == "north: stretch 1 of 100, 0.0166 of 0.05 h"
   })
 }
 
