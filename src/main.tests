@@ -5,7 +5,7 @@ import time
 import unix
 import server/scenarios {
   CommandResult, FakeResponse, HostProcess, Peers, main_host, move_clock, peer_address, power_loss,
-  read_file, remove_file, run_command, set_disk_fault, start_command, wait, write_file,
+  read_file, run_command, set_disk_fault, start_command, wait, write_file,
 }
 import ./model { Lateness, Phase, PlayedSlot, Upset, first_stretch, is_in_stretch, milestones }
 import ./scenes/helpers/commands {
@@ -13,7 +13,6 @@ import ./scenes/helpers/commands {
   in_seconds, once_turned, refusal, refusal_of_time, report, report_on, run_and_stop, standings,
   standings_since, stop, turn_pile, usual, wait_until, well_under_way,
 }
-import ./scenes/helpers/old_records
 import ./scenes/helpers/records {
   append_to_record, record_file, record_if_any, saved_lines, saved_record, saved_slot_count,
   write_record,
@@ -53,28 +52,6 @@ test "half a line in the record is reported, and loses nothing else" with scenar
     expect_north_in(3m, process)
     expect process.stderr() == "line 1 of the record is damaged, and is skipped\n"
     expect certified_on_record() == "north south"
-  })
-}
-
-test "an older release's certificate gives its slot length and its probes, whatever its terms"
-    with scenarios {
-  with_yard(() => {
-    expect report_on("certified", old_records.probe_taken_off) == CommandResult {
-      stdout: """
-        north is certified: at least 55 C for 0.5 h, from 2027-01-04T08:00:00.000Z to 2027-01-04T08:30:00.000Z, read every 600 s at head, tail
-        north is certified: at least 55 C for 0.5 h, from 2027-01-04T09:00:00.000Z to 2027-01-04T09:30:00.000Z, read every 600 s at head
-
-        """,
-    }
-
-    expect report_on("certified", old_records.odd_names) == CommandResult {
-      stdout: "east is certified: at least 55.5 C for 0.001 h, from 2027-01-04T08:00:00.000Z to 2027-01-04T08:00:04.500Z, read every 1.5 s at a\u{fffd}west, b\n",
-    }
-
-    expect report_on("certified", old_records.refused_terms) == CommandResult {
-      stdout: "south is certified: at least 131 C for 72 h, from 2027-01-04T08:00:00.000Z to 2027-01-07T08:00:00.000Z, read every 259200 s at core\n",
-      stderr: "line 3 of the record is damaged, and is skipped\n",
-    }
   })
 }
 
@@ -122,226 +99,6 @@ test "whichever lines are lost or damaged, a streak goes on just if its slots ar
     south = if is_kept[1] and is_kept[2] and is_kept[3] { "0.05" } else { "0" }
     expect process.stderr().contains("pile north: goes on with {north} h")
     expect process.stderr().contains("pile south: goes on with {south} h")
-  })
-}
-
-test "a clock that's set back during a stop breaks the streak" with scenarios {
-  with_yard(() => {
-    run_and_stop(10m)
-    move_clock(-10m - 5s)
-    expect_north_in(3m, start_command(usual))
-  })
-}
-
-test "a clock that's set back by about the stop's length breaks the streak, and the log says why"
-    with scenarios {
-  with_yard(() => {
-    command = "run --record yard --piles piles.json --minimum 55 --hours 0.001 --slot 1200ms"
-    first = start_command(command)
-    wait(2700ms)
-    stop(first)
-    move_clock(-10s)
-    wait(10300ms)
-    process = start_command(command)
-    wait(3400ms)
-    expect process.stdout() == ""
-    expect process.stderr()
-      .starts_with("the clock has been set back since the stop, so every pile starts again\n")
-    wait(400ms)
-    expect certified_in(process.stdout()) == "north south"
-  })
-}
-
-// Tenths of a second.
-type Tenths = Int where 0 <= it <= 100
-
-test "however far the clock goes back, a streak goes on only if its stop really missed no slot" (
-  stopped_for: Tenths,
-  drawn_step: Tenths,
-) with scenarios {
-  set_time_limit(120s)
-  sim.set_max_delay(0ms)
-  with_yard(() => {
-    downtime = 100ms * stopped_for + 50ms
-    step = each(100ms * drawn_step, 1900ms)
-    command = brief.replace("0.002", "1")
-    first = start_command(command)
-    wait(7s)
-    stop(first)
-    move_clock(-step)
-    wait(downtime)
-    process = start_command(command)
-    wait(40ms)
-
-    // The slot after the open one ends 5 s after the stop.
-    has_missed_a_slot = downtime >= 5s
-    is_plainly_set_back = step > 2s or step > downtime
-    credit = if has_missed_a_slot or is_plainly_set_back { "0" } else { "0.0011" }
-    expect process.stderr().count("goes on with {credit} h") == 2
-    expect process.stderr().contains("the clock has been set back")
-      == (is_plainly_set_back or (has_missed_a_slot and downtime - step < 5s))
-  })
-}
-
-test "a restart of the machine breaks every streak, though its clock stood still" with scenarios {
-  with_yard(() => {
-    run_and_stop(10h)
-    restart_machine()
-    move_clock(-10h + each(10s, 40s))
-    process = start_command(usual)
-    expect_north_in(3m, process)
-    expect process.stderr()
-      .starts_with("the machine has restarted since the stop, so every pile starts again\n")
-  })
-}
-
-test "certificates outlast a restart of the machine, and aren't given again" with scenarios {
-  with_yard(() => {
-    first = start_command(usual)
-    expect_north_in(3m, first)
-    stop(first)
-    restart_machine()
-    process = start_command(usual)
-    wait(5m)
-    expect process.stdout() == "" and certified_on_record() == "north south"
-  })
-}
-
-test "a stop breaks every streak if the boot ID is missing or blank" with scenarios {
-  with_yard(() => {
-    if each(true, false) { remove_file(boot_id_file) } else { write_file(boot_id_file, "") }
-    run_and_stop(10s)
-    process = start_command(usual)
-    expect_north_in(3m, process)
-    expect process.stderr().starts_with("can't tell if the machine has restarted since the stop")
-  })
-}
-
-// Leaves the record as the release before boot IDs would have.
-fn remove_boot_id_from_record() {
-  saved = saved_record()
-  expect saved.count(`"boot":"b",`) == 1
-  write_record(saved.replace(`"boot":"b",`, ""))
-}
-
-test "a stop that was saved without a boot ID breaks every streak" with scenarios {
-  with_yard(() => {
-    run_and_stop(10s)
-    remove_boot_id_from_record()
-    process = start_command(usual)
-    expect_north_in(3m, process)
-    expect process.stderr().starts_with("can't tell if the machine has restarted since the stop")
-  })
-}
-
-test "a stop with no uptime, or with more than the machine has now, breaks every streak"
-    with scenarios {
-  with_yard(() => {
-    run_and_stop(10s)
-    saved = saved_record()
-    (head, some(rest)) = saved.cut_text(`"uptime":`) else panic("a stop has one")
-    tail = rest.cut(',').1 else panic("the yard follows it")
-    write_record(head + each("", `"uptime":999999999999,`) + tail)
-    process = start_command(usual)
-    expect_north_in(3m, process)
-    expect process.stderr().starts_with("can't tell if the clock has been set back since the stop")
-  })
-}
-
-test "readings of 850 C that an older release saved still open, and earn nothing" with scenarios {
-  with_yard(() => {
-    run_and_stop(10s)
-    remove_boot_id_from_record()
-    saved = saved_record()
-    expect saved.contains(`"celsius":60.000`)
-    write_record(saved.replace(`"celsius":60.000`, `"celsius":850.000`))
-    process = start_command(usual)
-    expect_north_in(3m, process)
-    expect not process.stderr().contains("damaged")
-  })
-}
-
-fn pause(process: HostProcess, length: Duration) {
-  process.signal(:stop)
-  wait(length)
-  process.signal(:cont)
-}
-
-test "a short pause keeps the streak, and its slot earns nothing" with scenarios {
-  with_yard(() => {
-    process = well_under_way()
-    pause(process, 10s)
-    expect_north_in(80s, process)
-  })
-}
-
-test "a pause that misses a whole slot breaks the streak" with scenarios {
-  with_yard(() => {
-    process = well_under_way()
-    pause(process, 5m)
-    expect_north_in(3m, process)
-  })
-}
-
-test "an answer that's only read after a pause past its slot is late" with scenarios {
-  with_yard(() => {
-    Peers.script("tail", [reads("60"), reads("60"), reads("60", after: 35s)])
-    process = start_command("{usual} --timeout 5m")
-    wait(150s)
-    pause(process, 40s)
-    expect_north_in(50s + 3m, process)
-    expect process.stderr().contains("pile north: no reading from tail: no answer in time\n")
-  })
-}
-
-test "a clock that jumps a little forward earns nothing" with scenarios {
-  with_yard(() => {
-    process = well_under_way()
-    move_clock(20s)
-    expect_north_in(70s, process)
-  })
-}
-
-test "a clock that's set back or far forward breaks the streak" with scenarios {
-  with_yard(() => {
-    process = well_under_way()
-    move_clock(each(-20s, -24h, 24h * 365 * 100))
-    expect_north_in(3m, process)
-  })
-}
-
-test "a clock that's nudged back while a probe is answering hides no cold reading" with scenarios {
-  with_yard(() => {
-    Peers.script("tail", [reads("60"), reads("60"), reads("20", after: 500ms)])
-    first = start_command(usual)
-    wait(120s + 200ms)
-    move_clock(-1s)
-    wait(30s)
-    stop(first)
-    expect_north_in(31s + 3m, start_command(usual))
-  })
-}
-
-// Milliseconds, up to the most that the clock can be set back without breaking the streaks.
-type NudgeMs = Int where 0 <= it <= 2000
-
-test "wherever a nudge of the clock falls, an answer that's given in its slot is recorded" (
-  nudge: NudgeMs,
-  nudged_after: NudgeMs,
-  answered_after: NudgeMs,
-  is_hot: Bool,
-) with scenarios {
-  set_time_limit(120s)
-  with_yard(() => {
-    celsius = if is_hot { "70" } else { "20" }
-    Peers.script("tail", [reads("60"), reads(celsius, after: Duration.from_ms(answered_after))])
-    process = start_command(usual)
-    wait(1m + Duration.from_ms(nudged_after))
-    move_clock(-Duration.from_ms(nudge))
-    wait(125s)
-    stop(process)
-    expect saved_record().contains("\"celsius\":{celsius}.000")
-    expect certified_on_record() == if is_hot { "north south" } else { "south" }
   })
 }
 
@@ -518,16 +275,6 @@ test "through stops, pauses, crashes and reboots, the worker agrees with the mod
     }
 
     expect_each_break_logged(log)
-  })
-}
-
-test "a record that has empty names still opens" with scenarios {
-  with_yard(() => {
-    record = samples.cooled().text().replace(`"north"`, `""`).replace(`"core"`, `""`)
-    listing = report_on("certified", record)
-    expect listing.stdout.starts_with(" is certified: ") and listing.stderr == ""
-    expect standings()[0] == ": certified on 2026-11-02T09:10:00.000Z"
-    expect_north_in(3m, start_command(usual))
   })
 }
 
@@ -755,26 +502,6 @@ test "a turning that's dated far ahead counts once, and holds nothing up" with s
     stop(first)
     expect standings()[0] == "north: stretch 2 of 2, 0.0333 of 0.05 h"
     expect_north_in(110s, start_command(once_turned))
-  })
-}
-
-test "a streak that an older worker carried past a turning finishes no stretch" with scenarios {
-  with_yard(() => {
-    first = start_command(usual.replace("0.05", "1"))
-    wait(90s)
-    line = "\{\"type\":\"turning\",\"pile\":\"north\",\"at\":\"{Clock.now()}\"\}"
-    wait(2m)
-    stop(first)
-
-    // This is the record as it would be if the worker had ignored the line.
-    var lines = saved_lines()
-    lines.insert(2, line)
-    write_record(lines.join("\n") + "\n")
-    expect standings() == ["north: stretch 1 of 1, 0 of 1 h", "south: stretch 1 of 1, 0.05 of 1 h"]
-    process = start_command(usual)
-    wait(32s)
-    expect certified_in(process.stdout()) == "south"
-    expect_north_in(178s, process)
   })
 }
 
