@@ -1,11 +1,10 @@
 // These tests run the real main on a simulated machine, and play the thermometers.
-import io
 import sim
 import time
 import unix
 import server/scenarios {
-  CommandResult, FakeResponse, HostProcess, Peers, main_host, move_clock, peer_address, power_loss,
-  read_file, run_command, set_disk_fault, start_command, wait, write_file,
+  CommandResult, FakeResponse, HostProcess, Peers, move_clock, peer_address, power_loss, read_file,
+  run_command, set_disk_fault, start_command, wait, write_file,
 }
 import ./model { Lateness, Phase, PlayedSlot, Upset, first_stretch, is_in_stretch, milestones }
 import ./scenes/helpers/commands {
@@ -14,8 +13,7 @@ import ./scenes/helpers/commands {
   standings_since, stop, turn_pile, usual, wait_until, well_under_way,
 }
 import ./scenes/helpers/records {
-  append_to_record, record_file, record_if_any, saved_lines, saved_record, saved_slot_count,
-  write_record,
+  append_to_record, record_if_any, saved_lines, saved_record, saved_slot_count, write_record,
 }
 import ./scenes/helpers/samples
 import ./scenes/helpers/thermometers { Thermometers, reads }
@@ -43,63 +41,6 @@ pub fn with_yard(scene: fn()) {
 pub fn restart_machine() {
   power_loss()
   write_file(boot_id_file, "b" + (read_file(boot_id_file) else ""))
-}
-
-test "half a line in the record is reported, and loses nothing else" with scenarios {
-  with_yard(() => {
-    write_record(samples.half_a_line)
-    process = start_command(usual)
-    expect_north_in(3m, process)
-    expect process.stderr() == "line 1 of the record is damaged, and is skipped\n"
-    expect certified_on_record() == "north south"
-  })
-}
-
-test "a crash breaks the streak, even if the only line that its run left is damaged"
-    with scenarios {
-  with_yard(() => {
-    run_and_stop(10s)
-    write_record(saved_record() + `{"type":"sta`)
-    expect_north_in(3m, start_command(usual))
-  })
-}
-
-test "a streak doesn't go on if its slots were trimmed away during the stop" with scenarios {
-  with_yard(() => {
-    run_and_stop(10s)
-    write_record(saved_lines().last_items(1).join("") + "\n")
-    expect_north_in(20s + 3m, start_command(usual))
-  })
-}
-
-test "whichever lines are lost or damaged, a streak goes on just if its slots are left"
-    with scenarios {
-  set_time_limit(120s)
-  with_yard(() => {
-    // North is cold in the first slot, so its streak rests on the next two, and south's on all
-    // three.
-    Peers.script("tail", [reads("20")])
-    longer = usual.replace("0.05", "1")
-    first = start_command(longer)
-    wait(210s)
-    stop(first)
-
-    // The record has a start, the three slots and a stop.
-    is_kept = [each(true, false), each(true, false), each(true, false), each(true, false), true]
-    in_place = each("", "\{\"type\":\"sl\n")
-    var edited = ""
-    for index, line in saved_lines() {
-      edited += if is_kept[index] { "{line}\n" } else { in_place }
-    }
-
-    write_record(edited)
-    process = start_command(longer)
-    wait(1s)
-    north = if is_kept[2] and is_kept[3] { "0.0333" } else { "0" }
-    south = if is_kept[1] and is_kept[2] and is_kept[3] { "0.05" } else { "0" }
-    expect process.stderr().contains("pile north: goes on with {north} h")
-    expect process.stderr().contains("pile south: goes on with {south} h")
-  })
 }
 
 // What the probe `tail` does in one slot.
@@ -460,35 +401,6 @@ test "a streak carries over to other turns, under which it's a first stretch" wi
   })
 }
 
-test "a stretch counts just while its slots are on record, and a turning while its line is"
-    with scenarios {
-  set_time_limit(120s)
-  with_yard(() => {
-    finish_first_stretch()
-    turn_pile("north")
-
-    // The record has a start, four slots, a stop and the turning.
-    (lost, in_place) = (each(0..7), each("", "\{\"type\":\"sl\n"))
-    var edited = ""
-    for index, line in saved_lines() {
-      edited += if index == lost { in_place } else { "{line}\n" }
-    }
-
-    write_record(edited)
-    expect standings()[0] == match lost {
-      1..=3 => "north: stretch 1 of 2, 0 of 0.05 h"
-      6 => "north: stretch 1 of 2 done, ready to turn"
-      else => "north: stretch 2 of 2, 0 of 0.05 h"
-    }
-
-    expect standings()[1].ends_with("ready to turn") == (lost is not 1..=3)
-    wait(1h)
-    _ = start_command(once_turned)
-    wait(10m)
-    expect certified_on_record() == if lost is 1..=3 | 6 { "" } else { "north" }
-  })
-}
-
 test "a turning that's dated far ahead counts once, and holds nothing up" with scenarios {
   with_yard(() => {
     finish_first_stretch()
@@ -638,24 +550,6 @@ test "whatever fails, no reported turning is lost, or lies inside a stretch" wit
   })
 }
 
-test "half a turning after a stop breaks no streak, but a whole one that's garbled breaks all"
-    with scenarios {
-  with_yard(() => {
-    run_and_stop(10s)
-    turn_pile("north")
-    saved = saved_record()
-    is_cut_off = each(true, false)
-    write_record(
-      if is_cut_off {
-        saved.first_bytes(saved.size - 20)
-      } else {
-        saved.replace(`"pile":"north"`, "####")
-      }
-    )
-    expect_north_in(if is_cut_off { 80s } else { 3m }, start_command(usual))
-  })
-}
-
 test "a turning counts wherever it falls in the worker's startup" with scenarios {
   set_time_limit(120s)
   with_yard(() => {
@@ -690,27 +584,8 @@ test "a turning counts if it comes between the worker's read of the record and i
   })
 }
 
-test "a certified pile isn't called ready to turn, even once its first stretch is lost"
-    with scenarios {
-  with_yard(() => {
-    began = Clock.now().round_down(1ms)
-    first = start_command(once_turned)
-    wait(190s)
-    turn_pile("north")
-    expect_north_in(230s, first)
-    stop(first)
-    write_record(saved_lines().last_items(2).join("\n") + "\n")
-
-    process = start_command(once_turned)
-    wait(5m)
-    expect process.stdout() == "" and not process.stderr().contains("pile north: stretch")
-    expect standings_since(began)
-      == ["north: certified on 420", "south: stretch 1 of 2 done, ready to turn"]
-  })
-}
-
 // The clock shows 2026-11-03T07:00:00Z, which is the morning after the record's last slot.
-fn with_reheated_yard(scene: fn()) {
+pub fn with_reheated_yard(scene: fn()) {
   with_yard(() => {
     move_clock(Moment.from_seconds(1_793_689_200) - Clock.now())
     write_record(samples.reheated().text())
@@ -896,26 +771,6 @@ test "wherever a late turning is held up, no stretch is finished around it" with
   })
 }
 
-test "half a late turning after a stop breaks no streak, and nor does one that can't be saved"
-    with scenarios {
-  with_yard(() => {
-    began = Clock.now()
-    run_and_stop(10s)
-    if each(true, false) {
-      turn_pile("north", at: "{began + 1m}")
-      saved = saved_record()
-      write_record(saved.first_bytes(saved.size - each(2, 20, 42)))
-    } else {
-      set_disk_fault(each(:full, :error), checks_next_run: false)
-      result = run_command("turned --record yard --pile north --at {began + 1m}")
-      expect result.exit_code == 1 and result.stdout == ""
-      set_disk_fault(:ok)
-    }
-
-    expect_north_in(80s, start_command(usual))
-  })
-}
-
 test "a backup that's joined to the record adds no stretch and no certificate" with scenarios {
   with_yard(() => {
     sample = samples.two_stretches()
@@ -1046,92 +901,5 @@ test "a turning isn't taken for a repeat when the clock has been set back to an 
     }
 
     expect standings()[0] == "north: stretch 3 of 3, 0 of 0.5 h"
-  })
-}
-
-// What becomes of a save that has written only part of its line.
-type Sequel = finished | taken_back | crashed
-
-// Starts the command while a save has written just `written` of `line`. The sequel comes after 3 s.
-fn run_during_save(command: Str, line: Str, written: Size, sequel: Sequel) -> CommandResult {
-  var hold = main_host().run_function(() => io.open_appender(record_file) catch e { panic("{e}") })
-  size = hold.size
-  main_host().run_function(() => hold.add(line.bytes[..written]) catch e { panic("{e}") })
-  process = start_command(command)
-  wait(3s)
-  main_host()
-    .run_function(
-      () => match sequel {
-        :finished => hold.add(line.bytes[written..])
-        :taken_back => hold.cut_to(size)
-        :crashed => {}
-      } catch e {
-        panic("{e}")
-      }
-    )
-
-  _ = take hold
-  exit_code = process.wait_for_exit(1s) else panic("the record is free")
-  CommandResult { exit_code, stdout: process.stdout(), stderr: process.stderr() }
-}
-
-const readers: List<Text> = [
-  "status --record yard",
-  "certified --record yard",
-  "turned --record yard --pile south",
-  "turned --record yard --pile south --at 2026-11-02T08:35:00Z",
-]
-
-test "a line that's still being saved isn't called damaged" with scenarios {
-  with_reheated_yard(() => {
-    sample = samples.reheated()
-    write_record(sample.until("08:50"))
-    result = run_during_save(each(readers), sample.line_saved_at("09:00"), 100, :finished)
-    expect result.exit_code == 0 and result.stderr == ""
-  })
-}
-
-test "wherever a save has got to, each command reports just the lines that a crash cut off" (
-  drawn: u16,
-  sequel: Sequel,
-  has_crashed_before: Bool,
-) with scenarios {
-  set_time_limit(120s)
-  with_reheated_yard(() => {
-    // The line has north's certificate. If there's been a crash, the save first ends what that
-    // left.
-    sample = samples.cooled()
-    saved = sample.until("09:05") + if has_crashed_before { `{"type":"sl` } else { "" }
-    lead = if has_crashed_before { "\n" } else { "" }
-    line = lead + sample.line_saved_at("09:10")
-    written = each(Int(drawn) % line.size, line.size - 1)
-    is_cut_off = sequel is :crashed and lead.size < written < line.size - 1
-    left = match sequel {
-      :finished => saved + line
-      :taken_back => copy saved
-      :crashed => saved + line.first_bytes(written)
-    }
-
-    for command in readers {
-      answers = [saved, saved + line, left].map(record => {
-        write_record(record)
-        run_command(command)
-      })
-
-      write_record(saved)
-      result = run_during_save(command, line, written, sequel)
-      expect result.stderr.count("damaged")
-        == [has_crashed_before, is_cut_off].count(is_so => is_so)
-
-      // The answer is that of a quiet record, from before, during or after the save.
-      expect answers.has(result)
-    }
-  })
-}
-
-test "status and certified don't wait for a locked record whose last line is whole" with scenarios {
-  with_reheated_yard(() => {
-    _lock = main_host().run_function(() => io.lock(record_file) catch e { panic("{e}") })
-    expect start_command(each(readers[..2])).wait_for_exit(1s) == 0
   })
 }
