@@ -4,10 +4,11 @@ import server/scenarios {
   CommandResult, Peers, main_host, run_command, set_disk_fault, start_command, wait,
 }
 import ./helpers/commands {
-  certified_on_record, expect_north_in, finish_first_stretch, once_turned, run_and_stop, standings,
-  standings_since, stop, turn_pile, usual,
+  certified_on_record, expect_north_in, finish_first_stretch, once_turned, report_on, run_and_stop,
+  standings, standings_since, stop, turn_pile, usual,
 }
 import ./helpers/records { record_file, saved_lines, saved_record, write_record }
+import ./helpers/sample_builder { Sample, Terms, cold, hot }
 import ./helpers/samples
 import ./helpers/thermometers { Thermometers, reads }
 import /src/main { with_reheated_yard, with_yard }
@@ -66,6 +67,26 @@ test "whichever lines are lost or damaged, a streak goes on just if its slots ar
     south = if is_kept[1] and is_kept[2] and is_kept[3] { "0.05" } else { "0" }
     expect process.stderr().contains("pile north: goes on with {north} h")
     expect process.stderr().contains("pile south: goes on with {south} h")
+  })
+}
+
+test "status shows no credit for a streak that rests on a lost slot" {
+  with_yard(() => {
+    north = hot("north", since: "08:00")
+    var record = Sample.new("2026-11-02", Terms { required: 1h })
+    record.add_slot("08:00", [north, cold("south", "30")])
+    for start in ["08:20", "08:30"] {
+      record.add_slot(start, [north, hot("south", since: "08:20")])
+    }
+
+    expect report_on("status", record.text()) == CommandResult {
+      stdout: """
+        as of 2026-11-02T08:40:00.000Z
+        north: stretch 1 of 1, 0 of 1 h
+        south: stretch 1 of 1, 0.3333 of 1 h
+
+        """,
+    }
   })
 }
 

@@ -5,7 +5,7 @@ import server/scenarios {
 }
 import ./helpers/commands {
   brief, expect_north_in, finish_first_stretch, in_seconds, once_turned, refusal, refusal_of_time,
-  report, standings, stop, turn_pile, usual, wait_until,
+  report, report_on, standings, stop, turn_pile, usual, wait_until,
 }
 import ./helpers/records {
   append_to_record, record_if_any, saved_lines, saved_record, write_record,
@@ -76,6 +76,22 @@ test "a time is refused inside a finished stretch, and follows it only from its 
   })
 }
 
+test "a stretch's last millisecond is refused, and a time from before the record adds nothing" {
+  with_yard(() => {
+    write_record(samples.ready_to_turn().text())
+    expect refusal_of_time("north", "2026-11-02T08:29:59.999Z").contains("stretch")
+    turn_pile("north", at: "2026-11-02T07:55:00Z")
+    expect report("status") == CommandResult {
+      stdout: """
+        as of 2026-11-02T08:40:00.000Z
+        north: stretch 1 of 2 done, ready to turn
+        south: stretch 1 of 2 done, ready to turn
+
+        """,
+    }
+  })
+}
+
 test "a time is refused inside a stretch of other terms, or a certificate whose slots are lost" {
   with_yard(() => {
     began = Clock.now()
@@ -138,6 +154,22 @@ test "a certificate gives the turning that was recorded first, whichever slots t
     process = start_command(once_turned)
     expect_north_in(3m, process)
     expect in_seconds(process.stdout(), began).contains("to 180, turned {first.seconds()}, from")
+  })
+}
+
+test "an extra turning follows no stretch, even if the line of the one before it is lost" {
+  with_yard(() => {
+    var record = samples.ready_to_turn()
+    record.add_late_turning("north", "08:35", entered_at: "08:41", is_extra: true)
+    record.add_late_turning("south", "08:35", entered_at: "08:42")
+    expect report_on("status", record.text()) == CommandResult {
+      stdout: """
+        as of 2026-11-02T08:40:00.000Z
+        north: stretch 1 of 2 done, ready to turn
+        south: stretch 2 of 2, 0 of 0.5 h
+
+        """,
+    }
   })
 }
 

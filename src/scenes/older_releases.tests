@@ -5,6 +5,7 @@ import ./helpers/commands {
 }
 import ./helpers/old_records
 import ./helpers/records { saved_lines, saved_record, write_record }
+import ./helpers/sample_builder { Sample, Terms, hot }
 import ./helpers/samples
 import ./helpers/thermometers { Thermometers }
 import /src/main { with_yard }
@@ -82,6 +83,24 @@ test "readings of 850 C that an older release saved still open, and earn nothing
     process = start_command(usual)
     expect_north_in(3m, process)
     expect not process.stderr().contains("damaged")
+  })
+}
+
+test "status shows no credit for a streak that an older worker carried past a turning" {
+  with_yard(() => {
+    both = [hot("north", since: "08:00"), hot("south", since: "08:00")]
+    var record = Sample.new("2026-11-02", Terms { required: 1h })
+    record.add_slot("08:00", both)
+    record.add_turning("north", "08:15")
+    for start in ["08:10", "08:20"] { record.add_slot(start, both) }
+    expect report_on("status", record.text()) == CommandResult {
+      stdout: """
+        as of 2026-11-02T08:30:00.000Z
+        north: stretch 1 of 1, 0 of 1 h
+        south: stretch 1 of 1, 0.5 of 1 h
+
+        """,
+    }
   })
 }
 

@@ -118,3 +118,11 @@ test "one URL is refused for two probes, even with a slash added" {
     expect process.stderr().contains("probe q of pile a has the same URL as another")
   })
 }
+
+test "one URL is refused for two piles, even with its host in capitals and its port given" {
+  with_yard(() => {
+    piles =
+      `{"north": {"core": "http://probe.invalid"}, "south": {"core": "http://PROBE.invalid:80/"}}`
+    expect refusal_of_piles(piles).contains("same")
+  })
+}

@@ -49,6 +49,12 @@ test "status gives the last slot's piles, under that slot's terms" {
   })
 }
 
+test "status prints nothing for a record that has only a start" {
+  with_yard(() => {
+    expect report_on("status", Sample.new("2026-11-02").text()) == CommandResult {}
+  })
+}
+
 test "status needs a record, is empty until a slot ends, and works beside the worker" {
   with_yard(() => {
     expect report("status").exit_code == 1

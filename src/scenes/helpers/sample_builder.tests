@@ -79,6 +79,18 @@ pub fn Sample.add_turning(edit self, pile: Str, at: Str) {
   @add(@moment(at), entry("turning").text("pile", pile).text("at", @stamp(at)))
 }
 
+pub fn Sample.add_late_turning(
+  edit self,
+  pile: Str,
+  at: Str,
+  entered_at: Str,
+  is_extra: Bool = false,
+) {
+  var line = entry("turning").text("pile", pile).text("at", @stamp(at))
+  if is_extra { line = line.bool("is_extra", true) }
+  @add(@moment(entered_at), line.text("entered_at", @stamp(entered_at)))
+}
+
 pub fn Sample.add_slot(edit self, starts_at: Str, rows: [Row]) {
   start = @moment(starts_at)
   end = start + slot_length

@@ -62,6 +62,16 @@ pub fn reheated() -> Sample {
   record
 }
 
+// North and south have a stretch from 8:00 to 8:30, and have stayed hot for a slot since.
+pub fn ready_to_turn() -> Sample {
+  var record = Sample.new("2026-11-02", Terms { turns: 1 })
+  for start in ["08:00", "08:10", "08:20", "08:30"] {
+    record.add_slot(start, [hot("north", since: "08:00"), hot("south", since: "08:00")])
+  }
+
+  record
+}
+
 // North has two of its three stretches, with a turning between them. South joins in the last slot.
 pub fn two_stretches() -> Sample {
   terms = Terms { turns: 2 }
