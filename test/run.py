@@ -59,15 +59,20 @@ def start(name, piles, port, options, max_files, **streams):
         )
 
 
+async def wait_for_record(name, is_ready, is_running):
+    """Waits until the record satisfies is_ready. Fails if the worker ends first, or after 45 s."""
+    deadline = time.monotonic() + 45
+    while not is_ready(entries(name)):
+        assert is_running(), open(f"{name}.log").read()
+        assert time.monotonic() < deadline, open(f"{name}.log").read()[-2000:]
+        await asyncio.sleep(0.2)
+
+
 async def run_until(name, piles, port, options, is_done, max_files=4096, exit_code=0, **streams):
     """Runs the worker until its record satisfies is_done, stops it, and returns the record."""
     worker = start(name, piles, port, options, max_files, **streams)
     try:
-        deadline = time.monotonic() + 45
-        while not is_done(entries(name)):
-            assert worker.poll() is None, open(f"{name}.log").read()
-            assert time.monotonic() < deadline, open(f"{name}.log").read()[-2000:]
-            await asyncio.sleep(0.2)
+        await wait_for_record(name, is_done, lambda: worker.poll() is None)
         worker.send_signal(signal.SIGTERM)
         assert worker.wait(timeout=5) == exit_code
     finally:
@@ -96,14 +101,14 @@ def has_certificate(record):
     return any(slot["certificates"] for slot in slots(record))
 
 
-def has_three_slots(record):
-    return len(slots(record)) >= 3
+def has_slots(count):
+    return lambda record: len(slots(record)) >= count
 
 
 async def a_small_yard_with_a_restart(port):
     piles = {"good": ["hot", "flaky"], "chilly": ["hot", "cold"], "jammed": ["stuck", "hot"]}
     options = ["--hours", "0.004", "--slot", "5s"]
-    record = await run_until("small", piles, port, options, slots)
+    record = await run_until("small", piles, port, options, has_slots(1))
     assert record[-1]["type"] == "stop" and certified("small") == []
     assert record[-1]["boot"] == open("/proc/sys/kernel/random/boot_id").read().strip()
     assert 0 <= time.clock_gettime(time.CLOCK_BOOTTIME) - record[-1]["uptime"] < 10
@@ -165,7 +170,7 @@ async def an_unread_stream_holds_up_no_probe_and_no_stop(port, stream, exit_code
     options = ["--hours", "0.001", "--slot", "2s", "--timeout", "1m"]
     _, pipe = full_pipe()
     record = await run_until(
-        name, piles, port, options, has_three_slots, exit_code=exit_code, **{stream: pipe}
+        name, piles, port, options, has_slots(3), exit_code=exit_code, **{stream: pipe}
     )
     assert record[-1]["type"] == "stop" and certified(name) == ["good"]
     assert slots(record)[2]["finished"]["piles"][0]["streak"]["credit"] == 6
@@ -192,9 +197,7 @@ async def an_unread_log_and_a_locked_record_cost_no_slot(port):
     worker = asyncio.create_task(
         run_until("locked", {"good": ["hot"]}, port, options, has_certificate, stderr=pipe)
     )
-    while not slots(entries("locked")):
-        assert not worker.done()
-        await asyncio.sleep(0.2)
+    await wait_for_record("locked", has_slots(1), lambda: not worker.done())
     async with holding_record("locked"):
         await asyncio.sleep(14)
     assert slots(await worker)[8]["certificates"]
@@ -214,7 +217,7 @@ async def an_unread_log_holds_up_no_start(port):
 
 async def an_unread_warning_holds_up_no_turning_and_no_other_save(port, name, *when):
     options = ["--hours", "1", "--slot", "2s", "--timeout", "1m"]
-    await run_until(name, {"good": ["hot"]}, port, options, slots)
+    await run_until(name, {"good": ["hot"]}, port, options, has_slots(1))
     _, pipe = full_pipe()
 
     # `turned --at` reads what's added during its wait once it has the lock.
@@ -227,7 +230,7 @@ async def an_unread_warning_holds_up_no_turning_and_no_other_save(port, name, *w
         damage_record(name)
     try:
         await asyncio.sleep(1)
-        record = await run_until(name, {"good": ["hot"]}, port, options, has_three_slots)
+        record = await run_until(name, {"good": ["hot"]}, port, options, has_slots(3))
         assert any(entry["type"] == "turning" for entry in record)
     finally:
         turned.kill()
@@ -241,7 +244,7 @@ async def a_reader_that_catches_up_gets_every_line(port):
 
     def catch_up(record):
         nonlocal said
-        if has_three_slots(record):
+        if len(slots(record)) >= 3:
             said = os.read(read_end, 1 << 20)
         return said
 
@@ -257,9 +260,7 @@ async def a_lost_record_is_a_failed_save(port, name, command):
     options = ["--hours", "0.002", "--slot", "2s", "--timeout", "1m"]
     worker = start(name, {"good": ["hot"]}, port, options, max_files=4096)
     try:
-        while not slots(entries(name)):
-            assert worker.poll() is None, open(f"{name}.log").read()
-            await asyncio.sleep(0.2)
+        await wait_for_record(name, has_slots(1), lambda: worker.poll() is None)
         await asyncio.sleep(0.5)
         subprocess.run(command, shell=True, cwd=name, check=True)
         left = (os.listdir(name), entries(name))
@@ -280,9 +281,7 @@ async def a_pile_is_certified_through_a_turning(port):
     piles = {"turned": ["hot"], "left": ["hot"]}
     options = ["--hours", "0.001", "--slot", "2s", "--timeout", "1m", "--turns", "1"]
     worker = asyncio.create_task(run_until("turning", piles, port, options, has_certificate))
-    while len(slots(entries("turning"))) < 2:
-        assert not worker.done()
-        await asyncio.sleep(0.2)
+    await wait_for_record("turning", has_slots(2), lambda: not worker.done())
     assert (await command("status", "--record", "turning")).count("ready to turn") == 2
 
     turn = ["turned", "--record", "turning", "--pile", "turned"]
@@ -307,9 +306,7 @@ async def a_turning_is_entered_after_the_pile_has_heated_up_again(port):
     options = ["--hours", "0.001", "--slot", "2s", "--timeout", "1m", "--turns", "1"]
     piles = {"late": ["dips"]}
     worker = asyncio.create_task(run_until("late", piles, port, options, has_certificate))
-    while len(slots(entries("late"))) < 6:
-        assert not worker.done()
-        await asyncio.sleep(0.2)
+    await wait_for_record("late", has_slots(6), lambda: not worker.done())
 
     # The third slot was the cold one.
     starts = [slot["finished"]["slot"]["start"] for slot in slots(entries("late"))]
