@@ -74,7 +74,8 @@ async def run_until(name, piles, port, options, is_done, max_files=4096, exit_co
     try:
         await wait_for_record(name, is_done, lambda: worker.poll() is None)
         worker.send_signal(signal.SIGTERM)
-        assert worker.wait(timeout=5) == exit_code
+        # A worker whose output is unread takes a second to exit, and the probes have to go on.
+        assert await asyncio.to_thread(worker.wait, 5) == exit_code
     finally:
         worker.kill()
     return entries(name)
