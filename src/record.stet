@@ -1,7 +1,4 @@
 // The record: a file with one line of JSON for each event. Lines are only ever added.
-//
-// The worker and `turned` both add to it, and each reads the clock while it has the file locked. So
-// when a slot is saved, every turning from before its end is already there.
 import cores
 import io
 import json { Json }
@@ -10,13 +7,10 @@ import ./certificates { Certificate }
 import ./late_entry
 import ./pile { Pile }
 import ./progress { Progress }
+import ./record_file { Lost, RecordFile, is_torn, save_limit }
 import ./record_lines { Seen }
 import ./turning { Turning }
 import ./yard { Finished, Stop }
-
-// A disk that takes longer than this over one save counts as failed. A sync can't be abandoned, so
-// if it's that which hangs, the failure is only reported once it returns.
-const save_limit = 1m
 
 pub type Entry = start(Start) | slot(SlotEntry) | stop(Stop) | turning(Turning)
 
@@ -29,6 +23,9 @@ pub data Start { at: Moment }
 
 // Certificates share their slot's line, so that a crash can't save one without the other.
 pub data SlotEntry { finished: Finished, certificates: List<Certificate> }
+
+// Returns the entry's line, without the newline.
+pub fn Entry.line(self) -> Text { json.encode(self) }
 
 // What a run needs to know of the earlier ones.
 pub data History {
@@ -47,10 +44,8 @@ fn History.has_pile(self, name: Str) -> Bool {
   @last_slot is some(last) and last.piles.any(pile => pile.name == name)
 }
 
-fn file_in(folder: Path) -> Path { "{folder}/record.jsonl" }
-
-// The record that a run adds to. `file` stays open, so that no other file can take its identity.
-pub type Writer { path: Path, file: io.File }
+// The record that a run adds to.
+pub type Writer { record: RecordFile }
 
 // Keeps the bookmark, and the lines that have been read, between saves. It's a port because
 // `without_blocking` can't edit a capture.
@@ -64,24 +59,16 @@ fn Shelf.take_back(edit self) -> io.Bookmark? { @bookmark.take() }
 fn Shelf.keep_seen(edit self, take seen: Seen) { @seen = seen }
 fn Shelf.take_in(edit self, line: [u8]) -> record_lines.Line { @seen.take_in(line) }
 
-// The file that has the record's name is no longer the one that this run has read and added to.
-pub type Lost {}
-
-pub Lost is Shown {
-  fn text(self) -> LogLine { "it has been moved, removed, replaced or cut short" }
-}
-
 // Opens the record for a run, or begins one, and returns what it holds.
 pub fn open(folder: Path) -> (Writer, History) {
-  path = file_in(folder)
-  turn = io.open_appender(path)
-  replay = Replay.of(turn.file.reader())
+  hold = io.open_appender(record_file.path_in(folder))
+  replay = Replay.of(hold.file.reader())
   replay.report_damage()
   Replay { history, seen, .. } = take replay
-  file = io.open(path)
-  LastSave.keep(turn.into_bookmark() else fail Lost {})
+  record = RecordFile.open(folder)
+  LastSave.keep(hold.into_bookmark() else fail Lost {})
   LastSave.keep_seen(seen)
-  (Writer { path, file }, history)
+  (Writer { record }, history)
 }
 
 // Adds the entries that `decide` returns, and returns its result once they'd survive a power cut.
@@ -92,18 +79,16 @@ pub fn Writer.append<R: Owned>(
   decide: concurrent fn([Turning], Moment) -> (List<Entry>, R),
 ) -> (List<Entry>, R) {
   tasks.uncanceled(save_limit, () => cores.without_blocking(() => {
-    @check_name()  // This comes first, since opening a missing file would create it.
-
-    // The bookmark shows whether every byte that the last turn left is still there.
-    turn = io.open_appender(@path, LastSave.take_back())
-    recorded = match turn.change {
+    // The bookmark shows whether every byte that the last save left is still there.
+    hold = @record.hold(since: LastSave.take_back())
+    recorded = match hold.change {
       :same => []
-      :grown(from) => turnings_in(turn.file, from)
+      :grown(from) => turnings_in(hold.file, from)
       :other => fail Lost {}
     }
 
     decision = decide(recorded, Clock.now())
-    LastSave.keep(@finish(turn, decision.0))
+    LastSave.keep(@record.add(hold, decision.0))
     decision
   }))
 }
@@ -141,26 +126,24 @@ fn add_turning_now(folder: Path, pile_name: Str, edit replay: Replay) -> Bool {
   claim before io.open_appender(wait: wait) { wait < forever }
   claim before io.File.lock(wait: wait) { wait < forever }
 
-  path = file_in(folder)
-  writer = Writer { path, file: io.open(path) }
+  record = RecordFile.open(folder)
 
   // A long record takes seconds to read, so it isn't locked yet, or the worker would have to wait.
-  replay = Replay.of_unlocked(writer.file)
+  replay = Replay.of_unlocked(record)
   if not replay.history.has_pile(pile_name) { return false }
 
-  writer.check_name()
-  turn = io.open_appender(path, wait: save_limit)
+  hold = record.hold(wait: save_limit)
   var turning = Turning { pile: pile_name, at: Clock.now().round_down(1ms) }
 
   // A clock that was set back can give the same time twice, and this mustn't pass for a repeat.
-  while replay.seen.has(json.encode(Entry.turning(turning))) { turning.at += 1ms }
-  _ = writer.finish(turn, [:turning(turning)])
+  while replay.seen.has(Entry.turning(turning).line()) { turning.at += 1ms }
+  _ = record.add(hold, [:turning(turning)])
   true
 }
 
 // Fails, and writes nothing, if the time can't be used.
 fn add_late_turning(folder: Path, pile_name: Str, at: Moment, edit replay: Replay) -> Bool {
-  claim before Writer.finish(_, _, entries) {
+  claim before RecordFile.add(_, _, entries) {
     last late_entry.turning_at returned turning and entries == [Entry.turning(turning)]
   }
 
@@ -169,60 +152,27 @@ fn add_late_turning(folder: Path, pile_name: Str, at: Moment, edit replay: Repla
   claim before io.open_appender(wait: wait) { wait < forever }
   claim before io.File.lock(wait: wait) { wait < forever }
 
-  path = file_in(folder)
-  writer = Writer { path, file: io.open(path) }
+  record = RecordFile.open(folder)
 
   // The record is read up to this size without the lock.
-  size = size_between_saves(writer.file)
-  replay = Replay.of(writer.file.reader(max_bytes: size))
+  size = record.size_between_saves()
+  replay = Replay.of(record.file.reader(max_bytes: size))
   if not replay.history.has_pile(pile_name) { return false }
 
   // The worker may have finished a stretch around that time meanwhile.
-  writer.check_name()
-  turn = io.open_appender(path, wait: save_limit)
-  if turn.size < size { fail Lost {} }
-  if turn.size > size {
-    replay.read_on(turn.file.reader(at: if is_torn(turn.file, size) { size + 1 } else { size }))
+  hold = record.hold(wait: save_limit)
+  if hold.size < size { fail Lost {} }
+  if hold.size > size {
+    replay.read_on(hold.file.reader(at: if is_torn(hold.file, size) { size + 1 } else { size }))
   }
 
   turning = late_entry.turning_at(at, pile_name, Clock.now().round_down(1ms), replay.history)
-  _ = writer.finish(turn, [:turning(turning)])
+  _ = record.add(hold, [:turning(turning)])
   true
 }
 
-// Waits for any save that's under way.
-fn size_between_saves(file: io.File) -> Size {
-  file.lock(wait: save_limit, shared: true)
-  size = file.size()
-  file.unlock()
-  size
-}
-
-// A crash can leave part of a line, which the next save begins by ending.
-fn is_torn(file: io.File, size: Size) -> Bool {
-  size > 0 and file.read_exact(size - 1, 1)?.first() != '\n'
-}
-
-fn Writer.finish(self, take turn: io.Appender, entries: [Entry]) -> io.Bookmark {
-  if not entries.is_empty() {
-    lines = entries.map(entry => json.encode(entry) + "\n").join("")
-    turn.add(if is_torn(turn.file, turn.size) { "\n{lines}" } else { lines })
-    turn.sync()
-  }
-
-  // A sync can take long enough for the record to be lost meanwhile.
-  bookmark = turn.into_bookmark() else fail Lost {}
-  @check_name()
-  bookmark
-}
-
-fn Writer.check_name(self) {
-  named = io.stat(@path) else fail Lost {}
-  if not named.is_same_file(@file.stat()) { fail Lost {} }
-}
-
 pub fn read(folder: Path) -> History {
-  replay = Replay.of_unlocked(io.open(file_in(folder)))
+  replay = Replay.of_unlocked(RecordFile.open(folder))
   replay.report_damage()
   replay.history
 }
@@ -265,12 +215,12 @@ fn Replay.of(take reader: io.Reader) -> Replay {
 
 // A line that's being saved looks just like one that a crash cut off. So if the last line is
 // damaged, and only then, this waits to see what becomes of it.
-fn Replay.of_unlocked(file: io.File) -> Replay {
-  size = file.size()
-  replay = Replay.of(file.reader(max_bytes: size))
+fn Replay.of_unlocked(record: RecordFile) -> Replay {
+  size = record.file.size()
+  replay = Replay.of(record.file.reader(max_bytes: size))
   if replay.damaged_lines.last() != replay.line_count { return replay }
-  settled = size_between_saves(file)
-  if settled == size { replay } else { Replay.of(file.reader(max_bytes: settled)) }
+  settled = record.size_between_saves()
+  if settled == size { replay } else { Replay.of(record.file.reader(max_bytes: settled)) }
 }
 
 // Part of a line is skipped, and stays in the file.
