@@ -3,7 +3,8 @@ import ./boot { BootId }
 import ./certificates { Certificate, are_due }
 import ./pile { Believable, Pile }
 import ./progress { Progress, has_added }
-import ./record { History, SlotEntry }
+import ./history { History }
+import ./record { SlotEntry }
 import ./terms { Terms }
 import ./turning { Turning }
 import ./vigil { Lapse }

@@ -8,7 +8,8 @@ import ./certificates { Certificate }
 import ./certifier { Certifier, is_closing }
 import ./pile { Believable, Pile, Reading }
 import ./progress { Course, Progress, Stretch, Stretches, TurnedStretch, has_added, stretches_in }
-import ./record { History, SlotEntry }
+import ./history { History }
+import ./record { SlotEntry }
 import ./terms { Celsius, Terms }
 import ./turning { Turning }
 import ./vigil { Lapse }

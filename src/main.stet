@@ -10,6 +10,7 @@ import time
 import tls
 import unix
 import ./boot
+import ./history { History }
 import ./late_entry { UnusableTime }
 import ./layout { Layout, Listing }
 import ./open_files
@@ -172,7 +173,7 @@ fn record_turning(options: Turned) -> u8 {
 fn refuse_time(why: LogLine) -> u8 { cli.report(cli.invalid("windrow", "--at: {why}")) }
 
 fn list_certified(options: Report) -> u8 {
-  for certificate in record.read(options.record.path()).certificates {
+  for certificate in History.read(options.record.path()).certificates {
     Console.print(certificate.summary())
   }
 
@@ -182,7 +183,7 @@ fn list_certified(options: Report) -> u8 {
 fn show_status(options: Report) -> u8 {
   claim never uses files except [files.read, io.File.lock, io.File.unlock]
 
-  for line in status.lines(record.read(options.record.path())) { Console.print(line) }
+  for line in status.lines(History.read(options.record.path())) { Console.print(line) }
 
   0
 }

@@ -2,7 +2,7 @@
 import printf
 import ./certificates { certificate_for }
 import ./pile { Pile }
-import ./record { History }
+import ./history { History }
 import ./terms { Terms, hours_text }
 
 pub fn lines(history: History) -> List<Text> {

@@ -10,7 +10,8 @@ import ./certifier { Certifier, advance }
 import ./layout { Address, Layout }
 import ./output
 import ./pile { Believable, Probe, Reading }
-import ./record { Entry, History, SlotEntry, Start, Writer }
+import ./history { History }
+import ./record { Entry, SlotEntry, Start, Writer }
 import ./terms { Terms, hours_text }
 import ./thermometer { Answer, Pacing }
 import ./turning { Turning }
