@@ -15,10 +15,11 @@ import ./late_entry { UnusableTime }
 import ./layout { Layout, Listing }
 import ./open_files
 import ./output { Outbox }
-import ./record
+import ./record_writer { Writer }
 import ./status
 import ./terms { Celsius, Hours, SlotLength, Terms, TurnCount, hours_unit, max_celsius }
 import ./thermometer { Pacing }
+import ./turned
 import ./worker { Job }
 
 // How long a stop may take before the program is ended without saving.
@@ -126,9 +127,9 @@ fn run(options: Run) -> u8 {
 // standard output nor the log is listed here, which holds for the libraries too.
 fn work_until_signal(folder: Path, layout: Layout, terms: Terms, pacing: Pacing)
     uses files, tasks, Clock, Http.send, Log.implement, Outbox, Process, Random, Signals.catch,
-      Signals.received, Signals.release, Stdin, Timer, record.LastSave {
+      Signals.received, Signals.release, Stdin, Timer, record_writer.ReadSoFar {
   with Log = output.QueuedLog {} {
-    (writer, history) = record.open(folder)
+    (writer, history) = Writer.open(folder)
     job = Job { layout, terms, pacing, boot: boot.current() }
 
     // A failure that passed through `until_signal` during a stop would exit by the signal, not
@@ -154,7 +155,7 @@ fn record_turning(options: Turned) -> u8 {
   }
 
   folder = options.record.path()
-  is_recorded = record.add_turning(folder, options.pile, at) catch UnusableTime(why) {
+  is_recorded = turned.add_turning(folder, options.pile, at) catch UnusableTime(why) {
     return refuse_time("{why}")
   }
 

@@ -1,6 +1,5 @@
 // Makes sense of the record's lines, which may be damaged, or repeated by a backup that was joined
 // to it.
-import json
 import xxh
 import ./record { Entry }
 
@@ -14,10 +13,10 @@ pub fn Seen.new() -> Seen { Seen {} }
 pub fn Seen.has(self, line: [u8]) -> Bool { @hashes.has(xxh.xxh64(line)) }
 
 pub fn Seen.take_in(edit self, line: [u8]) -> Line {
-  var text = line, decoded = entry_in(line)
+  var text = line, decoded = Entry.from_line(line)
   if decoded is none {
     text = line[..@size_without_repeats(line)]
-    decoded = entry_in(text)
+    decoded = Entry.from_line(text)
   }
 
   is_new = @hashes.add(xxh.xxh64(text))
@@ -27,10 +26,6 @@ pub fn Seen.take_in(edit self, line: [u8]) -> Line {
     // Two crashes can leave the same few bytes, so damage is reported even if it's a repeat.
     none => :damaged(is_new and not is_cut_off_turning(text))
   }
-}
-
-fn entry_in(line: [u8]) -> Entry? {
-  json.decode_saved<Entry>(line) catch _ { return none }
 }
 
 // What's joined to a record that was cut off runs on from its last line, and may repeat that too.

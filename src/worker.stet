@@ -11,7 +11,8 @@ import ./layout { Address, Layout }
 import ./output
 import ./pile { Believable, Probe, Reading }
 import ./history { History }
-import ./record { Entry, SlotEntry, Start, Writer }
+import ./record { Entry, SlotEntry, Start }
+import ./record_writer { Writer }
 import ./terms { Terms, hours_text }
 import ./thermometer { Answer, Pacing }
 import ./turning { Turning }
