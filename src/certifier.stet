@@ -1,5 +1,5 @@
 // Makes every decision of one run of the worker. Nothing here reads a clock or waits.
-import ./boot { BootId }
+import ./boot { MachineTime }
 import ./certificates { Certificate, are_due }
 import ./pile { Believable, Pile }
 import ./progress { Progress, has_added }
@@ -28,33 +28,31 @@ pub fn Certifier.start(
   terms: Terms,
   piles: [Pile],
   history: History,
-  now: Moment,
-  boot: BootId?,
-  uptime: Duration,
+  now: MachineTime,
 ) -> Certifier {
-  claim result.running_since == now
+  claim result.running_since == now.clock
 
   // Nothing is carried over unless the machine is known not to have restarted.
-  claim if boot is none or history.stop?.boot != boot {
+  claim if now.boot is none or history.stop?.boot != now.boot {
     every pile in result.yard.piles { pile.streak is none }
   }
 
   // The last run's open slot goes on as it was.
-  spec taken_up = history.stop?.resumed(terms, piles, now, boot, uptime)
+  spec taken_up = history.stop?.resumed(terms, piles, now)
   claim if taken_up is some(saved) { result.yard == saved }
 
   // Otherwise, as after a crash, every streak starts again.
-  claim if taken_up is none { result.yard == Yard.new(terms, piles, now) }
+  claim if taken_up is none { result.yard == Yard.new(terms, piles, now.clock) }
 
   claim result.held == history.certificates and result.turnings == history.turnings
   claim identical(result.progress, history.progress)
 
   Certifier {
-    yard: history.stop?.resumed(terms, piles, now, boot, uptime) else Yard.new(terms, piles, now),
+    yard: history.stop?.resumed(terms, piles, now) else Yard.new(terms, piles, now.clock),
     held: history.certificates,
     turnings: history.turnings,
     progress: history.progress,
-    running_since: now,
+    running_since: now.clock,
   }
 }
 
@@ -152,14 +150,14 @@ pub fn advance(edit yard: Yard, now: Moment, lapse: Lapse?, turnings: [Turning])
   }
 }
 
-pub fn Certifier.stop(self, now: Moment, boot: BootId?, uptime: Duration) -> Stop {
+pub fn Certifier.stop(self, now: MachineTime) -> Stop {
   // The open slot is kept with its readings, so that a restart can't hide a cold one.
-  claim result.at == now
-    and result.boot == boot
-    and result.uptime == uptime
+  claim result.at == now.clock
+    and result.boot == now.boot
+    and result.uptime == now.uptime
     and result.yard == @yard
 
-  Stop { at: now, boot, uptime, yard: @yard }
+  Stop { at: now.clock, boot: now.boot, uptime: now.uptime, yard: @yard }
 }
 
 // Says whether `entry` closes the slot of the yard `before` at `now`, which leaves it as `after`.

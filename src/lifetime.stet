@@ -3,7 +3,7 @@
 //
 // The program doesn't call this module. It stands in for the polling loop and the disk, and puts
 // the worker's own Certifier through any list of events, at any times.
-import ./boot { BootId }
+import ./boot { MachineTime }
 import ./certificates { Certificate }
 import ./certifier { Certifier, is_closing }
 import ./pile { Believable, Pile, Reading }
@@ -19,21 +19,20 @@ part lifetime_proof
 
 // Each start of the worker may have other terms and other piles, and follow a restart of the
 // machine.
-pub data Launch { terms: Terms, piles: List<Pile>, at: Moment, boot: BootId?, uptime: Duration }
+pub data Launch { terms: Terms, piles: List<Pile>, at: MachineTime }
 
 pub type Event =
   | answer(pile_index: Size, probe_index: Size, Believable)
   | turning(Turning)
   | look(now: Moment, Lapse?, saved_at: Moment)
-  | restart(stopped_at: Moment, stopped_in: BootId?, uptime: Duration, Launch)
+  | restart(stopped_at: MachineTime, Launch)
   | crash(unsaved_count: Size, Launch)
 
 // Returns the slots that are in the record after these events.
 pub fn record_after(first: Launch, events: [Event]) -> List<SlotEntry> {
   claim are_all_earned(result)
 
-  var certifier =
-    Certifier.start(first.terms, first.piles, History {}, first.at, first.boot, first.uptime)
+  var certifier = Certifier.start(first.terms, first.piles, History {}, first.at)
   var slots = List<SlotEntry>()
   for event in events {
     // Each live streak is a stretch of the slots so far, so a certificate that states it is earned.
@@ -65,8 +64,8 @@ fn apply(edit certifier: Certifier, event: Event, slots: [SlotEntry]) -> SlotEnt
       none
     }
     :look(now, lapse, saved_at) => look(edit certifier, now, lapse, saved_at, slots)
-    :restart(stopped_at, stopped_in, uptime, launch) =>
-      relaunch(edit certifier, certifier.stop(stopped_at, stopped_in, uptime), launch, slots)
+    :restart(stopped_at, launch) =>
+      relaunch(edit certifier, certifier.stop(stopped_at), launch, slots)
     :crash(_, launch) => relaunch(edit certifier, none, launch, slots)
   }
 }
@@ -83,15 +82,16 @@ fn relaunch(
 
   // The time before the start earns nothing, whether its slot is over or still open.
   claim if result is some(entry) { not entry.finished.slot.is_watched }
-  claim if certifier.yard.slot.is_watched { certifier.yard.slot.start == launch.at }
+  claim if certifier.yard.slot.is_watched { certifier.yard.slot.start == launch.at.clock }
 
   // Nothing is certified at a start unless the machine is known not to have restarted.
-  claim if launch.boot is none or stop?.boot != launch.boot { result is none }
+  claim if launch.at.boot is none or stop?.boot != launch.at.boot { result is none }
 
   // Whatever the clock shows, no streak outlasts a stop that may have missed a whole slot.
   spec has_missed_none = stop is some(saved)
     and saved.uptime is some(stopped_at)
-    and saved.at + (launch.uptime - stopped_at) < saved.yard.slot.end + saved.yard.terms.slot_length
+    and saved.at + (launch.at.uptime - stopped_at)
+      < saved.yard.slot.end + saved.yard.terms.slot_length
   claim has_missed_none or every pile in certifier.yard.piles { pile.streak is none }
 
   held = slots.flat_map(entry => entry.certificates)
@@ -104,10 +104,9 @@ fn relaunch(
     stop,
   }
 
-  certifier =
-    Certifier.start(launch.terms, launch.piles, history, launch.at, launch.boot, launch.uptime)
+  certifier = Certifier.start(launch.terms, launch.piles, history, launch.at)
   if certifier.yard.slot.is_watched { return none }  // It's a new slot, and not the last run's.
-  look(edit certifier, launch.at, none, launch.at, slots)
+  look(edit certifier, launch.at.clock, none, launch.at.clock, slots)
 }
 
 // Works out the stretches from the slots, as a start does.

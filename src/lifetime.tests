@@ -3,15 +3,17 @@ import ./model { Lateness, Phase, PlayedSlot, Upset, first_stretch, is_in_stretc
 const noon = Moment.from_seconds(1_800_014_400)
 const usual = Terms { minimum: 55, required: 20m, slot_length: 10m }
 
-fn uptime_at(at: Moment) -> Duration { at - noon }
+fn machine_at(clock: Moment, boot: Str = "b") -> MachineTime {
+  MachineTime { clock, boot, uptime: clock - noon }
+}
 
 fn launch_at(at: Moment, terms: Terms = usual, boot: Str = "b") -> Launch {
   piles = [Pile.new("north", ["head", "tail"]), Pile.new("south", ["core"])]
-  Launch { terms, piles, at, boot, uptime: uptime_at(at) }
+  Launch { terms, piles, at: machine_at(at, boot) }
 }
 
 fn restart(stopped_at: Moment, boot: Str, launch: Launch) -> Event {
-  :restart(stopped_at, boot, uptime_at(stopped_at), launch)
+  :restart(machine_at(stopped_at, boot), launch)
 }
 
 fn look_at(now: Moment) -> Event { :look(now, none, now) }
@@ -42,7 +44,7 @@ test "a certificate's stretch can span a restart, whose slot earns nothing" {
 test "a slot that began during a stop earns nothing, though no lapse is reported" {
   yard = Yard.new(usual, [Pile.new("south", ["core"])], noon)
   history = History { stop: Stop { at: noon + 9m, boot: "b", uptime: 9m, yard } }
-  var certifier = Certifier.start(usual, yard.piles, history, noon + 15m, "b", 15m)
+  var certifier = Certifier.start(usual, yard.piles, history, machine_at(noon + 15m))
   for now in [noon + each(10m, 15m), noon + 20m] {
     expect certifier.move_on(now, none, now) is some(entry) and not entry.finished.slot.is_watched
   }

@@ -3,7 +3,7 @@
 // Slots follow the wall clock, since that's what dates a certificate. Checking it often against the
 // machine's uptime keeps a jump from earning credit.
 import tasks
-import ./boot
+import ./boot { BootId, MachineTime }
 
 const check_interval = 1s
 
@@ -13,10 +13,12 @@ pub const tolerance = 2s
 // A pause, a sleeping machine and a clock that's set forward all count as an absence.
 pub type Lapse = absence | clock_set_back
 
-// The two clocks are always read together, so after a `look`, `uptime` goes with its time.
-pub type Vigil { wall: Moment, pub readonly uptime: Duration, lapse: Lapse? = none }
+// `wall` and `uptime` are always read together, so they're of one moment.
+pub type Vigil { boot_id: BootId?, wall: Moment, uptime: Duration, lapse: Lapse? = none }
 
-pub fn Vigil.new() -> Vigil { Vigil { wall: Clock.now(), uptime: boot.uptime() } }
+pub fn Vigil.new(boot_id: BootId?) -> Vigil {
+  Vigil { boot_id, wall: Clock.now(), uptime: boot.uptime() }
+}
 
 // Returns at `end`, at a lapse, or when the task is canceled.
 pub fn Vigil.wait_until(edit self, end: Moment) {
@@ -26,10 +28,10 @@ pub fn Vigil.wait_until(edit self, end: Moment) {
   }
 }
 
-// Returns the time, to the millisecond, and any lapse since the last call.
-pub fn Vigil.look(edit self) -> (Moment, Lapse?) {
+// Returns the time, with the clock to the millisecond, and any lapse since the last call.
+pub fn Vigil.look(edit self) -> (MachineTime, Lapse?) {
   @check()
-  (@wall.round_down(1ms), @lapse.take())
+  (MachineTime { clock: @wall.round_down(1ms), boot: @boot_id, uptime: @uptime }, @lapse.take())
 }
 
 fn Vigil.check(edit self) {

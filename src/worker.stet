@@ -4,7 +4,7 @@ import queue
 import system
 import tasks
 import web
-import ./boot { BootId }
+import ./boot { BootId, MachineTime }
 import ./certificates { is_certified }
 import ./certifier { Certifier, advance }
 import ./layout { Address, Layout }
@@ -27,13 +27,13 @@ type Failures = Map<(Size, Size), Text>
 // What the probes reported until `end`, and any lapse that was noticed by then.
 data Round {
   readings: List<(Address, Believable)> = [],
-  end: Moment,
+  end: MachineTime,
   lapse: Lapse?,
   logs_streaks: Bool,
 }
 
 // What the task that polls tells the one that saves.
-type Report = round(Round) | stop(Moment, uptime: Duration)
+type Report = round(Round) | stop(MachineTime)
 
 // What some reports lead to, besides entries. Nothing is logged until those are saved.
 data Outcome { certifier: Certifier, log: List<LogLine> = [] }
@@ -46,7 +46,7 @@ pub fn run(job: Job, writer: Writer, history: History) {
   claim before watch(_, _, _, _, _) { Writer.append returned _ }
 
   // The run is dated by the clock, so the certifier knows which time was spent stopped.
-  claim before Certifier.start(_, _, _, started_at, _, _) {
+  claim before Certifier.start(_, _, _, started_at) {
     last Vigil.look returned (seen, _) and seen == started_at
   }
 
@@ -55,11 +55,11 @@ pub fn run(job: Job, writer: Writer, history: History) {
   claim never uses Stdout
 
   (_, recorded) = writer.append((turnings, at) => ([:start(Start { at })], copy turnings))
-  var vigil = Vigil.new()
+  var vigil = Vigil.new(job.boot)
   now = vigil.look().0
-  var certifier = Certifier.start(job.terms, job.layout.piles, history, now, job.boot, vigil.uptime)
+  var certifier = Certifier.start(job.terms, job.layout.piles, history, now)
   certifier.add_turnings(recorded)
-  if history.stop?.doubt(now, job.boot, vigil.uptime) is some(doubt) {
+  if history.stop?.doubt(now) is some(doubt) {
     output.log("{doubt.reason}, so every pile starts again")
   }
 
@@ -79,7 +79,7 @@ pub fn run(job: Job, writer: Writer, history: History) {
       () => tasks.uncanceled(forever, () => {
         var latest = certifier
         while queue.pop_many(unsaved, system.no_limit) is :ok(reports) {
-          latest = save_and_announce(writer, latest, reports, job.boot)
+          latest = save_and_announce(writer, latest, reports)
         }
       }),
     )
@@ -93,7 +93,7 @@ fn watch(job: Job, take yard: Yard, edit vigil: Vigil, take round: Round, report
 
   // A round lasts until the slot's end, a lapse or a stop, which cancels the tries under way.
   loop {
-    if advance(edit yard, round.end, round.lapse, []) is some(finished) {
+    if advance(edit yard, round.end.clock, round.lapse, []) is some(finished) {
       log_missing(finished, failures)
     }
 
@@ -121,7 +121,7 @@ fn watch(job: Job, take yard: Yard, edit vigil: Vigil, take round: Round, report
     }
   }
 
-  report(:stop(round.end, vigil.uptime))
+  report(:stop(round.end))
 }
 
 fn decide(
@@ -129,7 +129,6 @@ fn decide(
   reports: [Report],
   recorded: [Turning],
   saved_at: Moment,
-  boot: BootId?,
 ) -> (List<Entry>, Outcome) {
   var outcome = Outcome { certifier: copy certifier }, entries = List<Entry>()
   outcome.certifier.add_turnings(recorded)
@@ -138,7 +137,7 @@ fn decide(
       :round(round) => if outcome.add_round(round, saved_at) is some(entry) {
         entries.push(:slot(entry))
       }
-      :stop(now, uptime) => entries.push(:stop(outcome.certifier.stop(now, boot, uptime)))
+      :stop(now) => entries.push(:stop(outcome.certifier.stop(now)))
     }
   }
 
@@ -150,7 +149,7 @@ fn Outcome.add_round(edit self, round: Round, saved_at: Moment) -> SlotEntry? {
     @certifier.accept(address.pile_index, address.probe_index, reading)
   }
 
-  entry = @certifier.move_on(round.end, round.lapse, saved_at)
+  entry = @certifier.move_on(round.end.clock, round.lapse, saved_at)
   if round.logs_streaks {
     for pile in @certifier.yard.piles {
       credit = pile.credit_after(@certifier.turnings)
@@ -187,19 +186,14 @@ fn probe_at(yard: Yard, address: Address) -> read Probe {
 }
 
 // Returns the certifier as the reports leave it.
-fn save_and_announce(
-  writer: Writer,
-  certifier: Certifier,
-  reports: [Report],
-  boot: BootId?,
-) -> Certifier {
+fn save_and_announce(writer: Writer, certifier: Certifier, reports: [Report]) -> Certifier {
   // Nobody is told of a certificate that isn't safely on the disk.
   claim before announce(announced, _) {
     last Writer.append<Outcome> returned (saved, _) and saved == announced
   }
 
   (entries, outcome) =
-    writer.append((recorded, saved_at) => decide(certifier, reports, recorded, saved_at, boot))
+    writer.append((recorded, saved_at) => decide(certifier, reports, recorded, saved_at))
   announce(entries, outcome.log)
   outcome.certifier
 }

@@ -1,7 +1,7 @@
 // All the piles, as they move from one slot to the next. Nothing here reads a clock or waits.
 import json { Json }
 import time
-import ./boot { BootId }
+import ./boot { BootId, MachineTime }
 import ./pile { Believable, Pile, Reading, is_blank_copy, is_judged, is_same_pile }
 import ./terms { Slot, Terms }
 import ./turning { Turning }
@@ -43,17 +43,17 @@ pub table Doubt  | reason: LogLine {
   clock_set_back | "the clock has been set back since the stop"
 }
 
-pub fn Stop.doubt(self, now: Moment, boot: BootId?, uptime: Duration) -> Doubt? {
-  if boot is none or @boot is none { return :unknown_boot }
-  if boot != @boot { return :other_boot }
-  length = uptime - (@uptime else return :unknown_length)
+pub fn Stop.doubt(self, now: MachineTime) -> Doubt? {
+  if now.boot is none or @boot is none { return :unknown_boot }
+  if now.boot != @boot { return :other_boot }
+  length = now.uptime - (@uptime else return :unknown_length)
   if length < 0s { return :unknown_length }
   true_now = @at + length
-  if now < @at or now < true_now - vigil.tolerance { return :clock_set_back }
+  if now.clock < @at or now.clock < true_now - vigil.tolerance { return :clock_set_back }
 
   // Even a smaller step back can hide that a slot was missed.
   next_end = @yard.slot.end + @yard.terms.slot_length
-  if now < next_end <= true_now { :clock_set_back } else { none }
+  if now.clock < next_end <= true_now { :clock_set_back } else { none }
 }
 
 // Starts a slot at `now`, with these piles at zero.
@@ -69,18 +69,11 @@ pub fn Yard.new(terms: Terms, piles: [Pile], now: Moment) -> Yard {
 
 // Takes up the slot that was open when the last run stopped, with the readings that it had, so a
 // restart can't hide a cold one. Returns none if the streaks can't be trusted under these terms.
-pub fn Stop.resumed(
-  self,
-  terms: Terms,
-  piles: [Pile],
-  now: Moment,
-  boot: BootId?,
-  uptime: Duration,
-) -> Yard? {
+pub fn Stop.resumed(self, terms: Terms, piles: [Pile], now: MachineTime) -> Yard? {
   claim (result is not none)
-    == (is_timed_truly(self, now, uptime)
-      and boot is not none
-      and boot == @boot
+    == (is_timed_truly(self, now)
+      and now.boot is not none
+      and now.boot == @boot
       and terms.minimum == @yard.terms.minimum
       and terms.slot_length == @yard.terms.slot_length)
 
@@ -103,7 +96,7 @@ pub fn Stop.resumed(
     }
   }
 
-  if @doubt(now, boot, uptime) is not none { return none }
+  if @doubt(now) is not none { return none }
   if terms.minimum != @yard.terms.minimum or terms.slot_length != @yard.terms.slot_length {
     return none
   }
@@ -245,12 +238,12 @@ pub spec fn opens_after(yard: Yard, finished: Finished, now: Moment) -> Bool {
 
 // Says whether the clock isn't behind the stop, has lost at most 2 s since then, and shows it if
 // the slot after the open one is over.
-pub spec fn is_timed_truly(stop: Stop, now: Moment, uptime: Duration) -> Bool {
+pub spec fn is_timed_truly(stop: Stop, now: MachineTime) -> Bool {
   stopped_at = stop.uptime else return false
-  true_now = stop.at + (uptime - stopped_at)
+  true_now = stop.at + (now.uptime - stopped_at)
   next_end = stop.yard.slot.end + stop.yard.terms.slot_length
-  uptime >= stopped_at
-    and now >= stop.at
-    and now >= true_now - 2s
-    and if true_now >= next_end { now >= next_end }
+  now.uptime >= stopped_at
+    and now.clock >= stop.at
+    and now.clock >= true_now - 2s
+    and if true_now >= next_end { now.clock >= next_end }
 }
