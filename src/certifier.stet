@@ -5,10 +5,11 @@ import ./pile { Believable, Pile }
 import ./progress { Progress, has_added }
 import ./history { History }
 import ./record { SlotEntry }
+import ./stop { Stop }
 import ./terms { Terms }
 import ./turning { Turning }
 import ./vigil { Lapse }
-import ./yard { Finished, Stop, Yard, has_accepted, is_judgment, opens_after }
+import ./yard { Finished, Yard, has_accepted, is_judgment, opens_after }
 
 // `held` has every certificate so far, from this run and the earlier ones.
 // `turnings` are the recorded ones that haven't yet fallen in a finished slot.

@@ -6,8 +6,9 @@ import ./progress { Progress }
 import ./record { Entry }
 import ./record_file { Lost, RecordFile, is_torn }
 import ./record_lines { Seen }
+import ./stop { Stop }
 import ./turning { Turning }
-import ./yard { Finished, Stop }
+import ./yard { Finished }
 
 // What a run needs to know of the earlier ones.
 pub data History {
@@ -113,7 +114,8 @@ fn Replay.add(edit self, take entry: Entry) {
     }
     :stop(stop) => {
       span = span_until(stop.yard.slot.start, @latest)
-      @history.stop = stop.without_streaks_before(pile => span.earliest_start_for(pile))
+      borne_out = stop.yard.without_streaks_before(pile => span.earliest_start_for(pile))
+      @history.stop = Stop { ..stop, yard: borne_out }
     }
     :turning(turning) => @history.turnings.push(turning)
   }

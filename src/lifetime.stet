@@ -10,10 +10,11 @@ import ./pile { Believable, Pile, Reading }
 import ./progress { Course, Progress, Stretch, Stretches, TurnedStretch, has_added, stretches_in }
 import ./history { History }
 import ./record { SlotEntry }
+import ./stop { Stop }
 import ./terms { Celsius, Terms }
 import ./turning { Turning }
 import ./vigil { Lapse }
-import ./yard { Finished, Stop, Yard }
+import ./yard { Finished, Yard }
 
 part lifetime_proof
 

@@ -1,8 +1,9 @@
 // The format of the record, which has one line of JSON for each event. Lines are only ever added.
 import json { Json }
 import ./certificates { Certificate }
+import ./stop { Stop }
 import ./turning { Turning }
-import ./yard { Finished, Stop }
+import ./yard { Finished }
 
 pub type Entry = start(Start) | slot(SlotEntry) | stop(Stop) | turning(Turning)
 

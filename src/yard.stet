@@ -1,11 +1,8 @@
 // All the piles, as they move from one slot to the next. Nothing here reads a clock or waits.
 import json { Json }
-import time
-import ./boot { BootId, MachineTime }
 import ./pile { Believable, Pile, Reading, is_blank_copy, is_judged, is_same_pile }
 import ./terms { Slot, Terms }
 import ./turning { Turning }
-import ./vigil
 
 // The piles' streaks are as they stood when the current slot began.
 pub type Yard { pub readonly terms: Terms, pub readonly slot: Slot, pub readonly piles: List<Pile> }
@@ -31,31 +28,6 @@ pub data Finished { terms: Terms, slot: Slot, piles: List<Pile>, turnings: List<
 
 pub Finished is Json { omits_defaults = true }
 
-// The yard as it stood when the worker was told to stop, and the machine's uptime at that moment.
-// Older releases saved no `uptime`, or no `boot` either.
-pub data Stop is Json { at: Moment, boot: BootId? = none, uptime: time.Seconds? = none, yard: Yard }
-
-// Why the clock can't be trusted to say how long a stop has lasted.
-pub table Doubt  | reason: LogLine {
-  unknown_boot   | "can't tell if the machine has restarted since the stop"
-  other_boot     | "the machine has restarted since the stop"
-  unknown_length | "can't tell if the clock has been set back since the stop"
-  clock_set_back | "the clock has been set back since the stop"
-}
-
-pub fn Stop.doubt(self, now: MachineTime) -> Doubt? {
-  if now.boot is none or @boot is none { return :unknown_boot }
-  if now.boot != @boot { return :other_boot }
-  length = now.uptime - (@uptime else return :unknown_length)
-  if length < 0s { return :unknown_length }
-  true_now = @at + length
-  if now.clock < @at or now.clock < true_now - vigil.tolerance { return :clock_set_back }
-
-  // Even a smaller step back can hide that a slot was missed.
-  next_end = @yard.slot.end + @yard.terms.slot_length
-  if now.clock < next_end <= true_now { :clock_set_back } else { none }
-}
-
 // Starts a slot at `now`, with these piles at zero.
 pub fn Yard.new(terms: Terms, piles: [Pile], now: Moment) -> Yard {
   claim result.terms == terms and result.piles.size == piles.size
@@ -67,49 +39,18 @@ pub fn Yard.new(terms: Terms, piles: [Pile], now: Moment) -> Yard {
   Yard { terms, slot: terms.slot_at(now), piles: piles.map(pile => pile.at_zero()) }
 }
 
-// Takes up the slot that was open when the last run stopped, with the readings that it had, so a
-// restart can't hide a cold one. Returns none if the streaks can't be trusted under these terms.
-pub fn Stop.resumed(self, terms: Terms, piles: [Pile], now: MachineTime) -> Yard? {
-  claim (result is not none)
-    == (is_timed_truly(self, now)
-      and now.boot is not none
-      and now.boot == @boot
-      and terms.minimum == @yard.terms.minimum
-      and terms.slot_length == @yard.terms.slot_length)
-
-  // The interrupted slot earns nothing.
-  claim if result is some(yard) {
-    yard.terms == terms
-      and yard.slot == Slot { ..@yard.slot, is_watched: false }
-      and yard.piles.size == piles.size
-  }
-
-  // A pile with the same probes gets back all that it had, and any other starts from nothing.
-  claim if result is some(yard) {
-    every index, pile in yard.piles {
-      is_same_pile(pile, piles[index])
-        and if any saved in @yard.piles { is_same_pile(saved, piles[index]) } {
-          @yard.piles.has(pile)
-        } else {
-          is_blank_copy(pile, piles[index]) and pile.streak is none
-        }
-    }
-  }
-
-  if @doubt(now) is not none { return none }
-  if terms.minimum != @yard.terms.minimum or terms.slot_length != @yard.terms.slot_length {
-    return none
-  }
-
-  carried = piles.map(pile => @yard.saved_state_of(pile))
-  Yard { terms, slot: Slot { ..@yard.slot, is_watched: false }, piles: carried }
+// Returns the yard with its open slot interrupted, and with these terms and piles. A pile that it
+// already had keeps its streak and its readings.
+pub fn Yard.carried_over(self, terms: Terms, piles: [Pile]) -> Yard {
+  carried = piles.map(pile => @saved_state_of(pile))
+  Yard { terms, slot: Slot { ..@slot, is_watched: false }, piles: carried }
 }
 
 // Sends each pile whose streak began before its `earliest` back to zero, and keeps its readings.
-pub fn Stop.without_streaks_before(self, earliest: fn(Pile) -> Moment) -> Stop {
-  var piles = @yard.piles
+pub fn Yard.without_streaks_before(self, earliest: fn(Pile) -> Moment) -> Yard {
+  var piles = @piles
   for edit pile in piles { pile.drop_streak_before(earliest(pile)) }
-  Stop { ..self, yard: Yard { ..@yard, piles } }
+  Yard { ..self, piles }
 }
 
 fn Yard.saved_state_of(self, pile: Pile) -> Pile {
@@ -234,16 +175,4 @@ pub spec fn opens_after(yard: Yard, finished: Finished, now: Moment) -> Bool {
       is_blank_copy(pile, finished.piles[index])
         and pile.streak == if is_next { finished.piles[index].streak } else { none }
     }
-}
-
-// Says whether the clock isn't behind the stop, has lost at most 2 s since then, and shows it if
-// the slot after the open one is over.
-pub spec fn is_timed_truly(stop: Stop, now: MachineTime) -> Bool {
-  stopped_at = stop.uptime else return false
-  true_now = stop.at + (now.uptime - stopped_at)
-  next_end = stop.yard.slot.end + stop.yard.terms.slot_length
-  now.uptime >= stopped_at
-    and now.clock >= stop.at
-    and now.clock >= true_now - 2s
-    and if true_now >= next_end { now.clock >= next_end }
 }
