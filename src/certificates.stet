@@ -3,13 +3,23 @@ import json { Json }
 import printf
 import time
 import ./pile { Pile, has_probes }
-import ./progress { Progress, Stretch, Stretches, TurnedStretch }
+import ./progress { Progress, Stretch, TurnedStretch }
 import ./terms { Terms, hours_text, seconds_text }
 import ./yard { Finished }
 
-// Says that a pile was hot from `from` to `to`, and that the worker watched `credit` of that time.
-// With turns, that's its last stretch, and `earlier` has the others.
+// Says that a pile was hot throughout each of its stretches. `earlier` has one for each turn, and
+// `last` is the one that earned it.
 pub data Certificate {
+  pile: Text,
+  probes: List<Text>,
+  terms: Terms,
+  last: Stretch,
+  earlier: List<TurnedStretch> = [],
+}
+
+// The record's format is from before there were turns, so it spells out the last stretch in the
+// certificate itself. `format.Flat` would do the same, but takes twice as long to read.
+pub data SavedCertificate {
   pile: Text,
   probes: List<Text>,
   terms: Terms,
@@ -19,10 +29,38 @@ pub data Certificate {
   earlier: List<TurnedStretch> = [],
 }
 
-pub Certificate is Json { omits_defaults = true }
+pub SavedCertificate is Json { omits_defaults = true }
 
-pub fn Certificate.stretches(self) -> Stretches {
-  Stretches { turned: @earlier, unturned: Stretch { from: @from, to: @to, credit: @credit } }
+pub Certificate is StandIn {
+  As = SavedCertificate
+
+  fn stand_in(self) -> SavedCertificate {
+    Stretch { from, to, credit } = @last
+    SavedCertificate {
+      pile: @pile,
+      probes: @probes,
+      terms: @terms,
+      from,
+      to,
+      credit,
+      earlier: @earlier,
+    }
+  }
+
+  fn from_stand_in(take saved: SavedCertificate) -> Certificate? {
+    SavedCertificate { pile, probes, terms, from, to, credit, earlier } = take saved
+    Certificate { pile, probes, terms, last: Stretch { from, to, credit }, earlier }
+  }
+}
+
+// A field that's added to a certificate has to be saved too.
+claim every certificate: Certificate {
+  Certificate.from_stand_in(certificate.stand_in()) == certificate
+}
+
+pub fn Certificate.stretch_around(self, moment: Moment) -> Stretch? {
+  if @last.contains(moment) { return @last }
+  @earlier.first_where(each => each.stretch.contains(moment))?.stretch
 }
 
 // Says whether the certificate is for this pile, with just these probes, under these terms.
@@ -42,14 +80,15 @@ pub spec fn are_due(
   // Each states the streak of a pile that has all the hours and turns required, and that didn't
   // have one.
   are_earned = every certificate in given {
-    certificate.to == finished.slot.end
-      and certificate.credit >= finished.terms.required
+    last = certificate.last
+    last.to == finished.slot.end
+      and last.credit >= finished.terms.required
       and certificate.earlier.size == finished.terms.turns
       and any pile in finished.piles {
         is_for(certificate, pile, finished.terms)
           and pile.streak is some(streak)
-          and certificate.from == streak.since
-          and certificate.credit == streak.credit
+          and last.from == streak.since
+          and last.credit == streak.credit
           and certificate.earlier == progress.of(pile, finished.terms).turned
           and every earlier in held { not is_for(earlier, pile, finished.terms) }
       }
@@ -85,15 +124,8 @@ fn earned_by(
   if streak.credit < terms.required or is_certified(pile, terms, held) { return none }
   earlier = progress.of(pile, terms).turned
   if earlier.size != terms.turns { return none }
-  Certificate {
-    pile: pile.name,
-    probes: pile.probe_names(),
-    terms,
-    from: streak.since,
-    to: finished.slot.end,
-    credit: streak.credit,
-    earlier,
-  }
+  last = Stretch { from: streak.since, to: finished.slot.end, credit: streak.credit }
+  Certificate { pile: pile.name, probes: pile.probe_names(), terms, last: last, earlier }
 }
 
 pub fn is_certified(pile: Pile, terms: Terms, held: [Certificate]) -> Bool {
@@ -117,9 +149,9 @@ pub fn Certificate.summary(self) -> Text {
   pile = printf.replace_control_chars(@pile)
   seconds = seconds_text(@terms.slot_length)
   probes = printf.replace_control_chars(@probes.join(", "))
-  earlier = @earlier
-    .map(each => "from {each.stretch.from} to {each.stretch.to}, turned {each.turned_at}, ")
-    .join("")
-  "{pile} is certified: at least {minimum} C for {hours} h, {earlier}from {@from} to {@to}, "
+  earlier = @earlier.map(each => "{period_of(each.stretch)}, turned {each.turned_at}, ").join("")
+  "{pile} is certified: at least {minimum} C for {hours} h, {earlier}{period_of(@last)}, "
     + "read every {seconds} s at {probes}"
 }
+
+fn period_of(stretch: Stretch) -> Text { "from {stretch.from} to {stretch.to}" }

@@ -67,14 +67,15 @@ test "a pile is certified at the end of its first long enough stretch, and never
     }
   }
 
-  expect held.map(certificate => (certificate.from, certificate.to)) == expected
+  expect held.map(certificate => certificate.last).map(last => (last.from, last.to)) == expected
 }
 
 test "a pile's name can't start a line of its own, or reach the terminal" {
   at = Moment.from_seconds(0)
   terms = Terms { minimum: 55, required: 1h, slot_length: 1h }
   pile = "north{each("\n", "\r", "\u{1b}")}south"
-  certificate = Certificate { pile, probes: ["core"], terms, from: at, to: at + 1h, credit: 1h }
+  last = Stretch { from: at, to: at + 1h, credit: 1h }
+  certificate = Certificate { pile, probes: ["core"], terms, last }
   expect certificate.summary().starts_with("north\u{fffd}south is certified: ")
 }
 

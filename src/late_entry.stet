@@ -43,7 +43,7 @@ fn stretch_around(at: Moment, pile: Str, history: History) -> Stretch? {
   }
 
   for certificate in history.certificates {
-    if certificate.pile == pile and certificate.stretches().around(at) is some(stretch) {
+    if certificate.pile == pile and certificate.stretch_around(at) is some(stretch) {
       return stretch
     }
   }
@@ -59,8 +59,9 @@ spec fn is_in_a_stretch(at: Moment, pile: Str, history: History) -> Bool {
   }
 
   is_in_certificate = any certificate in history.certificates {
+    last = certificate.last
     certificate.pile == pile
-      and (certificate.from <= at < certificate.to
+      and (last.from <= at < last.to
         or any each in certificate.earlier { each.stretch.from <= at < each.stretch.to })
   }
 

@@ -150,9 +150,8 @@ pub spec fn are_all_earned(slots: [SlotEntry]) -> Bool {
 
 pub spec fn is_earned(certificate: Certificate, slots: [SlotEntry]) -> Bool {
   course = Course { pile: certificate.pile, probes: certificate.probes, terms: certificate.terms }
-  last = Stretch { from: certificate.from, to: certificate.to, credit: certificate.credit }
   certificate.earlier.size == certificate.terms.turns
-    and just_finished(slots, course, last)
+    and just_finished(slots, course, certificate.last)
     and has_turned(slots, course, certificate.earlier)
 }
 
@@ -272,20 +271,13 @@ pub proof fn no_certificate_overstates(
     terms: certificate.terms,
   }
 
-  claim is_true_at(moment, certificate.from, certificate.to, course, slots)
+  spec last = certificate.last
+  claim is_true_at(moment, last.from, last.to, course, slots)
   claim every earlier in certificate.earlier {
     is_true_at(moment, earlier.stretch.from, earlier.stretch.to, course, slots)
   }
 
-  stretch_has_no_gap(
-    slots,
-    subject_of(course),
-    certificate.from,
-    certificate.to,
-    certificate.credit,
-    moment,
-  )
-
+  stretch_has_no_gap(slots, subject_of(course), last.from, last.to, last.credit, moment)
   turned_have_no_gap(slots, course, certificate.earlier, moment)
 }
 

@@ -23,7 +23,8 @@ fn stretches_of(pile: Str, slots: [SlotEntry]) -> List<(Moment, Moment, Duration
   slots
     .flat_map(entry => entry.certificates)
     .filter(certificate => certificate.pile == pile)
-    .map(certificate => (certificate.from, certificate.to, certificate.credit))
+    .map(certificate => certificate.last)
+    .map(last => (last.from, last.to, last.credit))
 }
 
 test "a certificate's stretch can span a restart, whose slot earns nothing" {
@@ -271,5 +272,5 @@ fn times_in(certificate: Certificate) -> List<Moment> {
     times.extend([earlier.stretch.from, earlier.stretch.to, earlier.turned_at])
   }
 
-  times + [certificate.from, certificate.to]
+  times + [certificate.last.from, certificate.last.to]
 }

@@ -9,19 +9,23 @@ import ./terms { Terms }
 import ./turning { Turning }
 import ./yard { Finished }
 
-// A streak, as it stood at the end of the slot in which it reached the hours.
+// A streak, as it stood at the end of the slot in which it reached the hours. The worker watched
+// `credit` of that time.
 pub data Stretch is Json { from: Moment, to: Moment, credit: time.Seconds }
+
+// Like a slot, a stretch doesn't include its end.
+pub fn Stretch.contains(self, moment: Moment) -> Bool { @from <= moment < @to }
 
 // A stretch, and the first turning after it.
 pub data TurnedStretch is Json { stretch: Stretch, turned_at: Moment }
 
-// A pile's finished stretches. Its last one is never here, since that's a certificate.
+// The stretches that a pile has finished so far: those that a turning has followed, and any that's
+// waiting for one. The last that the pile needs is never here, since it earns the certificate.
 pub data Stretches { turned: List<TurnedStretch> = [], unturned: Stretch? = none }
 
-// Returns the stretch that includes this moment. Like a slot, one doesn't include its end.
 pub fn Stretches.around(self, moment: Moment) -> Stretch? {
-  if @unturned is some(stretch) and stretch.from <= moment < stretch.to { return stretch }
-  @turned.first_where(each => each.stretch.from <= moment < each.stretch.to)?.stretch
+  if @unturned is some(stretch) and stretch.contains(moment) { return stretch }
+  @turned.first_where(each => each.stretch.contains(moment))?.stretch
 }
 
 // What has to be the same for stretches to add up.

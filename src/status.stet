@@ -17,7 +17,7 @@ pub fn lines(history: History) -> List<Text> {
 fn standing(pile: Pile, terms: Terms, history: History) -> Text {
   // A new batch may have taken the name, and only the date can show that.
   if certificate_for(pile, terms, history.certificates) is some(certificate) {
-    return "certified on {certificate.to}"
+    return "certified on {certificate.last.to}"
   }
 
   var stretches = history.progress.of(pile, terms)
