@@ -28,7 +28,9 @@ pub fn Pile.credit_after(self, turnings: [Turning]) -> Duration {
 }
 
 fn Pile.loses_streak_to(self, turning: Turning) -> Bool {
-  turning.pile == @name and @streak is some(streak) and turning.is_since(streak.since)
+  turning.pile == @name
+    and @streak is some(streak)
+    and not turning.is_backdated_before(streak.since)
 }
 
 pub fn Probe.is_hot(self, minimum: Celsius) -> Bool {

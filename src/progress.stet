@@ -109,7 +109,9 @@ pub fn Stretches.turn(edit self, pile_name: Str, turnings: [Turning]) {
 
   stretch = @unturned else return
   turning = turnings.first_where(
-    turning => turning.pile == pile_name and turning.is_since(stretch.to) and not turning.is_extra
+    turning => turning.pile == pile_name
+      and not turning.is_backdated_before(stretch.to)
+      and not turning.is_extra
   ) else return
   @turned.push(TurnedStretch { stretch, turned_at: turning.at })
   @unturned = none

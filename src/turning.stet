@@ -3,17 +3,25 @@ import json { Json }
 import ./terms { Slot }
 import ./vigil
 
-// `entered_at` is for one that was entered late, with its time given. What that one came before and
-// after goes by its date. Any other comes after all that's on record, whatever the clock said.
+// A plain turning is recorded as it's made. A late one is entered afterward, with its time given,
+// and only that kind has `entered_at`.
 //
-// A late one `is_extra` if the pile had a turning with no earlier date that was still waiting for
-// its slot. A certificate has to give that one, though this one may fall in an earlier slot.
+// Of several turnings between two stretches, a certificate gives the one that was recorded first.
+// Slots can list them in another order. Say that the worker is stopped with a slot open until 8:40.
+// The operator turns the pile at 9:00, and then enters a forgotten turning for 8:35. At the
+// restart, that one falls in the old slot while the 9:00 one waits for a later slot, so it would be
+// taken for the first. To prevent that, a late turning `is_extra` if the pile already has one
+// waiting that's dated no earlier. An extra one can still break a streak, but never follows a
+// stretch.
 pub data Turning { pile: Text, at: Moment, is_extra: Bool = false, entered_at: Moment? = none }
 
 pub Turning is Json { omits_defaults = true }
 
-// Says whether the pile was turned at `moment` or later, given that `moment` is already on record.
-pub fn Turning.is_since(self, moment: Moment) -> Bool { @entered_at is none or @at >= moment }
+// Says whether this was entered late, with a time before `moment`. Only such a turning can come
+// before something that was on record first. A plain one comes after, whatever the clock said.
+pub fn Turning.is_backdated_before(self, moment: Moment) -> Bool {
+  @entered_at is not none and @at < moment
+}
 
 // Says whether a turning that's in no earlier slot falls in this one, which is being saved. One
 // that's dated after the save was made before the clock was set back, and can't wait for its date.
