@@ -7,13 +7,14 @@ import web
 import ./boot { BootId, MachineTime }
 import ./certificates { is_certified }
 import ./certifier { Certifier, advance }
+import ./history { History }
 import ./layout { Address, Layout }
+import ./messages
 import ./output
 import ./pile { Believable, Probe, Reading }
-import ./history { History }
 import ./record { Entry, SlotEntry, Start }
 import ./record_writer { Writer }
-import ./terms { Terms, hours_text }
+import ./terms { Terms }
 import ./thermometer { Answer, Pacing }
 import ./turning { Turning }
 import ./vigil { Lapse, Vigil }
@@ -59,9 +60,7 @@ pub fn run(job: Job, writer: Writer, history: History) {
   now = vigil.look().0
   var certifier = Certifier.start(job.terms, job.layout.piles, history, now)
   certifier.add_turnings(recorded)
-  if history.stop?.doubt(now) is some(doubt) {
-    output.log("{doubt.reason}, so every pile starts again")
-  }
+  if history.stop?.doubt(now) is some(doubt) { output.log(messages.doubted_stop(doubt)) }
 
   first = Round { end: now, lapse: none, logs_streaks: history.has_entries }
 
@@ -105,7 +104,7 @@ fn watch(job: Job, take yard: Yard, edit vigil: Vigil, take round: Round, report
       tasks.race(() => vigil.wait_until(slot.end), () => poll_until_canceled(unheard, job.pacing))
 
     (end, lapse) = vigil.look()
-    if lapse is some(kind) { log_lapse(kind) }
+    if lapse is some(kind) { output.log(messages.lapse(kind)) }
     round = Round { end, lapse, logs_streaks: lapse is not none }
     failures.clear()
     for index, address in unheard {
@@ -152,8 +151,7 @@ fn Outcome.add_round(edit self, round: Round, saved_at: Moment) -> SlotEntry? {
   entry = @certifier.move_on(round.end.clock, round.lapse, saved_at)
   if round.logs_streaks {
     for pile in @certifier.yard.piles {
-      credit = pile.credit_after(@certifier.turnings)
-      @log.push("pile {pile.name}: goes on with {hours_text(credit)} h of credit")
+      @log.push(messages.goes_on(pile, pile.credit_after(@certifier.turnings)))
     }
   }
 
@@ -167,17 +165,8 @@ fn Outcome.log_ready_piles(edit self, finished: Finished) {
     stretches = @certifier.progress.of(pile, terms)
     if stretches.unturned?.to == finished.slot.end
         and not is_certified(pile, terms, @certifier.held) {
-      number = stretches.turned.size + 1
-      @log.push("pile {pile.name}: stretch {number} of {terms.turns + 1} done, ready to turn")
+      @log.push(messages.ready_to_turn(pile, stretches.turned.size + 1, terms))
     }
-  }
-}
-
-fn log_lapse(lapse: Lapse) {
-  match lapse {
-    :absence =>
-      output.log("the worker was paused or the clock was set forward, and that earns no credit")
-    :clock_set_back => output.log("the clock was set back, so every pile starts again")
   }
 }
 
@@ -210,7 +199,7 @@ fn announce_slot(slot: SlotEntry) {
   for pile in slot.finished.piles {
     for probe in pile.probes {
       if probe.reading is some(reading) and not probe.is_hot(minimum) {
-        output.log("pile {pile.name}: {probe.name} is cold, at {reading.celsius} C")
+        output.log(messages.cold(pile, probe, reading.celsius))
       }
     }
   }
@@ -225,13 +214,11 @@ fn poll_until_canceled(addresses: [Address], pacing: Pacing) -> List<Answer> {
   answers
 }
 
-// A probe has no failure if its answer was late, or if it was last asked before a restart.
 fn log_missing(finished: Finished, failures: Failures) {
   for pile_index, pile in finished.piles {
     for probe_index, probe in pile.probes {
       if probe.reading is none {
-        why = failures.get((pile_index, probe_index)) else "no answer in time"
-        output.log("pile {pile.name}: no reading from {probe.name}: {system.unquoted_line(why)}")
+        output.log(messages.missing(pile, probe, failures.get((pile_index, probe_index))))
       }
     }
   }
