@@ -140,7 +140,7 @@ pub fn Certifier.move_on(edit self, now: Moment, lapse: Lapse?, saved_at: Moment
 }
 
 // Moves a yard on to `now`, and returns its slot if that's over.
-pub fn advance(edit yard: Yard, now: Moment, lapse: Lapse?, turnings: [Turning]) -> Finished? {
+fn advance(edit yard: Yard, now: Moment, lapse: Lapse?, turnings: [Turning]) -> Finished? {
   match lapse {
     none => yard.advance(now, turnings)
     some(:absence) => yard.advance_after_absence(now, turnings)

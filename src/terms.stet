@@ -41,6 +41,13 @@ pub fn Terms.slot_at(self, start: Moment) -> Slot {
   Slot { start, end: start + @slot_length, is_watched: true }
 }
 
+// Returns the slot that's open at `now`, once one has ended at `end`. That's the very next one,
+// unless it has passed too.
+pub fn Terms.slot_after(self, end: Moment, now: Moment) -> Slot {
+  next = @slot_at(end)
+  if next.contains(now) { next } else { @slot_at(now) }
+}
+
 // Rounds down to the four places that --hours can have.
 pub fn hours_text(length: Duration) -> Text {
   Hours.units(length / hours_unit).text().without_trailing_zeros()

@@ -6,24 +6,22 @@ import tasks
 import web
 import ./boot { BootId, MachineTime }
 import ./certificates { is_certified }
-import ./certifier { Certifier, advance }
+import ./certifier { Certifier }
 import ./history { History }
 import ./layout { Address, Layout }
 import ./messages
 import ./output
-import ./pile { Believable, Probe, Reading }
+import ./pile { Believable }
 import ./record { Entry, SlotEntry, Start }
 import ./record_writer { Writer }
+import ./roll_call { RollCall, Unheard }
 import ./terms { Terms }
 import ./thermometer { Answer, Pacing }
 import ./turning { Turning }
 import ./vigil { Lapse, Vigil }
-import ./yard { Finished, Yard }
+import ./yard { Finished }
 
 pub data Job { layout: Layout, terms: Terms, pacing: Pacing, boot: BootId? }
-
-// Why a probe gave no reading in the last round, by its pile's index and its own.
-type Failures = Map<(Size, Size), Text>
 
 // What the probes reported until `end`, and any lapse that was noticed by then.
 data Round {
@@ -67,7 +65,7 @@ pub fn run(job: Job, writer: Writer, history: History) {
   queue.Queue<Report>.new(system.no_limit).with_handle(unsaved => {
     _ = tasks.all(
       () => {
-        watch(job, certifier.yard, edit vigil, first, report => {
+        watch(job, RollCall.of(certifier.yard, job.layout.addresses), edit vigil, first, report => {
           if not queue.try_put(unsaved, report) { panic("the queue is open, and has no limit") }
         })
 
@@ -85,38 +83,33 @@ pub fn run(job: Job, writer: Writer, history: History) {
   })
 }
 
-// `yard` is a copy of the certifier's, which says when a slot ends and who has yet to report in it.
-// Its streaks know nothing of turnings or of the stop, and are never used.
-fn watch(job: Job, take yard: Yard, edit vigil: Vigil, take round: Round, report: fn(Report)) {
-  var failures = Failures()
-
+fn watch(
+  job: Job,
+  take roll_call: RollCall,
+  edit vigil: Vigil,
+  take round: Round,
+  report: fn(Report),
+) {
   // A round lasts until the slot's end, a lapse or a stop, which cancels the tries under way.
   loop {
-    if advance(edit yard, round.end.clock, round.lapse, []) is some(finished) {
-      log_missing(finished, failures)
+    for missing in roll_call.move_on(round.end.clock, round.lapse) {
+      log_missing(missing, job.layout)
     }
 
     report(:round(copy round))
     if tasks.is_canceled() { break }
-    slot = yard.slot
-    unheard = job.layout.addresses.filter(address => probe_at(yard, address).reading is none)
-    (_, answers) =
-      tasks.race(() => vigil.wait_until(slot.end), () => poll_until_canceled(unheard, job.pacing))
+    (_, answers) = tasks.race(
+      () => vigil.wait_until(roll_call.end),
+      () => poll_until_canceled(roll_call.unheard, job.pacing),
+    )
 
     (end, lapse) = vigil.look()
     if lapse is some(kind) { output.log(messages.lapse(kind)) }
-    round = Round { end, lapse, logs_streaks: lapse is not none }
-    failures.clear()
-    for index, address in unheard {
-      match answers[index] {
-        :reading(answer) => {
-          // It was asked for in this slot, even if a small step back of the clock dates it earlier.
-          reading: Believable = Reading { ..answer, at: max(answer.at, slot.start) }
-          yard.accept(address.pile_index, address.probe_index, reading)
-          round.readings.push((address, reading))
-        }
-        :no_reading(why) => failures[(address.pile_index, address.probe_index)] = why
-      }
+    round = Round {
+      readings: roll_call.add_answers(answers),
+      end,
+      lapse,
+      logs_streaks: lapse is not none,
     }
   }
 
@@ -170,10 +163,6 @@ fn Outcome.log_ready_piles(edit self, finished: Finished) {
   }
 }
 
-fn probe_at(yard: Yard, address: Address) -> read Probe {
-  yard.piles[address.pile_index].probes[address.probe_index]
-}
-
 // Returns the certifier as the reports leave it.
 fn save_and_announce(writer: Writer, certifier: Certifier, reports: [Report]) -> Certifier {
   // Nobody is told of a certificate that isn't safely on the disk.
@@ -208,18 +197,13 @@ fn announce_slot(slot: SlotEntry) {
 }
 
 // Each probe has a task of its own, with no limit on how many run, so none waits for another.
-fn poll_until_canceled(addresses: [Address], pacing: Pacing) -> List<Answer> {
-  answers = tasks.map(addresses, address => thermometer.poll(address.url, pacing))
+fn poll_until_canceled(probes: [Unheard], pacing: Pacing) -> List<Answer> {
+  answers = tasks.map(probes, probe => thermometer.poll(probe.address.url, pacing))
   _ = tasks.sleep(forever)
   answers
 }
 
-fn log_missing(finished: Finished, failures: Failures) {
-  for pile_index, pile in finished.piles {
-    for probe_index, probe in pile.probes {
-      if probe.reading is none {
-        output.log(messages.missing(pile, probe, failures.get((pile_index, probe_index))))
-      }
-    }
-  }
+fn log_missing(missing: Unheard, layout: Layout) {
+  pile = layout.piles[missing.address.pile_index]
+  output.log(messages.missing(pile, pile.probes[missing.address.probe_index], missing.failure))
 }

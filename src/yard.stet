@@ -117,8 +117,8 @@ pub fn Yard.advance(edit self, now: Moment, turnings: [Turning] = []) -> Finishe
   judged = @piles.map(pile => pile.judged(@slot, @terms.minimum, turnings))
   finished = Finished { terms: @terms, slot: @slot, piles: judged, turnings }
 
-  next = @terms.slot_at(@slot.end)
-  self = if next.contains(now) {
+  next = @terms.slot_after(@slot.end, now)
+  self = if next.start == @slot.end {
     Yard { terms: @terms, slot: next, piles: finished.piles.map(pile => pile.without_readings()) }
   } else {
     Yard.new(@terms, @piles, now)
