@@ -1,48 +1,32 @@
-// Polls every probe in each slot and records the results, until it's canceled.
+// Runs the worker until it's canceled: one task polls, and another saves and announces the results.
 import io
 import queue
 import system
 import tasks
 import web
-import ./boot { BootId, MachineTime }
-import ./certificates { is_certified }
+import ./boot { BootId }
 import ./certifier { Certifier }
+import ./decisions { Outcome, decide }
 import ./history { History }
-import ./layout { Address, Layout }
+import ./layout { Layout }
 import ./messages
 import ./output
-import ./pile { Believable }
+import ./polling { Report, Round }
 import ./record { Entry, SlotEntry, Start }
 import ./record_writer { Writer }
-import ./roll_call { RollCall, Unheard }
+import ./roll_call { RollCall }
 import ./terms { Terms }
-import ./thermometer { Answer, Pacing }
-import ./turning { Turning }
-import ./vigil { Lapse, Vigil }
-import ./yard { Finished }
+import ./thermometer { Pacing }
+import ./vigil { Vigil }
 
 pub data Job { layout: Layout, terms: Terms, pacing: Pacing, boot: BootId? }
-
-// What the probes reported until `end`, and any lapse that was noticed by then.
-data Round {
-  readings: List<(Address, Believable)> = [],
-  end: MachineTime,
-  lapse: Lapse?,
-  logs_streaks: Bool,
-}
-
-// What the task that polls tells the one that saves.
-type Report = round(Round) | stop(MachineTime)
-
-// What some reports lead to, besides entries. Nothing is logged until those are saved.
-data Outcome { certifier: Certifier, log: List<LogLine> = [] }
 
 // Saving has a task of its own, so that a slow disk takes no time from the probes. That task also
 // makes the decisions, with the record locked, so that no turning can slip in before a slot's line.
 pub fn run(job: Job, writer: Writer, history: History) {
   // The start is saved first. Otherwise a crash would leave the last stop as the last line, and
   // the next run would resume from it without the readings that this one has seen.
-  claim before watch(_, _, _, _, _) { Writer.append returned _ }
+  claim before polling.watch(_, _, _, _, _, _) { Writer.append returned _ }
 
   // The run is dated by the clock, so the certifier knows which time was spent stopped.
   claim before Certifier.start(_, _, _, started_at) {
@@ -60,12 +44,13 @@ pub fn run(job: Job, writer: Writer, history: History) {
   certifier.add_turnings(recorded)
   if history.stop?.doubt(now) is some(doubt) { output.log(messages.doubted_stop(doubt)) }
 
-  first = Round { end: now, lapse: none, logs_streaks: history.has_entries }
+  roll_call = RollCall.of(certifier.yard, job.layout.addresses)
+  first = Round { end: now, gap: if history.has_entries { :restart } else { none } }
 
   queue.Queue<Report>.new(system.no_limit).with_handle(unsaved => {
     _ = tasks.all(
       () => {
-        watch(job, RollCall.of(certifier.yard, job.layout.addresses), edit vigil, first, report => {
+        polling.watch(job.layout, job.pacing, roll_call, edit vigil, first, report => {
           if not queue.try_put(unsaved, report) { panic("the queue is open, and has no limit") }
         })
 
@@ -81,86 +66,6 @@ pub fn run(job: Job, writer: Writer, history: History) {
       }),
     )
   })
-}
-
-fn watch(
-  job: Job,
-  take roll_call: RollCall,
-  edit vigil: Vigil,
-  take round: Round,
-  report: fn(Report),
-) {
-  // A round lasts until the slot's end, a lapse or a stop, which cancels the tries under way.
-  loop {
-    for missing in roll_call.move_on(round.end.clock, round.lapse) {
-      log_missing(missing, job.layout)
-    }
-
-    report(:round(copy round))
-    if tasks.is_canceled() { break }
-    (_, answers) = tasks.race(
-      () => vigil.wait_until(roll_call.end),
-      () => poll_until_canceled(roll_call.unheard, job.pacing),
-    )
-
-    (end, lapse) = vigil.look()
-    if lapse is some(kind) { output.log(messages.lapse(kind)) }
-    round = Round {
-      readings: roll_call.add_answers(answers),
-      end,
-      lapse,
-      logs_streaks: lapse is not none,
-    }
-  }
-
-  report(:stop(round.end))
-}
-
-fn decide(
-  certifier: Certifier,
-  reports: [Report],
-  recorded: [Turning],
-  saved_at: Moment,
-) -> (List<Entry>, Outcome) {
-  var outcome = Outcome { certifier: copy certifier }, entries = List<Entry>()
-  outcome.certifier.add_turnings(recorded)
-  for report in reports {
-    match report {
-      :round(round) => if outcome.add_round(round, saved_at) is some(entry) {
-        entries.push(:slot(entry))
-      }
-      :stop(now) => entries.push(:stop(outcome.certifier.stop(now)))
-    }
-  }
-
-  (entries, outcome)
-}
-
-fn Outcome.add_round(edit self, round: Round, saved_at: Moment) -> SlotEntry? {
-  for (address, reading) in round.readings {
-    @certifier.accept(address.pile_index, address.probe_index, reading)
-  }
-
-  entry = @certifier.move_on(round.end.clock, round.lapse, saved_at)
-  if round.logs_streaks {
-    for pile in @certifier.yard.piles {
-      @log.push(messages.goes_on(pile, pile.credit_after(@certifier.turnings)))
-    }
-  }
-
-  if entry is some(closed) { @log_ready_piles(closed.finished) }
-  entry
-}
-
-fn Outcome.log_ready_piles(edit self, finished: Finished) {
-  terms = finished.terms
-  for pile in finished.piles {
-    stretches = @certifier.progress.of(pile, terms)
-    if stretches.unturned?.to == finished.slot.end
-        and not is_certified(pile, terms, @certifier.held) {
-      @log.push(messages.ready_to_turn(pile, stretches.turned.size + 1, terms))
-    }
-  }
 }
 
 // Returns the certifier as the reports leave it.
@@ -194,16 +99,4 @@ fn announce_slot(slot: SlotEntry) {
   }
 
   for certificate in slot.certificates { output.print(certificate.summary()) }
-}
-
-// Each probe has a task of its own, with no limit on how many run, so none waits for another.
-fn poll_until_canceled(probes: [Unheard], pacing: Pacing) -> List<Answer> {
-  answers = tasks.map(probes, probe => thermometer.poll(probe.address.url, pacing))
-  _ = tasks.sleep(forever)
-  answers
-}
-
-fn log_missing(missing: Unheard, layout: Layout) {
-  pile = layout.piles[missing.address.pile_index]
-  output.log(messages.missing(pile, pile.probes[missing.address.probe_index], missing.failure))
 }
