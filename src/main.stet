@@ -9,8 +9,9 @@ import system
 import time
 import tls
 import unix
+import web
 import ./boot
-import ./history { History }
+import ./history { History, Replay }
 import ./late_entry { UnusableTime }
 import ./layout { Layout, Listing }
 import ./open_files
@@ -124,10 +125,16 @@ fn run(options: Run) -> u8 {
 }
 
 // A write to a standard stream can block every task, for as long as its reader likes. So neither
-// standard output nor the log is listed here, which holds for the libraries too.
+// standard output nor the log is listed here, and whatever is logged, even by a library, is queued.
 fn work_until_signal(folder: Path, layout: Layout, terms: Terms, pacing: Pacing)
     uses files, tasks, Clock, Http.send, Log.implement, Outbox, Process, Random, Signals.catch,
       Signals.received, Signals.release, Stdin, Timer, record_writer.ReadSoFar {
+  // The list doesn't see into the providers of its ports, and they don't get the queued log, so
+  // these extend it to them. The first two exceptions log to the queue: a long wait for the lock,
+  // and damaged lines. The third reaches the HTTP pool, whose log `run` turns off.
+  claim never uses Stdout
+  claim never uses Log except [io.open_appender, Replay.report_damage, web.send]
+
   with Log = output.QueuedLog {} {
     (writer, history) = Writer.open(folder)
     job = Job { layout, terms, pacing, boot: boot.current() }

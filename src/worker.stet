@@ -1,9 +1,7 @@
 // Runs the worker until it's canceled: one task polls, and another saves and announces the results.
-import io
 import queue
 import system
 import tasks
-import web
 import ./boot { BootId }
 import ./certifier { Certifier }
 import ./decisions { Outcome, decide }
@@ -32,10 +30,6 @@ pub fn run(job: Job, writer: Writer, history: History) {
   claim before Certifier.start(_, _, _, started_at) {
     last Vigil.look returned (seen, _) and seen == started_at
   }
-
-  // A write to a standard stream can block every task, for as long as its reader likes.
-  claim never uses Log except [io.open_appender, web.send]
-  claim never uses Stdout
 
   (_, recorded) = writer.append((turnings, at) => ([:start(Start { at })], copy turnings))
   var vigil = Vigil.new(job.boot)
