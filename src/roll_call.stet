@@ -57,7 +57,7 @@ pub fn RollCall.move_on(edit self, now: Moment, lapse: Lapse?) -> List<Unheard> 
 
   if now < @end { return [] }
   missing = replace(edit @unheard, [])
-  @open(@terms.slot_after(@end, now))
+  @open(@terms.next_slot(@end, now) else @terms.slot_at(now))
   missing
 }
 

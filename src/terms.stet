@@ -41,11 +41,10 @@ pub fn Terms.slot_at(self, start: Moment) -> Slot {
   Slot { start, end: start + @slot_length, is_watched: true }
 }
 
-// Returns the slot that's open at `now`, once one has ended at `end`. That's the very next one,
-// unless it has passed too.
-pub fn Terms.slot_after(self, end: Moment, now: Moment) -> Slot {
+// Returns the slot that follows one that ended at `end`, or none if that too is over at `now`.
+pub fn Terms.next_slot(self, end: Moment, now: Moment) -> Slot? {
   next = @slot_at(end)
-  if next.contains(now) { next } else { @slot_at(now) }
+  if next.contains(now) { next } else { none }
 }
 
 // Rounds down to the four places that --hours can have.

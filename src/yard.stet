@@ -117,8 +117,7 @@ pub fn Yard.advance(edit self, now: Moment, turnings: [Turning] = []) -> Finishe
   judged = @piles.map(pile => pile.judged(@slot, @terms.minimum, turnings))
   finished = Finished { terms: @terms, slot: @slot, piles: judged, turnings }
 
-  next = @terms.slot_after(@slot.end, now)
-  self = if next.start == @slot.end {
+  self = if @terms.next_slot(@slot.end, now) is some(next) {
     Yard { terms: @terms, slot: next, piles: finished.piles.map(pile => pile.without_readings()) }
   } else {
     Yard.new(@terms, @piles, now)
