@@ -42,11 +42,12 @@
 - The terms are the minimum, the hours, the slot length and `--turns`. Earlier terms keep their
   stretches, and a turning counts for those too, whatever terms were in force.
 - A pile is certified once, but can earn a further certificate with other terms or other probe names.
-  `status` dates the one for its present terms and probes, even if it has a later one.
+  `status` dates the one for its present terms and probes, even if it has a later one, by the end of
+  its last stretch.
 - A certificate is permanent, since a pile is meant to cool afterward. It stays listed even if its
   slots are later lost, or its names, terms or readings would now be refused.
-- A certificate prints a control character in a name as �, though the record has it as it is. A
-  probe's name may have a comma, so one probe can read like two.
+- A certificate lists its probes in the record's order. It prints a control character in a name as �,
+  though the record has it as it is. A probe's name may have a comma, so one probe can read like two.
 - `status` shows a streak whose slots are lost or damaged as 0 h. Otherwise it shows what the last
   slot left, even if a crash has since broken the streak.
 
@@ -61,6 +62,7 @@
 - A step back of 2 s or less breaks every streak only if it leaves the clock behind the last stop, or
   hides that a stop missed a whole slot. Otherwise it loses no reading: one that it dates before its
   slot gets the slot's start. A clock that stands still while the machine sleeps counts as set back.
+- When a restart of the machine or a step back of the clock breaks the streaks, the log says which.
 - If the clock has been set back, a certificate prints each time as the clock gave it, so they can be
   out of order. The record's order says what came first, except that a time from `--at` goes by its
   date.
@@ -68,8 +70,9 @@
 ### Turnings
 - Without `--at`, a turning is dated when `turned` gets to write it, and sends its pile to zero even
   with `--turns 0`. One that's made between slots, while the worker is stopped, costs no slot.
-- A turning that's entered with `--at` falls in the open slot, unless it's dated later. If there's no
-  streak and it's from before that slot, it costs nothing.
+- A turning that's entered with `--at` falls in the open slot, unless it's dated later. A streak that
+  began by its time is lost, along with that slot. If there's no streak and it's from before that
+  slot, it costs nothing.
 - If any turning is over 2 s ahead of the clock when a slot is saved, it falls in that slot.
 - `--at` takes any RFC 3339 time, even from before the record began, and rounds it down to the
   millisecond. It's refused if it's ahead of the clock by any amount.
@@ -79,7 +82,10 @@
 
 ### The record and the output
 - Only one worker can use a record at a time. It counts even an exact copy of its record as a
-  replacement, but lines that another program adds between saves don't stop it.
+  replacement, but lines that another program adds between saves don't stop it. Once it finds the
+  record lost, it says so, adds nothing and prints no further certificate.
+- A slot's line has the terms, every reading, each pile's streak, any turnings that fell in it and any
+  new certificates. A turning that was entered late also has the time of its entry, as `entered_at`.
 - If `turned` is kept waiting for the record for a minute, its save has failed. A starting worker
   logs its wait after 10 s. `status` and `certified` wait only if the last line is damaged, since a
   save may yet finish it, and exit with 1 after a minute.
