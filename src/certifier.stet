@@ -1,9 +1,9 @@
 // Makes every decision of one run of the worker. Nothing here reads a clock or waits.
 import ./boot { MachineTime }
 import ./certificates { Certificate, are_due }
+import ./history { History }
 import ./pile { Believable, Pile }
 import ./progress { Progress, has_added }
-import ./history { History }
 import ./record { SlotEntry }
 import ./stop { Stop }
 import ./terms { Terms }

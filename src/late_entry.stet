@@ -1,6 +1,6 @@
 // Decides whether a turning can be entered after the fact, at the time that's given for it.
-import ./progress { Stretch }
 import ./history { History }
+import ./progress { Stretch }
 import ./turning { Turning }
 
 pub type UnusableTime = in_future | in_stretch(Stretch)

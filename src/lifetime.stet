@@ -6,9 +6,9 @@
 import ./boot { MachineTime }
 import ./certificates { Certificate }
 import ./certifier { Certifier, is_closing }
+import ./history { History }
 import ./pile { Believable, Pile, Reading }
 import ./progress { Course, Progress, Stretch, Stretches, TurnedStretch, has_added, stretches_in }
-import ./history { History }
 import ./record { SlotEntry }
 import ./stop { Stop }
 import ./terms { Celsius, Terms }

@@ -1,8 +1,8 @@
 // Says how far each pile has come, as of the record's last finished slot.
 import printf
 import ./certificates { certificate_for }
-import ./pile { Pile }
 import ./history { History }
+import ./pile { Pile }
 import ./terms { Terms, hours_text }
 
 pub fn lines(history: History) -> List<Text> {
